@@ -39,6 +39,22 @@ pub spec fn is_needed(bays: [Bay?], rock: Cell, span: Span) -> Bool {
   }
 }
 
+// Rock is never put back, so what the roof needs once, it needs for good.
+pub proof fn stays_needed(before: Roof, after: Roof, rock: Cell, span: Span) {
+  require is_needed(before.bays, rock, span)
+  require every cell: Cell {
+    if before.bays[cell] is some(bay) { after.bays[cell]?.span == bay.span }
+  }
+
+  claim is_needed(after.bays, rock, span)
+
+  prove every cell: Cell {
+    if before.bays[cell] is some(bay) and depends_on(before.bays, cell, bay.span, rock) {
+      after.bays[cell] is some(later) and depends_on(after.bays, cell, later.span, rock)
+    }
+  }
+}
+
 pub fn Roof.new() -> Roof {
   claim every cell: Cell { not result.is_open(cell) }
 

@@ -1,0 +1,150 @@
+// The hidden bed, and what has been done to it. Other modules can only change a Mine by asking it
+// for cuts, so its rules hold whatever the miners try.
+import ./grid { Cell, around, cell_count, touches }
+import ./roof { Roof, holds, is_needed }
+import ./survey { Rock, Survey, Tonnes }
+
+pub type Bed = List<Rock> where it.size == cell_count
+
+// `hauled` and `in_ground` are tonnes of salt.
+pub type Mine {
+  bed: Bed,
+  pub readonly shaft: Cell,
+  pub readonly survey: Survey,
+  pub readonly hauled: Int,
+  pub readonly in_ground: Int,
+}
+  // No roof is farther from support than the bed's own rock allows in that place.
+  claim every cell: Cell {
+    if @survey.roof.bays[cell] is some(bay) {
+      bay.span == @bed[cell].span and holds(@survey.roof.bays, bay.support, cell, @bed[cell].span)
+    }
+  }
+  // No salt is made or lost, and what's said to be in the ground is really there.
+  claim @hauled + @in_ground == @bed.sum(rock => rock.salt)
+  claim @in_ground == standing_salt(@bed, @survey.roof, cell_count)
+  // The miners have seen just the rock that they've exposed, and have seen it as it is.
+  claim every cell: Cell {
+    @survey.seen[cell]
+      == if is_exposed(@survey.roof, @shaft, cell) { some(@bed[cell]) } else { none }
+  }
+  // Whatever is marked as required still stands, and some roof would fall without it.
+  claim every cell: Cell {
+    if @survey.required[cell] {
+      not @survey.is_open(cell) and is_needed(@survey.roof.bays, cell, @bed[cell].span)
+    }
+  }
+
+// The salt in those of the first `count` cells that haven't been cut.
+spec fn standing_salt(bed: Bed, roof: Roof, count: Int) -> Int {
+  if count <= 0 or count > cell_count { return 0 }
+  standing_salt(bed, roof, count - 1)
+    + (if roof.is_open(count - 1) { 0 } else { bed[count - 1].salt })
+}
+
+spec fn is_exposed(roof: Roof, shaft: Cell, cell: Cell) -> Bool {
+  cell == shaft or any other: Cell { roof.is_open(other) and touches(other, cell) }
+}
+
+// The shaft has just reached the bed, so one cell of it can be seen.
+pub fn Mine.new(take bed: Bed, shaft: Cell) -> Mine {
+  claim result.bed == bed and result.shaft == shaft and result.hauled == 0
+
+  var seen: List<Rock?> = List.filled(cell_count, none)
+  seen[shaft] = bed[shaft]
+  survey = Survey { seen, required: List.filled(cell_count, false), roof: Roof() }
+  in_ground = bed.sum(rock => rock.salt)
+  proof all_salt_stands(bed, survey.roof, cell_count)
+  Mine { bed, shaft, survey, hauled: 0, in_ground }
+}
+
+// What came of asking for a cut. It's `missed` if there was no wall there to work.
+pub type Outcome = cut(Tonnes) | refused | missed
+
+// Makes the cuts that the faces have chosen together. Two cuts may each be safe alone and not both,
+// so each is checked against the roof that the ones before it have left.
+pub fn Mine.advance(edit self, cuts: [Cell]) -> List<Outcome> {
+  claim result.size == cuts.size
+  claim @bed == old @bed and @hauled + @in_ground == old @hauled + old @in_ground
+  claim every cell: Cell {
+    cuts.has(cell) or @survey.is_open(cell) == (old @survey).is_open(cell)
+  }
+
+  var outcomes = List<Outcome>()
+  for cell in cuts { outcomes.push(@cut(cell)) }
+  outcomes
+}
+
+fn Mine.cut(edit self, cell: Cell) -> Outcome {
+  claim result
+    == if not old @survey.is_workable(cell) {
+      Outcome.missed
+    } else if is_needed(old @survey.roof.bays, cell, @bed[cell].span) {
+      Outcome.refused
+    } else {
+      Outcome.cut(@bed[cell].salt)
+    }
+
+  claim @bed == old @bed and @shaft == old @shaft
+  claim every other: Cell {
+    @survey.is_open(other)
+      == ((old @survey).is_open(other) or (other == cell and result is :cut(_)))
+  }
+
+  claim if result is :refused { @survey.required[cell] }
+
+  if not @survey.is_workable(cell) { return :missed }
+  rock = @bed[cell]
+  if not @survey.roof.open(cell, rock.span) {
+    @survey.required[cell] = true
+    return :refused
+  }
+
+  @in_ground -= rock.salt
+  @hauled += rock.salt
+  proof one_cell_less(@bed, old @survey.roof, @survey.roof, cell, cell_count)
+  prove every pillar: Cell {
+    if @survey.required[pillar] { is_needed(@survey.roof.bays, pillar, @bed[pillar].span) }
+  } by {
+    roof.stays_needed(old @survey.roof, @survey.roof, pillar, @bed[pillar].span)
+  }
+
+  expose_around(edit @survey.seen, @bed, cell)
+  :cut(rock.salt)
+}
+
+fn expose_around(edit seen: [Rock?], bed: Bed, center: Cell) {
+  require seen.size == cell_count
+
+  claim every cell: Cell {
+    seen[cell] == if touches(center, cell) { some(bed[cell]) } else { (old seen)[cell] }
+  }
+
+  walls = around(center, 1)
+  for at, wall in walls {
+    invariant every cell: Cell {
+      seen[cell] == if walls[..at].has(cell) { some(bed[cell]) } else { (old seen)[cell] }
+    }
+
+    seen[wall] = bed[wall]
+  }
+}
+
+proof fn all_salt_stands(bed: Bed, roof: Roof, count: Int) {
+  require 0 <= count <= cell_count
+  require every cell: Cell { not roof.is_open(cell) }
+
+  claim standing_salt(bed, roof, count) == bed[..count].sum(rock => rock.salt)
+
+  if count > 0 { all_salt_stands(bed, roof, count - 1) }
+}
+
+proof fn one_cell_less(bed: Bed, before: Roof, after: Roof, cut: Cell, count: Int) {
+  require 0 <= count <= cell_count and not before.is_open(cut)
+  require every cell: Cell { after.is_open(cell) == (before.is_open(cell) or cell == cut) }
+
+  claim standing_salt(bed, after, count)
+    == standing_salt(bed, before, count) - (if cut < count { bed[cut].salt } else { 0 })
+
+  if count > 0 { one_cell_less(bed, before, after, cut, count - 1) }
+}

@@ -1,0 +1,85 @@
+import ./roof { Span }
+
+pub fn at(x: Int, y: Int) -> Cell { grid.cell_at(x, y) else panic("that's off the grid") }
+
+pub fn even_bed(salt: Tonnes, span: Span) -> Bed { List.filled(cell_count, Rock { salt, span }) }
+
+// A slow check of one cell's roof, which uses none of roof.stet's geometry or its record of
+// supports.
+pub fn is_held(mine: Mine, cell: Cell) -> Bool {
+  (x, y, span) = (cell % 480, cell / 480, mine.bed[cell].span)
+  for down in -span..=span {
+    for across in -span..=span {
+      if across * across + down * down <= span * span and is_stout(mine, x + across, y + down) {
+        return true
+      }
+    }
+  }
+
+  false
+}
+
+fn is_stout(mine: Mine, x: Int, y: Int) -> Bool {
+  for k in 0..9 {
+    if grid.cell_at(x + k % 3 - 1, y + k / 3 - 1) is some(cell) and mine.survey.is_open(cell) {
+      return false
+    }
+  }
+
+  true
+}
+
+test "a cut hauls its salt, and exposes only its neighbors" {
+  var mine = Mine(even_bed(20, 6), at(50, 50))
+  expect mine.advance([at(50, 50)]) == [:cut(20)]
+  expect (mine.hauled, mine.in_ground) == (20, 2_879_980)
+  expect mine.survey.seen.count(rock => rock is not none) == 9
+  expect mine.survey.seen[at(51, 49)]?.salt == 20
+}
+
+test "hidden rock can't be cut, and two faces can't both haul one cell" {
+  var mine = Mine(even_bed(20, 6), at(50, 50))
+  expect mine.advance([at(60, 60), at(50, 50), at(50, 50)]) == [:missed, :cut(20), :missed]
+  expect mine.hauled == 20
+}
+
+// This room is five cells square, under a roof that spans four.
+fn room_near_its_limit() -> Mine {
+  var mine = Mine(even_bed(20, 4), at(50, 50))
+  for y in 50..55 {
+    for x in 50..55 { _ = mine.advance([at(x, y)]) }
+  }
+
+  mine
+}
+
+test "of four cuts that are each safe alone, the last is refused when they come at once" {
+  // The middle of the roof can rest on any one of the four walls, but only just.
+  walls = [at(49, 52), at(55, 52), at(52, 49), at(52, 55)]
+  for wall in walls {
+    var alone = room_near_its_limit()
+    expect alone.advance([wall]) == [:cut(20)]
+  }
+
+  var together = room_near_its_limit()
+  expect together.advance(walls) == [:cut(20), :cut(20), :cut(20), :refused]
+  expect together.survey.required[walls[3]] and not together.survey.is_open(walls[3])
+}
+
+test "greedy faces under any roof leave all of it held" (
+  spans: [Span; 7],
+  order: u8,
+  is_cornered: Bool,
+) {
+  shaft = if is_cornered { at(479, 0) } else { at(50, 50) }
+  room = around(shaft, 7).sorted_by(cell => cell * (Int(order) + 1) % 257)
+  var bed = even_bed(0, 4)
+  for cell in room { bed[cell] = Rock { salt: cell % 26, span: spans[cell % 7] } }
+  var mine = Mine(bed, shaft)
+  for _ in 0..8 { _ = mine.advance(room) }
+
+  opened = room.filter(cell => mine.survey.is_open(cell))
+  expect opened.size > 9
+  expect opened.all(cell => is_held(mine, cell))
+  expect mine.hauled == opened.sum(cell => cell % 26)
+}

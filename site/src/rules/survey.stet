@@ -1,0 +1,24 @@
+// All that the miners know. Their code is given a Survey and never the Mine, so it has no way to
+// read the hidden bed.
+import ./grid { Cell, cell_count }
+import ./roof { Roof, Span }
+
+// The tonnes of salt in a cell that's nothing else.
+pub const pure_salt = 25
+
+pub type Tonnes = Int where 0 <= it <= pure_salt
+
+// One cell of the bed. `grain` is the direction of its layers, in 256ths of a turn.
+pub data Rock { salt: Tonnes, span: Span, grain: u8 = 0 }
+
+// `seen` has each exposed cell's rock as it was found. `required` marks the cells that the miners
+// wanted to cut and had to leave.
+pub data Survey { seen: List<Rock?>, required: List<Bool>, roof: Roof }
+  where seen.size == cell_count and required.size == cell_count
+
+pub fn Survey.is_open(self, cell: Cell) -> Bool { @roof.is_open(cell) }
+
+// Whether a cell is part of a wall that the miners may still try to cut.
+pub fn Survey.is_workable(self, cell: Cell) -> Bool {
+  @seen[cell] is not none and not @is_open(cell) and not @required[cell]
+}
