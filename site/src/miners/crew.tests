@@ -1,0 +1,62 @@
+import ../rules/grid
+import ../rules/mine { Bed, Mine }
+import ../rules/survey { Rock }
+
+const shaft = places.cell_under(places.middle)
+
+// A round pocket of salt about the shaft, in barren rock.
+fn pocket(radius: F32, rock: Rock) -> Bed {
+  List.filled_by(grid.cell_count, cell => {
+    if places.distance(cell, places.middle) < radius { rock } else { Rock { ..rock, salt: 0 } }
+  })
+}
+
+data Shift { mine: Mine, crew: Crew }
+
+fn Shift.new(take bed: Bed) -> Shift {
+  dug = Mine(bed, shaft)
+  Shift { crew: Crew(dug.survey, shaft, 1), mine: dug }
+}
+
+// Returns every cut that was asked for, in order.
+fn Shift.work(edit self, seconds: Int) -> List<Cell> {
+  var asked = List<Cell>()
+  for _ in 0..seconds * 10 {
+    cuts = @crew.choose_cuts(@mine.survey, 0.1)
+    _ = @mine.advance(cuts)
+    asked.extend(cuts)
+  }
+
+  asked
+}
+
+fn Shift.is_open(self, east: F32, south: F32) -> Bool {
+  @mine.survey.is_open(places.cell_under(places.center_of(shaft) + shading.vec2(east, south)))
+}
+
+test "galleries run along the grain and across it" {
+  var level = Shift(pocket(40, Rock { salt: 12, span: 10, grain: 0 }))
+  var slanted = Shift(pocket(40, Rock { salt: 12, span: 10, grain: 32 }))
+  _ = (level.work(20), slanted.work(20))
+  expect level.is_open(7, 0) and level.is_open(0, -7) and not level.is_open(5, 5)
+  expect slanted.is_open(5, 5) and slanted.is_open(-5, 5) and not slanted.is_open(7, 0)
+}
+
+test "galleries fill a pocket of salt, and give up in the barren rock around it" {
+  var shift = Shift(pocket(30, Rock { salt: 12, span: 6 }))
+  cuts = shift.work(150)
+  expect shift.crew.faces.is_empty()
+  expect cuts.all(cell => places.distance(cell, places.middle) < 52)
+  expect places.cells_within(22, places.middle)
+    .all(cell => grid.around(cell, 5).any(near => shift.mine.survey.is_open(near)))
+}
+
+test "the miners do just the same if all the rock that they never exposed is changed" {
+  bed = pocket(20, Rock { salt: 24, span: 6, grain: 20 })
+  var first = Shift(bed)
+  cuts = first.work(40)
+  var second =
+    Shift(first.mine.survey.seen.map(seen => seen else Rock { salt: 17, span: 10, grain: 99 }))
+  expect cuts.size > 500
+  expect second.work(40) == cuts
+}
