@@ -1,0 +1,82 @@
+// The survey as the GPU needs it: one word for each cell, which shaders soften into textures.
+import gpu
+import graphics { Frame, Texture }
+import shading { Rgba, Vec2, exp, rgba, transparent, vec2 }
+import ../places
+import ../rules/grid { Cell }
+import ../rules/roof { longest_span }
+import ../rules/survey { Survey, pure_salt }
+
+pub type Chart { words: List<u32> } where words.size == grid.cell_count
+
+pub fn Chart.new() -> Chart { Chart { words: List.filled(grid.cell_count, 0) } }
+
+// Call this for each cell that a face has tried to cut. A cut can move the support of any roof that
+// was in reach of it.
+pub fn Chart.update_around(edit self, survey: Survey, tried: Cell) {
+  for cell in grid.around(tried, longest_span + 1) { @words[cell] = texel(survey, cell).to_bytes() }
+}
+
+// Its channels are those of a Reading, in order.
+fn texel(survey: Survey, cell: Cell) -> Rgba {
+  if survey.roof.bays[cell] is some(bay) and survey.seen[cell] is some(rock) {
+    strain = F32(grid.distance_squared(cell, bay.support)).sqrt() / F32(bay.span)
+    return rgba(1, 0, F32(rock.salt) / F32(pure_salt), strain)
+  }
+
+  if survey.required[cell] { rgba(0, 1, 0, 0) } else { transparent }
+}
+
+// The shares of the cells about a point that are `open` and `required`, and the mean richness and
+// strain of the open ones. A strain of 1 is a roof that's as far from support as it may be.
+pub data Reading { open: F32, required: F32, richness: F32, strain: F32 }
+
+pub fn read(texture: Texture, at: Vec2) -> Reading {
+  mean = texture.sample(at / places.size)
+  weight = max(mean.r, 0.002)
+  Reading { open: mean.r, required: mean.g, richness: mean.b / weight, strain: mean.a / weight }
+}
+
+// `near` is blurred just enough to round off the cells' corners, and `wide` over a whole hall.
+pub data Textures { near: Texture, wide: Texture }
+
+pub fn Chart.render(self, edit frame: Frame, seconds: F32) -> Textures {
+  // Each cell fades to its new state, so that walls melt back and don't jump.
+  (words, fade) = (gpu.Buffer.of(@words), 1 - exp(seconds * -7))
+  cells = frame.render_to_persistent_texture(0, grid.width, grid.height, (edit pass, before) => {
+    pass.fill_with_alpha(:replace, pixel => {
+      (x, y) = (pixel.column(), pixel.row())
+      before.load(x, y).mix(Rgba.from_bytes(words.items()[y * grid.width + x]), fade)
+    })
+  })
+
+  near = blurred(edit frame, cells, grid.width * 2, grid.height * 2, reach: 1, spacing: 0.75)
+  wide = blurred(edit frame, near, grid.width, grid.height, reach: 3, spacing: 1.7)
+  Textures { near, wide }
+}
+
+// Averages a square of samples that are `spacing` cells apart, and go `reach` steps each way.
+fn blurred(
+  edit frame: Frame,
+  source: Texture,
+  width: graphics.Extent,
+  height: graphics.Extent,
+  reach: i8,
+  spacing: F32,
+) -> Texture {
+  frame.render_to_texture(width, height, transparent, (edit pass) => {
+    pass.fill_with_alpha(:replace, pixel => {
+      var sum = transparent, weights: F32 = 0
+      for y in -reach..=reach {
+        for x in -reach..=reach {
+          steps = vec2(F32(x), F32(y))
+          weight = exp(steps.length_squared() / (F32(reach) * -1.6))
+          sum += source.sample(pixel.uv + steps * spacing / places.size) * weight
+          weights += weight
+        }
+      }
+
+      sum / weights
+    })
+  })
+}

@@ -1,0 +1,16 @@
+// Draws one frame of a world.
+import browser
+import graphics { Frame }
+import shading { black }
+import ../world { World }
+import ./halls
+import ./scene { Scene }
+
+pub fn draw(canvas: HTMLCanvasElement, world: World, scene: Scene) {
+  var frame = Frame.new(canvas)
+  (textures, geology) = (world.chart.render(edit frame, scene.seconds), world.geology)
+  frame.render_to_screen(black, (edit pass) => {
+    pass.camera = scene.camera
+    pass.fill(pixel => halls.color_at(pixel.position_2d(), scene, textures, geology))
+  })
+}

@@ -1,0 +1,14 @@
+// What every shader is told about the frame that it's drawing.
+import shading { Camera2d, Vec2, smoothstep, vec2 }
+
+// `pixel` is the width of one of the screen's pixels, in cells. `seconds` have passed since the
+// last frame, whether or not the mine is paused.
+pub data Scene { camera: Camera2d, pixel: F32, time: F32, seconds: F32 }
+
+// How much of a pixel a line covers, if it's `distance` cells away and `pixels` wide.
+pub fn Scene.line(self, distance: F32, pixels: F32) -> F32 {
+  smoothstep(pixels / 2 + 0.6, pixels / 2 - 0.6, distance.abs() / @pixel)
+}
+
+// How much of a pixel a shape covers, if the pixel is `distance` cells outside its edge.
+pub fn Scene.inside(self, distance: F32) -> F32 { smoothstep(0.7, -0.7, distance / @pixel) }
