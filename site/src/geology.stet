@@ -46,22 +46,22 @@ pub fn Geology.layer(self, at: Vec2) -> F32 {
 // How much of the rock is salt, from 0 to 1. The shaft was sunk in good ground.
 pub fn Geology.richness(self, at: Vec2) -> F32 {
   near_shaft = smoothstep(42, 8, (at - places.middle).length())
-  seam = sin(@layer(at) / 13 + @offset.y) * 0.5 + 0.5
-  grade = smoothstep(0.25, 0.8, seam * 0.6 + noise(at / 55 + @offset) * 0.4 + near_shaft * 0.45)
+  seam = sin(@layer(at) / 10.5 + @offset.y) * 0.5 + 0.5
+  grade = smoothstep(0.25, 0.72, seam * 0.6 + noise(at / 55 + @offset) * 0.4 + near_shaft * 0.45)
   mix(0.04, mix(0.48, 1, grade), smoothstep(0, 0.16, @body(at) + near_shaft))
 }
 
 // This is above zero inside the salt, which has a ragged edge and islands of barren marl.
 fn Geology.body(self, at: Vec2) -> F32 {
   outward = (at - places.middle) / places.middle
-  inside = 0.62 - (outward * outward).length() + (noise(at / 42 - @offset) - 0.5) * 0.6
-  clear_of_marl = 0.78 - noise(at.rotate(vec2(0.8, 0.6)) / 48 + @offset * 2)
-  min(inside + 0.1, clear_of_marl)
+  inside = 0.8 - (outward * outward).length() + (noise(at / 42 - @offset) - 0.5) * 0.42
+  clear_of_marl = 0.86 - noise(at.rotate(vec2(0.8, 0.6)) / 48 + @offset * 2)
+  min(inside, clear_of_marl)
 }
 
 // How strong the roof is, from 0 to 1.
 fn Geology.strength(self, at: Vec2) -> F32 {
-  smoothstep(0.1, 0.8, noise(at.rotate(vec2(0.6, 0.8)) / 75 + @offset * 3))
+  smoothstep(0.05, 1, noise(at.rotate(vec2(0.6, 0.8)) / 75 + @offset * 3))
 }
 
 fn Geology.rock(self, at: Vec2) -> Rock {
@@ -69,7 +69,7 @@ fn Geology.rock(self, at: Vec2) -> Rock {
   dip = vec2(@layer(at + vec2(0.5, 0)) - layer, @layer(at + vec2(0, 0.5)) - layer)
   Rock {
     salt: (@richness(at) * F32(pure_salt)).round().to_int_clamped(0, pure_salt),
-    span: mix(4.4, F32(longest_span), @strength(at))
+    span: mix(4.9, F32(longest_span), @strength(at))
       .round()
       .to_int_clamped(shortest_span, longest_span),
     grain: u8.wrap((dip.x.atan2(-dip.y) / tau * 256).round().to_int_clamped()),

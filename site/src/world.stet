@@ -21,5 +21,6 @@ pub fn World.new(seed: u32) -> World {
 pub fn World.step(edit self, seconds: F32) {
   cuts = @crew.choose_cuts(@mine.survey, seconds)
   _ = @mine.advance(cuts)
+  @crew.begin_halls(@mine.survey)
   for cell in cuts { @chart.update_around(@mine.survey, cell) }
 }

@@ -6,16 +6,23 @@ import ../places
 import ../rules/grid { Cell }
 import ../rules/survey { Survey, pure_salt }
 import ./gallery { Gallery }
+import ./hall { Hall }
 import ./lanes { Lanes }
 import ./walls
 
-pub type Work = gallery(Gallery)
+pub type Work = gallery(Gallery) | hall(Hall)
 
 // `at` is where the face last cut. It cuts again each time that its `effort` reaches 1, and some
 // gangs have more `vigor` than others.
 pub data Face { work: Work, at: Vec2, vigor: F32, effort: F32 = 0, is_done: Bool = false }
 
-pub type Crew { pub readonly faces: List<Face> = [], lanes: Lanes, rng: Rng }
+// `tunnel_cuts` are the latest cuts that may have broken through from one tunnel to another.
+pub type Crew {
+  pub readonly faces: List<Face> = [],
+  tunnel_cuts: List<Cell> = [],
+  lanes: Lanes,
+  rng: Rng,
+}
 
 pub fn Crew.new(survey: Survey, shaft: Cell, seed: u32) -> Crew {
   var crew = Crew { lanes: Lanes(), rng: random.new(seed) }
@@ -35,10 +42,12 @@ pub fn Crew.choose_cuts(edit self, survey: Survey, seconds: F32) -> List<Cell> {
     face.effort = 0
     choice = match edit face.work {
       :gallery(tunnel) => tunnel.next_cut(survey, edit @lanes, edit branches)
+      :hall(room) => room.next_cut(survey, face.at)
     }
 
     if choice is some(cell) {
       cuts.push(cell)
+      if face.work is not :hall(_) { @tunnel_cuts.push(cell) }
       face.at = places.center_of(cell)
     } else {
       face.is_done = true
@@ -50,11 +59,27 @@ pub fn Crew.choose_cuts(edit self, survey: Survey, seconds: F32) -> List<Cell> {
   cuts
 }
 
+// Call this once the cuts have been made. It sends a gang to each rich block that they've cut off.
+pub fn Crew.begin_halls(edit self, survey: Survey) {
+  for cut in replace(edit @tunnel_cuts, []) {
+    for room in hall.opened_by(survey, cut) {
+      if not @faces.any(face => face.is_carving(room)) {
+        @add_face(:hall(room), places.center_of(cut))
+      }
+    }
+  }
+}
+
+fn Face.is_carving(self, room: Hall) -> Bool {
+  @work is :hall(own) and (own.middle - room.middle).length() < 2
+}
+
 // Salt is softer than marl, so the mine races ahead along its richest seams.
 fn Face.cuts_a_second(self, survey: Survey) -> F32 {
   richness = F32(walls.rock_at(survey, @at)?.salt else 0) / F32(pure_salt)
   match @work {
-    :gallery(_) => @vigor * (1.6 + richness * richness * 3.4)
+    :gallery(_) => @vigor * (1.3 + richness * richness * 1.9)
+    :hall(_) => @vigor * 1.2
   }
 }
 

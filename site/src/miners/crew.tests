@@ -24,6 +24,7 @@ fn Shift.work(edit self, seconds: Int) -> List<Cell> {
   for _ in 0..seconds * 10 {
     cuts = @crew.choose_cuts(@mine.survey, 0.1)
     _ = @mine.advance(cuts)
+    @crew.begin_halls(@mine.survey)
     asked.extend(cuts)
   }
 
@@ -49,6 +50,26 @@ test "galleries fill a pocket of salt, and give up in the barren rock around it"
   expect cuts.all(cell => places.distance(cell, places.middle) < 52)
   expect places.cells_within(22, places.middle)
     .all(cell => grid.around(cell, 5).any(near => shift.mine.survey.is_open(near)))
+}
+
+// How many cells are open, and how many are required, in the middle of a pocket that's worked out.
+fn worked_out(rock: Rock) -> (Int, Int) {
+  var shift = Shift(pocket(45, rock))
+  _ = shift.work(300)
+  (found, core) = (shift.mine.survey, places.cells_within(25, places.middle))
+  (core.count(cell => found.is_open(cell)), core.count(cell => found.required[cell]))
+}
+
+test "rich salt is carved into halls, and lean salt is left as a net of galleries" {
+  // The middle of the pocket has 1,976 cells.
+  (rich_open, rich_required) = worked_out(Rock { salt: 24, span: 9 })
+  (lean_open, lean_required) = worked_out(Rock { salt: 12, span: 9 })
+  expect rich_open > 1_700 and rich_required > 50
+  expect lean_open < 1_100 and lean_required == 0
+}
+
+test "a weak roof keeps more pillars than a strong one" {
+  expect worked_out(Rock { salt: 24, span: 5 }).1 > 2 * worked_out(Rock { salt: 24, span: 10 }).1
 }
 
 test "the miners do just the same if all the rock that they never exposed is changed" {

@@ -8,7 +8,7 @@ import ../rules/survey { Rock, Survey }
 import ./lanes { Course, Lanes }
 import ./walls
 
-const half_width: F32 = 1.2
+const half_width: F32 = 1.1
 const stride: F32 = 0.5
 
 // A gallery looks and marks this far from its tip, so that it doesn't mistake its own lane for

@@ -1,7 +1,7 @@
 // The survey as the GPU needs it: one word for each cell, which shaders soften into textures.
 import gpu
 import graphics { Frame, Texture }
-import shading { Rgba, Vec2, exp, rgba, transparent, vec2 }
+import shading { Rgba, Vec2, exp, rgba, smoothstep, transparent, vec2 }
 import ../places
 import ../rules/grid { Cell }
 import ../rules/roof { longest_span }
@@ -36,6 +36,14 @@ pub fn read(texture: Texture, at: Vec2) -> Reading {
   weight = max(mean.r, 0.002)
   Reading { open: mean.r, required: mean.g, richness: mean.b / weight, strain: mean.a / weight }
 }
+
+// Close to a wall, this is about how many cells into the rock a point is. It's negative in the
+// open.
+pub fn Reading.depth_in_rock(self) -> F32 { (0.56 - @open) * 2 }
+
+// How surely the rock here is a required pillar, from 0 to 1. Only a pillar's walls are ever tried
+// and marked, so it doesn't take much.
+pub fn Reading.pillar(self) -> F32 { smoothstep(0.12, 0.5, @required / max(1 - @open, 0.05)) }
 
 // `near` is blurred just enough to round off the cells' corners, and `wide` over a whole hall.
 pub data Textures { near: Texture, wide: Texture }

@@ -1,14 +1,20 @@
 // The mine by lamplight: rose and white floors, dark rock, and pillars that glow.
-import shading { Rgb, Vec2, floor, fract, noise, random, rgb, saturate, sin, smoothstep, vec2 }
+import shading { Rgb, Vec2, exp, floor, noise, random, rgb, saturate, sin, smoothstep, vec2, white }
 import ../geology { Geology }
+import ../places
 import ./chart { Reading, Textures }
 import ./scene { Scene }
 
 const night = rgb(0.007, 0.005, 0.014)
 const wine = rgb(0.09, 0.012, 0.04)
 const marl = rgb(0.2, 0.21, 0.3)
-const white_salt = rgb(0.86, 0.78, 0.8)
-const rose_salt = rgb(0.72, 0.14, 0.24)
+const white_salt = rgb(0.95, 0.8, 0.83)
+const blush_salt = rgb(0.9, 0.4, 0.48)
+const rose_salt = rgb(0.44, 0.045, 0.13)
+const ember = rgb(0.16, 0.012, 0.01)
+const amber = rgb(1.3, 0.5, 0.07)
+
+const crystal_spacing = 2.2
 
 pub fn color_at(at: Vec2, scene: Scene, textures: Textures, geology: Geology) -> Rgb {
   (near, wide) = (chart.read(textures.near, at), chart.read(textures.wide, at))
@@ -16,8 +22,31 @@ pub fn color_at(at: Vec2, scene: Scene, textures: Textures, geology: Geology) ->
 
   // The light comes from the top left, so the walls on that side shade the floor.
   shade = 0.5 + 0.5 * smoothstep(0.15, 0.75, chart.read(textures.near, at - 0.45).open)
-  ground = floor_color(at, layer, near) * shade
-  rock_color(at, layer, wide).mix(ground, scene.inside((0.52 - near.open) * 2))
+  pillar_light = amber * (wide.required * 3.2)
+  ground = floor_color(at, layer, near) * (pillar_light + 0.92) * shade
+    + pillar_light * 0.22
+    + white * (glitter(at, scene) * near.richness * smoothstep(0.3, 0.9, wide.open))
+  rock = rock_color(at, layer, wide).mix(pillar_color(at, scene, near), near.pillar())
+  rock.mix(ground, scene.inside(near.depth_in_rock()))
+}
+
+// A pillar is lit from within like a salt lamp, so it's palest at its heart.
+fn pillar_color(at: Vec2, scene: Scene, near: Reading) -> Rgb {
+  breath = 1 + 0.22 * sin(scene.time * 1.3 - (at - places.middle).length() * 0.09)
+  heart = smoothstep(0.42, 0.02, near.open)
+  ember.mix(amber, smoothstep(0.55, 0.36, near.open)).mix(rgb(1.9, 1.35, 0.55), heart * heart)
+    * breath
+}
+
+// Each small square of floor has one crystal, which catches the light now and then.
+fn glitter(at: Vec2, scene: Scene) -> F32 {
+  square = (at / crystal_spacing).map(floor)
+  seed = (square.x * 4 + square.y * 2048).to_int_clamped(0, 9_999_999)
+  crystal = (square + vec2(random(seed), random(seed + 1)) * 0.5 + 0.25) * crystal_spacing
+  flash = saturate(sin(scene.time * (0.4 + random(seed + 2)) + random(seed + 3) * 90)).powi(40)
+  apart = (at - crystal).abs() / (0.07 + scene.pixel * 0.55)
+  star = exp(-apart.length_squared()) + exp(-apart.x * apart.y * 9 - apart.length() * 0.9) * 0.6
+  star * (0.02 + flash * 2.2)
 }
 
 // The folds show faintly in the dark, but nothing there says where the salt is.
@@ -28,7 +57,9 @@ fn rock_color(at: Vec2, layer: F32, wide: Reading) -> Rgb {
 
 fn floor_color(at: Vec2, layer: F32, near: Reading) -> Rgb {
   bands = noise(vec2(layer * 0.45, 3)) * 0.65 + noise(vec2(layer * 1.7, 9) + at * 0.12) * 0.35
-  rose = rose_salt.mix(white_salt, smoothstep(0.45, 0.95, bands) * 0.6)
-  salt = white_salt.mix(rose, smoothstep(0.52, 0.92, near.richness))
+  rose = rose_salt.mix(blush_salt, smoothstep(0.38, 0.95, bands))
+  salt = white_salt
+    .mix(blush_salt, smoothstep(0.5, 0.72, near.richness))
+    .mix(rose, smoothstep(0.66, 0.95, near.richness))
   marl.mix(salt, smoothstep(0.05, 0.42, near.richness)) * (0.88 + bands * 0.24)
 }
