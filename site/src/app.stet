@@ -3,18 +3,19 @@ import browser
 import gpu
 import graphics
 import shading { Camera2d, vec2 }
+import ./page/controls { Controls }
+import ./page/ledger { Ledger }
 import ./picture/picture
 import ./picture/scene { Scene }
 import ./places
-import ./world { World }
-
-const step_seconds = 1.0 / 30.0
+import ./world { Figures, World }
 
 // A hidden tab gets no frames, so the time that one frame can make up is limited.
 const longest_frame = 0.5
 
 var screen: HTMLCanvasElement? = none
 var has_gpu: Bool? = none
+var figures: Figures? = none
 
 // A browser may take its GPU away, as after a long sleep, and then have none for a while.
 task find_gpu {
@@ -30,19 +31,20 @@ task find_gpu {
 }
 
 task play {
-  run while @has_gpu == true and @screen is some(canvas)
+  run while @screen is some(canvas)
+  restart on controls.bed
 
-  var world = World(1)
-  var last_frame = await Window.next_frame(), unspent = 0.0
+  var world = World(u32(controls.bed))
+  var last_frame = await Window.next_frame()
   loop {
     now = await Window.next_frame()
     seconds = min((now - last_frame) / 1000.0, longest_frame)
     last_frame = now
-    unspent += seconds
-    while unspent >= step_seconds {
-      world.step(F32(step_seconds))
-      unspent -= step_seconds
-    }
+
+    // The world keeps nothing on the GPU, so it can simply wait for a lost one to come back.
+    if @has_gpu != true { continue }
+    world.run(seconds * controls.pace.speed)
+    @figures = world.figures()
 
     graphics.resize_to_display(canvas)
     window = vec2(F32(canvas.width), F32(canvas.height))
@@ -58,8 +60,18 @@ task play {
 }
 
 view Page() {
-  <main>
+  <main class="dark">
     <canvas role="img" aria-label="The plan of a salt mine" on.mount={@screen = element}></canvas>
-    if @has_gpu == false { <p>"This page needs WebGPU."</p> }
+    <header>
+      <h1>"Halls in the Salt"</h1>
+      <p class="bed">"Bed no. {controls.bed}"</p>
+    </header>
+    if @has_gpu == false { <p class="notice">"This page needs WebGPU."</p> }
+    if @figures is some(figures) {
+      <footer>
+        <Ledger figures={figures}/>
+        <Controls/>
+      </footer>
+    }
   </main>
 }

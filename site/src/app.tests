@@ -1,32 +1,76 @@
-import test_tabs { BrowserTab, css, open_blank_tab, open_tab, wait }
+import test_tabs { css, open_tab, wait }
+import ./rules/grid
+import ./visiting {
+  color_of, draw, figure, is_amber, is_dark, is_rose, is_white, open_mine, patches, work_and_pause,
+}
 
 with test_tabs
-
-fn open_mine() -> BrowserTab {
-  tab = open_blank_tab()
-  tab.add_gpu()
-  tab.resize(960, 600)
-  tab.set_frame_rate(2)
-  tab.visit("/")
-  tab
-}
-
-// Drawing in software is slow, so only the last second is drawn.
-fn watch(tab: BrowserTab, time: Duration) {
-  tab.set_gpu_drawing(false)
-  wait(time - 1s)
-  tab.set_gpu_drawing(true)
-  wait(1s)
-}
 
 test "a browser with no GPU is told what it lacks" {
   expect open_tab("/").is_visible("This page needs WebGPU.")
 }
 
-test "the first galleries are bright against the dark rock" {
+test "the picture has white galleries, rose halls, glowing pillars and dark rock" {
   set_time_limit(2m)
   tab = open_mine()
-  watch(tab, 10s)
-  expect tab.color_at(css("canvas"), 481.0, 301.0).r > 150
-  expect tab.color_at(css("canvas"), 100.0, 300.0).r < 40
+  survey = work_and_pause(tab, 150s).mine.survey
+  draw(tab)
+
+  // A lamp, a cart or a glint may happen to be on a floor, so one of each kind is let off.
+  lean = patches(1, cell => survey.is_open(cell) and survey.seen[cell]?.salt == 12)
+  rich = patches(2, cell => survey.is_open(cell) and survey.seen[cell]?.salt == 25)
+  expect lean.count(at => is_white(color_of(tab, at))) >= 5
+  expect rich.count(at => is_rose(color_of(tab, at))) >= 5
+
+  pillars = patches(0, cell => grid.around(cell, 1).count(near => survey.required[near]) == 8)
+  for at in pillars { expect is_amber(color_of(tab, at)) }
+  for at in patches(6, cell => survey.seen[cell] is none) { expect is_dark(color_of(tab, at)) }
+}
+
+test "the ledger shows the mine's figures, and a total that doesn't change" {
+  set_time_limit(2m)
+  tab = open_mine()
+  total = figure(tab, 4)
+  twin = work_and_pause(tab, 90s)
+  expect tab.texts(css(".ledger div")) == [
+    "Working faces {twin.crew.faces.size}",
+    "Cuts refused {twin.mine.survey.required.count(is_required => is_required).with_commas()}",
+    "Salt hauled {twin.mine.hauled.with_commas()} t",
+    "+ in the ground {(total - twin.mine.hauled).with_commas()} t",
+    "= always {twin.geology.bed().sum(rock => rock.salt).with_commas()} t",
+  ]
+}
+
+test "the mine can be paused and hurried" {
+  set_time_limit(2m)
+  tab = open_mine()
+  var hauls = List<Int>()
+  for pace in ["Pause", "Hurry", "Work"] {
+    tab.click(pace)
+    before = figure(tab, 2)
+    wait(3s)
+    hauls.push(figure(tab, 2) - before)
+  }
+
+  expect hauls[0] == 0 and hauls[1] > 2 * hauls[2] > 0
+}
+
+test "a new bed starts a new mine" {
+  set_time_limit(2m)
+  tab = open_mine()
+  wait(30s)
+  (hauled, total) = (figure(tab, 2), figure(tab, 4))
+  tab.click("New bed")
+  wait(2s)
+  expect tab.is_visible("Bed no. 2") and figure(tab, 2) < hauled and figure(tab, 4) != total
+}
+
+test "the mine is still there when a lost GPU comes back" {
+  set_time_limit(2m)
+  tab = open_mine()
+  survey = work_and_pause(tab, 90s).mine.survey
+  tab.lose_gpu(1s)
+  wait(5s)
+  draw(tab)
+  for at in patches(2, cell => survey.is_open(cell)) { expect color_of(tab, at).r > 130 }
 }

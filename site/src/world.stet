@@ -5,11 +5,16 @@ import ./picture/chart { Chart }
 import ./places
 import ./rules/mine { Mine }
 
+const step_seconds = 1.0 / 30.0
+
+// `unspent` is time that has passed, but wasn't enough for a step.
 pub type World {
   pub readonly geology: Geology,
   pub readonly mine: Mine,
   pub readonly crew: Crew,
   pub readonly chart: Chart,
+  refused: Int = 0,
+  unspent: F64 = 0,
 }
 
 pub fn World.new(seed: u32) -> World {
@@ -18,9 +23,30 @@ pub fn World.new(seed: u32) -> World {
   World { geology: folds, crew: Crew(sunk.survey, sunk.shaft, seed), mine: sunk, chart: Chart() }
 }
 
-pub fn World.step(edit self, seconds: F32) {
+// The steps are all the same length, so a bed is mined the same way on any screen and at any pace.
+pub fn World.run(edit self, seconds: F64) {
+  @unspent += seconds
+  while @unspent >= step_seconds {
+    @step(F32(step_seconds))
+    @unspent -= step_seconds
+  }
+}
+
+fn World.step(edit self, seconds: F32) {
   cuts = @crew.choose_cuts(@mine.survey, seconds)
-  _ = @mine.advance(cuts)
+  outcomes = @mine.advance(cuts)
+  @refused += outcomes.count(outcome => outcome is :refused)
   @crew.begin_halls(@mine.survey)
   for cell in cuts { @chart.update_around(@mine.survey, cell) }
+}
+
+pub data Figures { faces: Int, refused: Int, hauled: Int, in_ground: Int }
+
+pub fn World.figures(self) -> Figures {
+  Figures {
+    faces: @crew.faces.size,
+    refused: @refused,
+    hauled: @mine.hauled,
+    in_ground: @mine.in_ground,
+  }
 }

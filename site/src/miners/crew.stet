@@ -74,12 +74,13 @@ fn Face.is_carving(self, room: Hall) -> Bool {
   @work is :hall(own) and (own.middle - room.middle).length() < 2
 }
 
-// Salt is softer than marl, so the mine races ahead along its richest seams.
+// Salt is softer than marl, so the mine races ahead along its richest seams. A large block
+// gets a large gang, so that it doesn't hold up the hall around it.
 fn Face.cuts_a_second(self, survey: Survey) -> F32 {
   richness = F32(walls.rock_at(survey, @at)?.salt else 0) / F32(pure_salt)
   match @work {
     :gallery(_) => @vigor * (1.3 + richness * richness * 1.9)
-    :hall(_) => @vigor * 1.2
+    :hall(room) => @vigor * max(1.1, F32(room.block.size) / 55)
   }
 }
 

@@ -15,12 +15,16 @@ const stride: F32 = 0.5
 // another's.
 const lane_gap: F32 = 2.5
 
+// On the very top of a dome, a gallery that followed the grain could go round for ever.
+const longest: F32 = 600
+
 // `hope` is how many more cells of barren rock its miners will put up with.
 pub data Gallery {
   tip: Vec2,
   forward: Vec2,
   course: Course,
   to_junction: F32 = 0,
+  length: F32 = 0,
   hope: F32 = 0,
   is_joining: Bool = false,
 }
@@ -64,6 +68,7 @@ pub fn Gallery.next_cut(
     lanes.mark(@course, @tip)
     @steer(survey, rock)
     @tip += @forward * stride
+    @length += stride
     @take_stock(rock, lanes, edit branches)
   }
 }
@@ -71,7 +76,7 @@ pub fn Gallery.next_cut(
 fn Gallery.has_ended(self, survey: Survey) -> Bool {
   is_blocked = not survey.is_open(places.cell_under(@tip))
   has_joined = @is_joining and survey.is_open(places.cell_under(@tip + @forward * 2))
-  is_blocked or has_joined or @hope <= 0 or places.margin(@tip) < 3
+  is_blocked or has_joined or @hope <= 0 or @length > longest or places.margin(@tip) < 3
 }
 
 fn Gallery.steer(edit self, survey: Survey, rock: Rock) {

@@ -1,0 +1,70 @@
+// Helpers for the tests that open the page. They find where things should be in the picture by
+// running a twin of the page's world.
+import shading { Vec2 }
+import test_tabs { BrowserTab, TestColor, css, open_blank_tab, wait }
+import ./places
+import ./rules/grid { Cell }
+import ./world { World }
+
+// The window has two pixels to a cell when it shows the whole bed.
+pub fn open_mine() -> BrowserTab {
+  tab = open_blank_tab()
+  tab.add_gpu()
+  tab.resize(960, 600)
+  tab.set_frame_rate(2)
+  tab.visit("/?bed=1")
+  tab.set_gpu_drawing(false)
+  wait(2s)
+  tab
+}
+
+// Drawing in software is slow, so it's only turned on for a look.
+pub fn draw(tab: BrowserTab) {
+  tab.set_gpu_drawing(true)
+  wait(1s)
+}
+
+// Hurries the mine for a while and then pauses it. Returns a twin that has hauled just as much.
+pub fn work_and_pause(tab: BrowserTab, time: Duration) -> World {
+  tab.click("Hurry")
+  wait(time / 5)
+  tab.click("Pause")
+  var twin = World(1)
+  hauled = figure(tab, 2)
+  while twin.mine.hauled < hauled and not twin.crew.faces.is_empty() { twin.run(0.02) }
+  twin
+}
+
+pub fn figure(tab: BrowserTab, position: Int) -> Int {
+  text = tab.texts(css(".ledger dd"))[position]
+  text.replace(",", "").replace(" t", "").to_int() else panic("that isn't a number")
+}
+
+pub fn color_of(tab: BrowserTab, point: Vec2) -> TestColor {
+  tab.color_at(css("canvas"), F64(point.x * 2), F64(point.y * 2))
+}
+
+// The middles of up to six squares of cells that all pass a test, from all over the bed.
+pub fn patches(reach: u8, is_wanted: fn(Cell) -> Bool) -> List<Vec2> {
+  var found = List<Vec2>()
+  for cell in 0..grid.cell_count {
+    if is_wanted(cell) and grid.around(cell, reach).all(near => is_wanted(near)) {
+      found.push(places.center_of(cell))
+    }
+  }
+
+  if found.is_empty() { panic("the twin has no such place") }
+  List.filled_by(6, k => found[(2 * k + 1) * found.size / 12])
+}
+
+pub fn is_dark(color: TestColor) -> Bool { color.r < 60 and color.g < 50 and color.b < 70 }
+
+pub fn is_white(color: TestColor) -> Bool { color.r > 190 and color.g > 170 and color.b > 170 }
+
+pub fn is_rose(color: TestColor) -> Bool {
+  color.r > 130 and color.r > color.g + 40 and color.b > color.g
+}
+
+pub fn is_amber(color: TestColor) -> Bool {
+  color.r > 230 and color.g > 150 and color.b < color.g - 25
+}
