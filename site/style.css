@@ -28,6 +28,7 @@ main > header {
 
 h1 { font: italic 400 1.9rem/1.2 var(--font-heading); }
 .bed, .ledger dt { color: var(--dim); font-size: 0.7rem; letter-spacing: 0.08em; text-transform: uppercase; }
+main > header p { margin: 0.2rem 0 0; }
 .notice { position: fixed; inset: 45% 0 auto; text-align: center; }
 
 main > footer {
@@ -45,6 +46,8 @@ main > footer {
 .ledger dd { margin: 0; font-size: 1.1rem; font-variant-numeric: tabular-nums; }
 .rose { color: var(--rose); }
 .amber { color: var(--amber); }
+
+.zoom { position: fixed; right: 0.9rem; bottom: 4.2rem; width: 10rem; }
 
 .controls { display: flex; flex-wrap: wrap; gap: 0.5rem; pointer-events: auto; }
 

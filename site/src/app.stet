@@ -5,6 +5,7 @@ import graphics
 import shading { Camera2d, vec2 }
 import ./page/controls { Controls }
 import ./page/ledger { Ledger }
+import ./page/stage { Stage }
 import ./picture/picture
 import ./picture/scene { Scene }
 import ./places
@@ -13,7 +14,9 @@ import ./world { Figures, World }
 // A hidden tab gets no frames, so the time that one frame can make up is limited.
 const longest_frame = 0.5
 
-var screen: HTMLCanvasElement? = none
+// The miners begin this many seconds early, so that there's something to see at once.
+const head_start = 32.0
+
 var has_gpu: Bool? = none
 var figures: Figures? = none
 
@@ -31,10 +34,12 @@ task find_gpu {
 }
 
 task play {
-  run while @screen is some(canvas)
+  run while stage.canvas is some(canvas)
   restart on controls.bed
 
   var world = World(u32(controls.bed))
+  world.run(head_start)
+  stage.reset()
   var last_frame = await Window.next_frame()
   loop {
     now = await Window.next_frame()
@@ -47,9 +52,9 @@ task play {
     @figures = world.figures()
 
     graphics.resize_to_display(canvas)
-    window = vec2(F32(canvas.width), F32(canvas.height))
-    pixel = (places.size / window).max_abs_component()
-    camera = Camera2d { top_left: places.middle - window * pixel / 2, size: window * pixel }
+    stage.follow(world.spread, seconds * max(controls.pace.speed, 1.0))
+    camera = stage.sight.camera()
+    pixel = camera.size.y / F32(canvas.height)
     picture.draw(canvas, world, Scene {
       camera,
       pixel,
@@ -60,8 +65,8 @@ task play {
 }
 
 view Page() {
-  <main class="dark">
-    <canvas role="img" aria-label="The plan of a salt mine" on.mount={@screen = element}></canvas>
+  <main class="dark" on.keydown={stage.press_key(event)}>
+    <Stage/>
     <header>
       <h1>"Halls in the Salt"</h1>
       <p class="bed">"Bed no. {controls.bed}"</p>

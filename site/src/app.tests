@@ -1,7 +1,10 @@
+import shading
 import test_tabs { css, open_tab, wait }
+import ./places
 import ./rules/grid
 import ./visiting {
-  color_of, draw, figure, is_amber, is_dark, is_rose, is_white, open_mine, patches, work_and_pause,
+  color_of, draw, figure, is_amber, is_dark, is_rose, is_white, open_first_screen, open_mine,
+  patches, work_and_pause,
 }
 
 with test_tabs
@@ -73,4 +76,20 @@ test "the mine is still there when a lost GPU comes back" {
   wait(5s)
   draw(tab)
   for at in patches(2, cell => survey.is_open(cell)) { expect color_of(tab, at).r > 130 }
+}
+
+test "the first screen is close to the shaft, and a button shows the whole bed" {
+  set_time_limit(2m)
+  tab = open_first_screen()
+  draw(tab)
+  expect lit_points_about_the_shaft(tab) >= 2
+  tab.click("Show all")
+  draw(tab)
+  expect lit_points_about_the_shaft(tab) == 0
+}
+
+// Looks at eight points that are 140 pixels from the middle of the window.
+fn lit_points_about_the_shaft(tab: test_tabs.BrowserTab) -> Int {
+  ring = List.filled_by(8, k => places.middle + shading.direction(F32(k) * 0.785) * 70)
+  ring.count(at => color_of(tab, at).r > 130)
 }

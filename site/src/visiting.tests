@@ -6,8 +6,14 @@ import ./places
 import ./rules/grid { Cell }
 import ./world { World }
 
-// The window has two pixels to a cell when it shows the whole bed.
+// Shows the whole bed, at two pixels to a cell.
 pub fn open_mine() -> BrowserTab {
+  tab = open_first_screen()
+  tab.press("0")
+  tab
+}
+
+pub fn open_first_screen() -> BrowserTab {
   tab = open_blank_tab()
   tab.add_gpu()
   tab.resize(960, 600)

@@ -1,4 +1,5 @@
 // A mine at work. This joins the rules, the miners and the chart, and needs no GPU.
+import shading { Vec2 }
 import ./geology { Geology }
 import ./miners/crew { Crew }
 import ./picture/chart { Chart }
@@ -7,12 +8,14 @@ import ./rules/mine { Mine }
 
 const step_seconds = 1.0 / 30.0
 
-// `unspent` is time that has passed, but wasn't enough for a step.
+// `spread` is how far the mine reaches from its shaft, across and down. `unspent` is time that has
+// passed, but wasn't enough for a step.
 pub type World {
   pub readonly geology: Geology,
   pub readonly mine: Mine,
   pub readonly crew: Crew,
   pub readonly chart: Chart,
+  pub readonly spread: Vec2 = Vec2.zero(),
   refused: Int = 0,
   unspent: F64 = 0,
 }
@@ -37,7 +40,10 @@ fn World.step(edit self, seconds: F32) {
   outcomes = @mine.advance(cuts)
   @refused += outcomes.count(outcome => outcome is :refused)
   @crew.begin_halls(@mine.survey)
-  for cell in cuts { @chart.update_around(@mine.survey, cell) }
+  for cell in cuts {
+    @chart.update_around(@mine.survey, cell)
+    @spread = @spread.max((places.center_of(cell) - places.middle).abs())
+  }
 }
 
 pub data Figures { faces: Int, refused: Int, hauled: Int, in_ground: Int }
