@@ -3,8 +3,8 @@ import test_tabs { css, open_tab, wait }
 import ./places
 import ./rules/grid
 import ./visiting {
-  color_of, draw, figure, is_amber, is_dark, is_rose, is_white, open_first_screen, open_mine,
-  patches, work_and_pause,
+  color_of, draw, figure, is_amber, is_blue, is_dark, is_rose, is_white, open_first_screen,
+  open_mine, patches, work_and_pause,
 }
 
 with test_tabs
@@ -92,4 +92,12 @@ test "the first screen is close to the shaft, and a button shows the whole bed" 
 fn lit_points_about_the_shaft(tab: test_tabs.BrowserTab) -> Int {
   ring = List.filled_by(8, k => places.middle + shading.direction(F32(k) * 0.785) * 70)
   ring.count(at => color_of(tab, at).r > 130)
+}
+
+test "each working face has a lamp" {
+  set_time_limit(2m)
+  tab = open_mine()
+  twin = work_and_pause(tab, 30s)
+  draw(tab)
+  for face in twin.crew.faces[..20] { expect is_blue(color_of(tab, face.lamp)) }
 }

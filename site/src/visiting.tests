@@ -74,3 +74,5 @@ pub fn is_rose(color: TestColor) -> Bool {
 pub fn is_amber(color: TestColor) -> Bool {
   color.r > 230 and color.g > 150 and color.b < color.g - 25
 }
+
+pub fn is_blue(color: TestColor) -> Bool { color.b > 200 and color.b > color.r + 15 }

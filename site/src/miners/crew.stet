@@ -12,9 +12,16 @@ import ./walls
 
 pub type Work = gallery(Gallery) | hall(Hall)
 
-// `at` is where the face last cut. It cuts again each time that its `effort` reaches 1, and some
-// gangs have more `vigor` than others.
-pub data Face { work: Work, at: Vec2, vigor: F32, effort: F32 = 0, is_done: Bool = false }
+// `at` is where the face last cut, and its `lamp` follows. It cuts again each time that its
+// `effort` reaches 1, and some gangs have more `vigor` than others.
+pub data Face {
+  work: Work,
+  at: Vec2,
+  lamp: Vec2,
+  vigor: F32,
+  effort: F32 = 0,
+  is_done: Bool = false,
+}
 
 // `tunnel_cuts` are the latest cuts that may have broken through from one tunnel to another.
 pub type Crew {
@@ -36,8 +43,12 @@ pub fn Crew.new(survey: Survey, shaft: Cell, seed: u32) -> Crew {
 // Lets every face work for a moment, and returns the cells that they want to cut, all at once.
 pub fn Crew.choose_cuts(edit self, survey: Survey, seconds: F32) -> List<Cell> {
   var cuts = List<Cell>(), branches = List<Gallery>()
+
+  // While there are few faces, the miners who are left over help in the halls.
+  spare_hands = (170 / F32(@faces.size + 1)).clamp(1, 3)
   for edit face in @faces {
-    face.effort += face.cuts_a_second(survey) * seconds
+    face.lamp = face.lamp.mix(face.at, min(seconds * 3, 1))
+    face.effort += face.cuts_a_second(survey, spare_hands) * seconds
     if face.effort < 1 { continue }
     face.effort = 0
     choice = match edit face.work {
@@ -76,11 +87,11 @@ fn Face.is_carving(self, room: Hall) -> Bool {
 
 // Salt is softer than marl, so the mine races ahead along its richest seams. A large block
 // gets a large gang, so that it doesn't hold up the hall around it.
-fn Face.cuts_a_second(self, survey: Survey) -> F32 {
+fn Face.cuts_a_second(self, survey: Survey, spare_hands: F32) -> F32 {
   richness = F32(walls.rock_at(survey, @at)?.salt else 0) / F32(pure_salt)
   match @work {
     :gallery(_) => @vigor * (1.3 + richness * richness * 1.9)
-    :hall(room) => @vigor * max(1.1, F32(room.block.size) / 55)
+    :hall(room) => @vigor * spare_hands * max(1, F32(room.block.size) / 55)
   }
 }
 
@@ -92,5 +103,5 @@ fn Crew.begin_galleries(edit self, survey: Survey, proposed: [Gallery]) {
 }
 
 fn Crew.add_face(edit self, take work: Work, at: Vec2) {
-  @faces.push(Face { work, at, vigor: F32(0.75 + @rng.float() * 0.5) })
+  @faces.push(Face { work, at, lamp: at, vigor: F32(0.75 + @rng.float() * 0.5) })
 }

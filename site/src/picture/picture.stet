@@ -4,6 +4,7 @@ import graphics { Frame }
 import shading { black }
 import ../world { World }
 import ./halls
+import ./lamps
 import ./scene { Scene }
 
 pub fn draw(canvas: HTMLCanvasElement, world: World, scene: Scene) {
@@ -12,5 +13,6 @@ pub fn draw(canvas: HTMLCanvasElement, world: World, scene: Scene) {
   frame.render_to_screen(black, (edit pass) => {
     pass.camera = scene.camera
     pass.fill(pixel => halls.color_at(pixel.position_2d(), scene, textures, geology))
+    lamps.draw(edit pass, world.crew.faces, scene)
   })
 }
