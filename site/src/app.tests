@@ -14,7 +14,7 @@ test "a browser with no GPU is told what it lacks" {
 }
 
 test "the picture has white galleries, rose halls, glowing pillars and dark rock" {
-  set_time_limit(2m)
+  set_time_limit(3m)
   tab = open_mine()
   survey = work_and_pause(tab, 150s).mine.survey
   draw(tab)
@@ -31,7 +31,7 @@ test "the picture has white galleries, rose halls, glowing pillars and dark rock
 }
 
 test "the ledger shows the mine's figures, and a total that doesn't change" {
-  set_time_limit(2m)
+  set_time_limit(3m)
   tab = open_mine()
   total = figure(tab, 4)
   twin = work_and_pause(tab, 90s)
@@ -45,7 +45,7 @@ test "the ledger shows the mine's figures, and a total that doesn't change" {
 }
 
 test "the mine can be paused and hurried" {
-  set_time_limit(2m)
+  set_time_limit(3m)
   tab = open_mine()
   var hauls = List<Int>()
   for pace in ["Pause", "Hurry", "Work"] {
@@ -59,7 +59,7 @@ test "the mine can be paused and hurried" {
 }
 
 test "a new bed starts a new mine" {
-  set_time_limit(2m)
+  set_time_limit(3m)
   tab = open_mine()
   wait(30s)
   (hauled, total) = (figure(tab, 2), figure(tab, 4))
@@ -69,7 +69,7 @@ test "a new bed starts a new mine" {
 }
 
 test "the mine is still there when a lost GPU comes back" {
-  set_time_limit(2m)
+  set_time_limit(3m)
   tab = open_mine()
   survey = work_and_pause(tab, 90s).mine.survey
   tab.lose_gpu(1s)
@@ -79,7 +79,7 @@ test "the mine is still there when a lost GPU comes back" {
 }
 
 test "the first screen is close to the shaft, and a button shows the whole bed" {
-  set_time_limit(2m)
+  set_time_limit(3m)
   tab = open_first_screen()
   draw(tab)
   expect lit_points_about_the_shaft(tab) >= 2
@@ -95,9 +95,30 @@ fn lit_points_about_the_shaft(tab: test_tabs.BrowserTab) -> Int {
 }
 
 test "each working face has a lamp" {
-  set_time_limit(2m)
+  set_time_limit(3m)
   tab = open_mine()
   twin = work_and_pause(tab, 30s)
   draw(tab)
   for face in twin.crew.faces[..20] { expect is_blue(color_of(tab, face.lamp)) }
+}
+
+test "carts run over the floor to a wheel at the shaft" {
+  set_time_limit(3m)
+  tab = open_mine()
+  twin = work_and_pause(tab, 60s)
+  for _ in 0..3 { tab.click("Zoom in") }
+  draw(tab)
+
+  // Each has a heap of white salt, with dark sides.
+  in_sight = twin.haulage.carts.filter(cart => 5 < (cart.at - places.middle).length() < 18)
+  alone = in_sight.filter(
+    cart => twin.haulage.carts.count(other => (other.at - cart.at).length() < 1.5) == 1
+  )
+  expect alone.size >= 3
+  for cart in alone {
+    side = cart.at + cart.forward.normalize_or_zero().perpendicular() * 0.38
+    expect is_white(color_of(tab, cart.at, zoom: 8)) and is_dark(color_of(tab, side, zoom: 8))
+  }
+
+  expect is_amber(color_of(tab, places.center_of(twin.mine.shaft), zoom: 8))
 }

@@ -46,8 +46,9 @@ pub fn figure(tab: BrowserTab, position: Int) -> Int {
   text.replace(",", "").replace(" t", "").to_int() else panic("that isn't a number")
 }
 
-pub fn color_of(tab: BrowserTab, point: Vec2) -> TestColor {
-  tab.color_at(css("canvas"), F64(point.x * 2), F64(point.y * 2))
+pub fn color_of(tab: BrowserTab, point: Vec2, zoom: F32 = 1) -> TestColor {
+  pixel = (places.middle.mix(point, zoom) * 2).to_f64()
+  tab.color_at(css("canvas"), pixel.x, pixel.y)
 }
 
 // The middles of up to six squares of cells that all pass a test, from all over the bed.

@@ -1,10 +1,12 @@
 // A mine at work. This joins the rules, the miners and the chart, and needs no GPU.
 import shading { Vec2 }
 import ./geology { Geology }
+import ./haulage { Haulage }
 import ./miners/crew { Crew }
 import ./picture/chart { Chart }
 import ./places
-import ./rules/mine { Mine }
+import ./rules/grid { Cell }
+import ./rules/mine { Mine, Outcome }
 
 const step_seconds = 1.0 / 30.0
 
@@ -14,6 +16,7 @@ pub type World {
   pub readonly geology: Geology,
   pub readonly mine: Mine,
   pub readonly crew: Crew,
+  pub readonly haulage: Haulage,
   pub readonly chart: Chart,
   pub readonly spread: Vec2 = Vec2.zero(),
   refused: Int = 0,
@@ -23,7 +26,13 @@ pub type World {
 pub fn World.new(seed: u32) -> World {
   folds = Geology(seed)
   sunk = Mine(folds.bed(), places.cell_under(places.middle))
-  World { geology: folds, crew: Crew(sunk.survey, sunk.shaft, seed), mine: sunk, chart: Chart() }
+  World {
+    geology: folds,
+    crew: Crew(sunk.survey, sunk.shaft, seed),
+    haulage: Haulage(sunk.shaft),
+    mine: sunk,
+    chart: Chart(),
+  }
 }
 
 // The steps are all the same length, so a bed is mined the same way on any screen and at any pace.
@@ -38,12 +47,20 @@ pub fn World.run(edit self, seconds: F64) {
 fn World.step(edit self, seconds: F32) {
   cuts = @crew.choose_cuts(@mine.survey, seconds)
   outcomes = @mine.advance(cuts)
-  @refused += outcomes.count(outcome => outcome is :refused)
   @crew.begin_halls(@mine.survey)
-  for cell in cuts {
-    @chart.update_around(@mine.survey, cell)
-    @spread = @spread.max((places.center_of(cell) - places.middle).abs())
+  for k, cell in cuts { @record(cell, outcomes[k]) }
+  @haulage.step(seconds)
+}
+
+fn World.record(edit self, cell: Cell, outcome: Outcome) {
+  match outcome {
+    :cut(tonnes) => @haulage.add_floor(cell, tonnes)
+    :refused => @refused += 1
+    :missed => return
   }
+
+  @chart.update_around(@mine.survey, cell)
+  @spread = @spread.max((places.center_of(cell) - places.middle).abs())
 }
 
 pub data Figures { faces: Int, refused: Int, hauled: Int, in_ground: Int }

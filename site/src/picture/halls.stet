@@ -8,9 +8,9 @@ import ./scene { Scene }
 const night = rgb(0.007, 0.005, 0.014)
 const wine = rgb(0.09, 0.012, 0.04)
 const marl = rgb(0.2, 0.21, 0.3)
-const white_salt = rgb(0.95, 0.8, 0.83)
-const blush_salt = rgb(0.9, 0.4, 0.48)
-const rose_salt = rgb(0.44, 0.045, 0.13)
+const white_salt = rgb(0.95, 0.83, 0.9)
+const blush_salt = rgb(0.85, 0.34, 0.52)
+const rose_salt = rgb(0.36, 0.035, 0.14)
 const ember = rgb(0.16, 0.012, 0.01)
 const amber = rgb(1.3, 0.5, 0.07)
 
@@ -24,7 +24,7 @@ pub fn color_at(at: Vec2, scene: Scene, textures: Textures, geology: Geology) ->
   shade = 0.5 + 0.5 * smoothstep(0.15, 0.75, chart.read(textures.near, at - 0.45).open)
   pillar_light = amber * (wide.required * 3.2)
   ground = floor_color(at, layer, near) * (pillar_light + 0.92) * shade
-    + pillar_light * 0.22
+    + pillar_light * (wide.required * 2.2)
     + white * (glitter(at, scene) * near.richness * smoothstep(0.3, 0.9, wide.open))
   rock = rock_color(at, layer, wide).mix(pillar_color(at, scene, near), near.pillar())
   rock.mix(ground, scene.inside(near.depth_in_rock()))

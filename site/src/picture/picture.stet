@@ -2,7 +2,9 @@
 import browser
 import graphics { Frame }
 import shading { black }
+import ../places
 import ../world { World }
+import ./carts
 import ./halls
 import ./lamps
 import ./scene { Scene }
@@ -13,6 +15,7 @@ pub fn draw(canvas: HTMLCanvasElement, world: World, scene: Scene) {
   frame.render_to_screen(black, (edit pass) => {
     pass.camera = scene.camera
     pass.fill(pixel => halls.color_at(pixel.position_2d(), scene, textures, geology))
+    carts.draw(edit pass, world.haulage.carts, places.center_of(world.mine.shaft), scene)
     lamps.draw(edit pass, world.crew.faces, scene)
   })
 }
