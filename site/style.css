@@ -12,13 +12,14 @@
 }
 
 html, body { height: 100%; overflow: hidden; background: var(--night); }
-main { color: var(--salt); user-select: none; }
-canvas { position: fixed; inset: 0; width: 100%; height: 100%; touch-action: none; }
+main { display: grid; grid-template: 1fr auto / 100%; height: 100dvh; color: var(--salt); user-select: none; }
+.stage { position: relative; }
+canvas { position: absolute; inset: 0; width: 100%; height: 100%; touch-action: none; }
 
-/* Words lie over the picture, and let the pointer through to it. */
-main > header, main > footer { position: fixed; pointer-events: none; }
-
+/* The title lies over the picture, and lets the pointer through to it. */
 main > header {
+  position: fixed;
+  pointer-events: none;
   top: 0;
   left: 0;
   padding: 1rem 5rem 3rem 1.5rem;
@@ -32,22 +33,20 @@ main > header p { margin: 0.2rem 0 0; }
 .notice { position: fixed; inset: 45% 0 auto; text-align: center; }
 
 main > footer {
-  inset: auto 0 0;
   display: flex;
   flex-wrap: wrap;
-  align-items: end;
+  align-items: center;
   justify-content: space-between;
   gap: 0.6rem 2rem;
-  padding: 2rem 1.5rem 0.9rem;
-  background: linear-gradient(transparent, #120e1ce6 2rem);
+  padding: 0.6rem 1.5rem;
+  border-top: 1px solid #2c2238;
+  background: var(--night);
 }
 
 .ledger { display: flex; flex-wrap: wrap; gap: 0.3rem 1.4rem; }
 .ledger dd { margin: 0; font-size: 1.1rem; font-variant-numeric: tabular-nums; }
 .rose { color: var(--rose); }
 .amber { color: var(--amber); }
-
-.zoom { position: fixed; right: 0.9rem; bottom: 4.2rem; width: 10rem; }
 
 .controls { display: flex; flex-wrap: wrap; gap: 0.5rem; pointer-events: auto; }
 

@@ -21,6 +21,8 @@ pub fn open_first_screen() -> BrowserTab {
   tab.visit("/?bed=1")
   tab.set_gpu_drawing(false)
   wait(2s)
+  tab.resize(960, 600 + tab.bounding_box(css("footer")).height.round().to_int_clamped())
+  wait(500ms)
   tab
 }
 

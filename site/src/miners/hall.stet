@@ -6,7 +6,7 @@ import ../rules/grid { Cell }
 import ../rules/survey { Survey }
 
 // A block is worth carving if its walls show this many tonnes to a cell.
-const rich_salt = 17
+const rich_salt = 20
 
 // Anything larger than this many cells is taken to be the solid bed.
 const largest_block = 500

@@ -14,8 +14,10 @@ pub fn reset() { @sight = Viewpoint() }
 
 // Call this on each frame, with how far the mine has spread.
 pub fn follow(spread: Vec2, seconds: F64) {
-  (width, height) = Window.size()
-  @sight.resize(F64(width), F64(height))
+  if @canvas is some(shown) {
+    @sight.resize(F64(shown.client_width), F64(shown.client_height))
+  }
+
   if @pointers.count() == 0 { @sight.keep_in_sight(spread, seconds) }
 }
 
@@ -28,17 +30,17 @@ fn move_pointer(event: PointerEvent) {
 }
 
 pub view Stage() {
-  <canvas
-    role="img"
-    aria-label="The plan of a salt mine, whose tunnels and halls spread like lace"
-    on.mount={@canvas = element}
-    on.pointerdown={@pointers.press(event)}
-    on.pointermove={move_pointer(event)}
-    on.pointerup={@pointers.lift(event)}
-    on.pointercancel={@pointers.cancel(event)}
-    on.wheel.prevent={@sight.move(gestures.wheel(event, always_zooms: true))}
-  ></canvas>
-  <div class="zoom">
+  <div class="stage">
+    <canvas
+      role="img"
+      aria-label="The plan of a salt mine, whose tunnels and halls spread like lace"
+      on.mount={@canvas = element}
+      on.pointerdown={@pointers.press(event)}
+      on.pointermove={move_pointer(event)}
+      on.pointerup={@pointers.lift(event)}
+      on.pointercancel={@pointers.cancel(event)}
+      on.wheel.prevent={@sight.move(gestures.wheel(event, always_zooms: true))}
+    ></canvas>
     <buttons.Buttons
       can_zoom_in={@sight.zoom.scale < closest}
       can_zoom_out={@sight.zoom.scale > 1}

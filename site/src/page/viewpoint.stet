@@ -11,7 +11,7 @@ const opening_scale = 3.6
 const surround: F32 = 26
 
 // The view pulls back as the mine grows, until the visitor moves it. `width` and `height` are the
-// window's, in the pixels that pointer events use.
+// canvas's, in the pixels that pointer events use.
 pub type Viewpoint {
   pub readonly zoom: Zoom = Zoom(scale: opening_scale),
   is_following: Bool = true,
