@@ -30,6 +30,7 @@ main > header {
 h1 { font: italic 400 1.9rem/1.2 var(--font-heading); }
 .bed, .ledger dt { color: var(--dim); font-size: 0.7rem; letter-spacing: 0.08em; text-transform: uppercase; }
 main > header p { margin: 0.2rem 0 0; }
+.hint { max-width: 18rem; }
 .notice { position: fixed; inset: 45% 0 auto; text-align: center; }
 
 main > footer {

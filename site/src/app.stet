@@ -15,7 +15,7 @@ import ./world { Figures, World }
 const longest_frame = 0.5
 
 // The miners begin this many seconds early, so that there's something to see at once.
-const head_start = 32.0
+const head_start = 58.0
 
 var has_gpu: Bool? = none
 var figures: Figures? = none
@@ -48,6 +48,8 @@ task play {
 
     // The world keeps nothing on the GPU, so it can simply wait for a lost one to come back.
     if @has_gpu != true { continue }
+    world.lantern = stage.held_lantern()
+    for stake in stage.take_stakes() { world.set_stake(stake) }
     world.run(seconds * controls.pace.speed)
     @figures = world.figures()
 
@@ -60,6 +62,7 @@ task play {
       pixel,
       time: F32(now / 1000.0),
       seconds: F32(seconds),
+      lantern: world.lantern,
     })
   }
 }
@@ -70,6 +73,9 @@ view Page() {
     <header>
       <h1>"Halls in the Salt"</h1>
       <p class="bed">"Bed no. {controls.bed}"</p>
+      <p class="hint">
+        "Sweep the dark to find rose salt. Click or drag there, and the miners will come."
+      </p>
     </header>
     if @has_gpu == false { <p class="notice">"This page needs WebGPU."</p> }
     if @figures is some(figures) {

@@ -1,10 +1,10 @@
-import shading
+import shading { vec2 }
 import test_tabs { css, open_tab, wait }
 import ./places
 import ./rules/grid
 import ./visiting {
   color_of, draw, figure, is_amber, is_blue, is_dark, is_rose, is_white, open_first_screen,
-  open_mine, patches, work_and_pause,
+  open_mine, patches, point_at, work_and_pause,
 }
 
 with test_tabs
@@ -121,4 +121,59 @@ test "carts run over the floor to a wheel at the shaft" {
   }
 
   expect is_amber(color_of(tab, places.center_of(twin.mine.shaft), zoom: 8))
+}
+
+test "the lantern shows hidden rose salt, until the pointer leaves" {
+  set_time_limit(3m)
+  tab = open_mine()
+  twin = work_and_pause(tab, 5s)
+  bed = twin.geology.bed()
+  seam = patches(4, cell => bed[cell].salt == 25 and twin.mine.survey.seen[cell] is none)[5]
+  point_at(tab, seam + 3)
+  draw(tab)
+  expect color_of(tab, seam).r > max(75, color_of(tab, seam).g + 25)
+  tab.hover("Pause")
+  draw(tab)
+  expect is_dark(color_of(tab, seam))
+}
+
+test "a drag sets stakes, and the miners drive a road along them" {
+  set_time_limit(3m)
+  tab = open_mine()
+  tab.click("Pause")
+  route = [vec2(420, 60), vec2(420, 90), vec2(420, 120)]
+  point_at(tab, route[0])
+  tab.pointer_down()
+  point_at(tab, vec2(420, 121))
+  tab.pointer_up()
+  draw(tab)
+  for at in route { expect is_blue(color_of(tab, at)) }
+
+  tab.set_gpu_drawing(false)
+  tab.click("Hurry")
+  wait(7s)
+  draw(tab)
+  for at in route {
+    expect not is_dark(color_of(tab, at)) and not is_blue(color_of(tab, at))
+  }
+
+  expect is_dark(color_of(tab, vec2(60, 90)))
+}
+
+test "a tap starts a road, and a pinch doesn't" {
+  set_time_limit(3m)
+  tab = open_mine()
+  tab.click("Pause")
+  faces = figure(tab, 0)
+  tab.finger_down(css("canvas"), 600, 300)
+  tab.finger_down(css("canvas"), 700, 300, finger: 2)
+  tab.finger_move(css("canvas"), 800, 300, finger: 2)
+  tab.finger_up(finger: 2)
+  tab.finger_move(css("canvas"), 550, 300)
+  tab.finger_up()
+  wait(1s)
+  expect figure(tab, 0) == faces and tab.is_enabled("Zoom out")
+  tab.tap(css("canvas"))
+  wait(1s)
+  expect figure(tab, 0) == faces + 1
 }

@@ -79,3 +79,7 @@ pub fn is_amber(color: TestColor) -> Bool {
 }
 
 pub fn is_blue(color: TestColor) -> Bool { color.b > 200 and color.b > color.r + 15 }
+
+pub fn point_at(tab: BrowserTab, point: Vec2) {
+  tab.point_at(css("canvas"), F64(point.x * 2), F64(point.y * 2))
+}

@@ -3,6 +3,7 @@ import shading { Vec2 }
 import ./geology { Geology }
 import ./haulage { Haulage }
 import ./miners/crew { Crew }
+import ./miners/lantern { Lantern }
 import ./picture/chart { Chart }
 import ./places
 import ./rules/grid { Cell }
@@ -19,6 +20,7 @@ pub type World {
   pub readonly haulage: Haulage,
   pub readonly chart: Chart,
   pub readonly spread: Vec2 = Vec2.zero(),
+  pub lantern: Lantern = Lantern {},
   refused: Int = 0,
   unspent: F64 = 0,
 }
@@ -35,6 +37,8 @@ pub fn World.new(seed: u32) -> World {
   }
 }
 
+pub fn World.set_stake(edit self, point: Vec2) { @crew.set_stake(@mine.survey, point) }
+
 // The steps are all the same length, so a bed is mined the same way on any screen and at any pace.
 pub fn World.run(edit self, seconds: F64) {
   @unspent += seconds
@@ -45,7 +49,7 @@ pub fn World.run(edit self, seconds: F64) {
 }
 
 fn World.step(edit self, seconds: F32) {
-  cuts = @crew.choose_cuts(@mine.survey, seconds)
+  cuts = @crew.choose_cuts(@mine.survey, @lantern, seconds)
   outcomes = @mine.advance(cuts)
   @crew.begin_halls(@mine.survey)
   for k, cell in cuts { @record(cell, outcomes[k]) }

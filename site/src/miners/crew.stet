@@ -8,9 +8,11 @@ import ../rules/survey { Survey, pure_salt }
 import ./gallery { Gallery }
 import ./hall { Hall }
 import ./lanes { Lanes }
+import ./lantern { Lantern }
+import ./road { Road }
 import ./walls
 
-pub type Work = gallery(Gallery) | hall(Hall)
+pub type Work = gallery(Gallery) | hall(Hall) | road(Road)
 
 // `at` is where the face last cut, and its `lamp` follows. It cuts again each time that its
 // `effort` reaches 1, and some gangs have more `vigor` than others.
@@ -40,20 +42,33 @@ pub fn Crew.new(survey: Survey, shaft: Cell, seed: u32) -> Crew {
   crew
 }
 
+// A stake carries on the road that ends beside it, if there is one, and otherwise begins a new
+// road.
+pub fn Crew.set_stake(edit self, survey: Survey, point: Vec2) {
+  stake = point.max(Vec2.zero() + 4).min(places.size - 4)
+  for edit face in @faces {
+    if edit face.work is :road(way) and way.extend(stake) { return }
+  }
+
+  if Road.toward(survey, stake) is some(way) { @add_face(:road(way), way.tip) }
+}
+
 // Lets every face work for a moment, and returns the cells that they want to cut, all at once.
-pub fn Crew.choose_cuts(edit self, survey: Survey, seconds: F32) -> List<Cell> {
+pub fn Crew.choose_cuts(edit self, survey: Survey, lantern: Lantern, seconds: F32) -> List<Cell> {
   var cuts = List<Cell>(), branches = List<Gallery>()
 
   // While there are few faces, the miners who are left over help in the halls.
   spare_hands = (170 / F32(@faces.size + 1)).clamp(1, 3)
   for edit face in @faces {
     face.lamp = face.lamp.mix(face.at, min(seconds * 3, 1))
-    face.effort += face.cuts_a_second(survey, spare_hands) * seconds
+    face.effort += face.cuts_a_second(survey, spare_hands) * (1 + lantern.light(face.at) * 3)
+      * seconds
     if face.effort < 1 { continue }
     face.effort = 0
     choice = match edit face.work {
-      :gallery(tunnel) => tunnel.next_cut(survey, edit @lanes, edit branches)
+      :gallery(tunnel) => tunnel.next_cut(survey, lantern, edit @lanes, edit branches)
       :hall(room) => room.next_cut(survey, face.at)
+      :road(way) => way.next_cut(survey, edit branches)
     }
 
     if choice is some(cell) {
@@ -90,8 +105,9 @@ fn Face.is_carving(self, room: Hall) -> Bool {
 fn Face.cuts_a_second(self, survey: Survey, spare_hands: F32) -> F32 {
   richness = F32(walls.rock_at(survey, @at)?.salt else 0) / F32(pure_salt)
   match @work {
-    :gallery(_) => @vigor * (1.3 + richness * richness * 1.9)
-    :hall(room) => @vigor * spare_hands * max(1, F32(room.block.size) / 55)
+    :gallery(_) => @vigor * (0.95 + richness * richness * 1.4)
+    :hall(room) => @vigor * spare_hands * max(0.75, F32(room.block.size) / 75)
+    :road(_) => 31
   }
 }
 

@@ -11,7 +11,7 @@ fn pocket(radius: F32, rock: Rock) -> Bed {
   })
 }
 
-data Shift { mine: Mine, crew: Crew }
+data Shift { mine: Mine, crew: Crew, lantern: Lantern = Lantern {} }
 
 fn Shift.new(take bed: Bed) -> Shift {
   dug = Mine(bed, shaft)
@@ -22,7 +22,7 @@ fn Shift.new(take bed: Bed) -> Shift {
 fn Shift.work(edit self, seconds: Int) -> List<Cell> {
   var asked = List<Cell>()
   for _ in 0..seconds * 10 {
-    cuts = @crew.choose_cuts(@mine.survey, 0.1)
+    cuts = @crew.choose_cuts(@mine.survey, @lantern, 0.1)
     _ = @mine.advance(cuts)
     @crew.begin_halls(@mine.survey)
     asked.extend(cuts)
@@ -74,10 +74,51 @@ test "a weak roof keeps more pillars than a strong one" {
 
 test "the miners do just the same if all the rock that they never exposed is changed" {
   bed = pocket(20, Rock { salt: 24, span: 6, grain: 20 })
-  var first = Shift(bed)
+  (stake, lantern) = (places.middle + 30, Lantern { at: places.middle - 20, is_lit: true })
+  var first = Shift { ..Shift(bed), lantern }
+  first.crew.set_stake(first.mine.survey, stake)
   cuts = first.work(40)
   var second =
     Shift(first.mine.survey.seen.map(seen => seen else Rock { salt: 17, span: 10, grain: 99 }))
+  second.lantern = lantern
+  second.crew.set_stake(second.mine.survey, stake)
   expect cuts.size > 500
   expect second.work(40) == cuts
+}
+
+test "the lantern hurries the faces near it, and bends their galleries toward it" {
+  var dark = Shift(pocket(60, Rock { salt: 12, span: 10 }))
+  var lit = Shift {
+    ..dark,
+    lantern: Lantern { at: places.middle + shading.vec2(12, 14), is_lit: true },
+  }
+
+  expect lit.work(30).size > 2 * dark.work(30).size
+  expect dark.is_open(9, 0) and not dark.is_open(9, 2)
+  expect lit.is_open(9, 2) and not lit.is_open(9, 0)
+}
+
+test "a road follows its stakes through barren rock, and galleries spread where it finds salt" {
+  far_pocket = places.middle + shading.vec2(70, 60)
+  var bed = pocket(5, Rock { salt: 12, span: 6 })
+  for cell in places.cells_within(20, far_pocket) { bed[cell].salt = 12 }
+  var shift = Shift(bed)
+  for k in 0..=20 {
+    shift.crew.set_stake(shift.mine.survey, places.middle + shading.vec2(70, F32(k) * 3))
+  }
+
+  _ = shift.work(150)
+  expect shift.is_open(50, 0) and shift.is_open(69, 25) and not shift.is_open(35, 30)
+  expect places.cells_within(20, far_pocket).count(cell => shift.mine.survey.is_open(cell)) > 300
+}
+
+test "a road ends even if its stake is off the grid, or in the heart of a pillar" {
+  var shift = Shift(pocket(20, Rock { salt: 24, span: 5 }))
+  _ = shift.work(200)
+  heart = grid.around(shaft, 20)
+    .first_where(cell => grid.around(cell, 1).count(near => shift.mine.survey.required[near]) == 8)
+  shift.crew.set_stake(shift.mine.survey, places.center_of(heart else panic("there's no pillar")))
+  shift.crew.set_stake(shift.mine.survey, shading.vec2(240, -900))
+  _ = shift.work(100)
+  expect shift.crew.faces.is_empty() and shift.is_open(0, -146)
 }

@@ -6,6 +6,7 @@ import ../places
 import ../rules/grid { Cell }
 import ../rules/survey { Rock, Survey }
 import ./lanes { Course, Lanes }
+import ./lantern { Lantern }
 import ./walls
 
 const half_width: F32 = 1.1
@@ -58,6 +59,7 @@ pub fn Gallery.begin(edit self, survey: Survey, edit lanes: Lanes, edit rng: Rng
 pub fn Gallery.next_cut(
   edit self,
   survey: Survey,
+  lantern: Lantern,
   edit lanes: Lanes,
   edit branches: List<Gallery>,
 ) -> Cell? {
@@ -66,7 +68,7 @@ pub fn Gallery.next_cut(
     rock = try walls.rock_at(survey, @tip)
     if @has_ended(survey) { return none }
     lanes.mark(@course, @tip)
-    @steer(survey, rock)
+    @steer(survey, rock, lantern)
     @tip += @forward * stride
     @length += stride
     @take_stock(rock, lanes, edit branches)
@@ -79,11 +81,11 @@ fn Gallery.has_ended(self, survey: Survey) -> Bool {
   is_blocked or has_joined or @hope <= 0 or @length > longest or places.margin(@tip) < 3
 }
 
-fn Gallery.steer(edit self, survey: Survey, rock: Rock) {
+fn Gallery.steer(edit self, survey: Survey, rock: Rock, lantern: Lantern) {
   grain = walls.grain_of(rock)
   line = if @course == :along { grain } else { grain.perpendicular() }
   onward = if line.dot(@forward) < 0 { line * -1 } else { line }
-  wanted = onward + walls.toward_richer(survey, @tip) * 0.2
+  wanted = onward + walls.toward_richer(survey, @tip) * 0.2 + lantern.pull(@tip) * 0.35
   @forward = @forward.mix(wanted, 0.35).normalize() else onward
 }
 

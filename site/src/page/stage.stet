@@ -3,12 +3,20 @@ import browser
 import shading { Vec2 }
 import extra/gestures { Motion, Pointers }
 import extra/zoomable/buttons
+import ../miners/lantern { Lantern }
+import ../miners/road { stake_spacing }
 import ./viewpoint { Viewpoint, closest }
 
 pub var canvas: HTMLCanvasElement? = none
 pub var sight = Viewpoint()
 
 var pointers = Pointers()
+var hover: (F64, F64)? = none
+
+// One finger or the main button leads a road. Any other drag moves the view.
+var is_leading = false
+var last_stake: Vec2? = none
+var new_stakes: List<Vec2> = []
 
 pub fn reset() { @sight = Viewpoint() }
 
@@ -25,8 +33,50 @@ pub fn press_key(event: KeyEvent) {
   if gestures.key(event, @sight.width, @sight.height) is some(motion) { @sight.move(motion) }
 }
 
+pub fn held_lantern() -> Lantern {
+  (x, y) = @hover else return Lantern {}
+  Lantern { at: @sight.point_under(x, y), is_lit: true }
+}
+
+pub fn take_stakes() -> List<Vec2> { replace(edit @new_stakes, []) }
+
+fn press_pointer(event: PointerEvent) {
+  @pointers.press(event)
+  @hover = (event.x, event.y)
+  @last_stake = none
+  @is_leading = @pointers.count() == 1 and event.button == 0 and not event.shift
+
+  // A finger may be the start of a pinch, so it sets no stake until it moves or lifts.
+  if @is_leading and not event.touch { lead_to(event.x, event.y) }
+}
+
 fn move_pointer(event: PointerEvent) {
-  if @pointers.move(event) is some(motion) { @sight.move(motion) }
+  @hover = (event.x, event.y)
+  motion = @pointers.move(event) else return
+  if @is_leading {
+    lead_to(motion.x - motion.dx, motion.y - motion.dy)
+    lead_to(motion.x, motion.y)
+  } else {
+    @sight.move(motion)
+  }
+}
+
+fn lift_pointer(event: PointerEvent) {
+  if @pointers.lift(event) and @is_leading { lead_to(event.x, event.y) }
+}
+
+// Sets evenly spaced stakes as far as a position in the canvas.
+fn lead_to(x: F64, y: F64) {
+  goal = @sight.point_under(x, y)
+  if @last_stake is none { set_stake(goal) }
+  while @last_stake is some(last) and (goal - last).length() >= stake_spacing {
+    set_stake(last + (goal - last).normalize_or_zero() * stake_spacing)
+  }
+}
+
+fn set_stake(at: Vec2) {
+  @new_stakes.push(at)
+  @last_stake = at
 }
 
 pub view Stage() {
@@ -35,9 +85,11 @@ pub view Stage() {
       role="img"
       aria-label="The plan of a salt mine, whose tunnels and halls spread like lace"
       on.mount={@canvas = element}
-      on.pointerdown={@pointers.press(event)}
+      on.pointerdown={press_pointer(event)}
       on.pointermove={move_pointer(event)}
-      on.pointerup={@pointers.lift(event)}
+      on.pointerup={lift_pointer(event)}
+      on.pointerleave={@hover = none}
+      on.contextmenu={event.prevent_default()}
       on.pointercancel={@pointers.cancel(event)}
       on.wheel.prevent={@sight.move(gestures.wheel(event, always_zooms: true))}
     ></canvas>

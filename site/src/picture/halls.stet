@@ -1,5 +1,7 @@
 // The mine by lamplight: rose and white floors, dark rock, and pillars that glow.
-import shading { Rgb, Vec2, exp, floor, noise, random, rgb, saturate, sin, smoothstep, vec2, white }
+import shading {
+  Rgb, Vec2, black, exp, floor, noise, random, rgb, saturate, sin, smoothstep, vec2, white,
+}
 import ../geology { Geology }
 import ../places
 import ./chart { Reading, Textures }
@@ -23,10 +25,13 @@ pub fn color_at(at: Vec2, scene: Scene, textures: Textures, geology: Geology) ->
   // The light comes from the top left, so the walls on that side shade the floor.
   shade = 0.5 + 0.5 * smoothstep(0.15, 0.75, chart.read(textures.near, at - 0.45).open)
   pillar_light = amber * (wide.required * 3.2)
-  ground = floor_color(at, layer, near) * (pillar_light + 0.92) * shade
+  ground = salt_color(at, layer, near.richness) * (pillar_light + 0.92) * shade
     + pillar_light * (wide.required * 2.2)
     + white * (glitter(at, scene) * near.richness * smoothstep(0.3, 0.9, wide.open))
-  rock = rock_color(at, layer, wide).mix(pillar_color(at, scene, near), near.pillar())
+  rock = (rock_color(at, layer, wide) + glimpse(at, layer, scene, geology)).mix(
+    pillar_color(at, scene, near),
+    near.pillar(),
+  )
   rock.mix(ground, scene.inside(near.depth_in_rock()))
 }
 
@@ -55,11 +60,19 @@ fn rock_color(at: Vec2, layer: F32, wide: Reading) -> Rgb {
   night * (0.45 + folds + noise(at * 1.7) * 0.2) + wine * (wide.open * wide.richness * 1.5)
 }
 
-fn floor_color(at: Vec2, layer: F32, near: Reading) -> Rgb {
+// The lantern lets the visitor see a little way into the bed, as the miners never can.
+fn glimpse(at: Vec2, layer: F32, scene: Scene, geology: Geology) -> Rgb {
+  light = scene.lantern.light(at)
+  if light == 0 { return black }
+  richness = geology.richness(at)
+  salt_color(at, layer, richness) * (light * light * (0.06 + richness * richness * 0.17))
+}
+
+fn salt_color(at: Vec2, layer: F32, richness: F32) -> Rgb {
   bands = noise(vec2(layer * 0.45, 3)) * 0.65 + noise(vec2(layer * 1.7, 9) + at * 0.12) * 0.35
   rose = rose_salt.mix(blush_salt, smoothstep(0.38, 0.95, bands))
   salt = white_salt
-    .mix(blush_salt, smoothstep(0.5, 0.72, near.richness))
-    .mix(rose, smoothstep(0.66, 0.95, near.richness))
-  marl.mix(salt, smoothstep(0.05, 0.42, near.richness)) * (0.88 + bands * 0.24)
+    .mix(blush_salt, smoothstep(0.5, 0.72, richness))
+    .mix(rose, smoothstep(0.66, 0.95, richness))
+  marl.mix(salt, smoothstep(0.05, 0.42, richness)) * (0.88 + bands * 0.24)
 }

@@ -8,6 +8,7 @@ import ./carts
 import ./halls
 import ./lamps
 import ./scene { Scene }
+import ./stakes
 
 pub fn draw(canvas: HTMLCanvasElement, world: World, scene: Scene) {
   var frame = Frame.new(canvas)
@@ -16,6 +17,7 @@ pub fn draw(canvas: HTMLCanvasElement, world: World, scene: Scene) {
     pass.camera = scene.camera
     pass.fill(pixel => halls.color_at(pixel.position_2d(), scene, textures, geology))
     carts.draw(edit pass, world.haulage.carts, places.center_of(world.mine.shaft), scene)
+    stakes.draw(edit pass, world.crew.faces, scene)
     lamps.draw(edit pass, world.crew.faces, scene)
   })
 }

@@ -1,9 +1,10 @@
 // What every shader is told about the frame that it's drawing.
-import shading { Camera2d, Vec2, smoothstep, vec2 }
+import shading { Camera2d, Vec2, saturate, smoothstep }
+import ../miners/lantern { Lantern }
 
 // `pixel` is the width of one of the screen's pixels, in cells. `seconds` have passed since the
 // last frame, whether or not the mine is paused.
-pub data Scene { camera: Camera2d, pixel: F32, time: F32, seconds: F32 }
+pub data Scene { camera: Camera2d, pixel: F32, time: F32, seconds: F32, lantern: Lantern }
 
 // How much of a pixel a line covers, if it's `distance` cells away and `pixels` wide.
 pub fn Scene.line(self, distance: F32, pixels: F32) -> F32 {
@@ -12,3 +13,8 @@ pub fn Scene.line(self, distance: F32, pixels: F32) -> F32 {
 
 // How much of a pixel a shape covers, if the pixel is `distance` cells outside its edge.
 pub fn Scene.inside(self, distance: F32) -> F32 { smoothstep(0.7, -0.7, distance / @pixel) }
+
+pub fn distance_to_segment(at: Vec2, from: Vec2, to: Vec2) -> F32 {
+  share = saturate((at - from).dot(to - from) / max((to - from).length_squared(), 0.0001))
+  (at - from.mix(to, share)).length()
+}

@@ -1,0 +1,74 @@
+// A wide road, driven from stake to stake through whatever rock is in the way. The visitor sets the
+// stakes, and the miners only learn what's there by cutting it.
+import shading { Vec2 }
+import ../places
+import ../rules/grid { Cell }
+import ../rules/survey { Survey }
+import ./gallery { Gallery }
+import ./walls
+
+pub const stake_spacing: F32 = 3
+
+const half_width: F32 = 1.7
+const stride: F32 = 0.5
+const junction_spacing: F32 = 4
+
+// A stake may be out of reach, as one in the heart of a pillar is.
+const most_detours = 8
+
+// `stakes` are those that it has yet to reach. `detours` counts the times that it's been blocked on
+// the way to the first.
+pub data Road { tip: Vec2, stakes: List<Vec2>, to_junction: F32 = 0, detours: Int = 0 }
+
+// A road sets out from the nearest wall. It's none if there's no wall that may be cut.
+pub fn Road.toward(survey: Survey, stake: Vec2) -> Road? {
+  Road { tip: try nearest_wall(survey, stake), stakes: [stake] }
+}
+
+fn nearest_wall(survey: Survey, point: Vec2) -> Vec2? {
+  var nearest: Vec2? = none, least: F32 = 1e9
+  for cell in 0..grid.cell_count {
+    if survey.is_workable(cell) and places.distance(cell, point) < least {
+      (nearest, least) = (places.center_of(cell), places.distance(cell, point))
+    }
+  }
+
+  nearest
+}
+
+// Adds a stake to the end of the road, or returns false if it's too far from there to belong.
+pub fn Road.extend(edit self, stake: Vec2) -> Bool {
+  last = @stakes.last() else return false
+  if (stake - last).length() > stake_spacing * 2 { return false }
+  @stakes.push(stake)
+  true
+}
+
+// Chooses the next cell to cut, or none once the last stake has been reached.
+pub fn Road.next_cut(edit self, survey: Survey, edit branches: List<Gallery>) -> Cell? {
+  loop {
+    if walls.nearest_workable(survey, @tip, half_width) is some(cell) { return cell }
+    stake = try @stakes.first()
+    if (stake - @tip).length() < 1 or @detours >= most_detours {
+      _ = @stakes.remove(0)
+      @detours = 0
+    } else if survey.is_open(places.cell_under(@tip)) {
+      @propose_branches(survey, edit branches)
+      @tip += (stake - @tip).normalize_or_zero() * stride
+    } else {
+      // A pillar is in the way, so the gang walks round it.
+      @tip = try nearest_wall(survey, stake)
+      @detours += 1
+    }
+  }
+}
+
+fn Road.propose_branches(edit self, survey: Survey, edit branches: List<Gallery>) {
+  @to_junction -= stride
+  if @to_junction <= 0
+      and walls.rock_at(survey, @tip) is some(rock)
+      and rock.salt >= walls.paying_salt {
+    @to_junction = junction_spacing
+    branches.extend(gallery.crossroads(@tip, rock))
+  }
+}
