@@ -17,6 +17,10 @@ const longest_frame = 0.5
 // The miners begin this many seconds early, so that there's something to see at once.
 const head_start = 58.0
 
+const invitation =
+  "Sweep the dark to find rose salt. Click or drag there, and the miners will come."
+
+var caption: Text = invitation
 var has_gpu: Bool? = none
 var figures: Figures? = none
 
@@ -52,6 +56,7 @@ task play {
     for stake in stage.take_stakes() { world.set_stake(stake) }
     world.run(seconds * controls.pace.speed)
     @figures = world.figures()
+    @caption = world.finding()?.caption() else invitation
 
     graphics.resize_to_display(canvas)
     stage.follow(world.spread, seconds * max(controls.pace.speed, 1.0))
@@ -73,9 +78,7 @@ view Page() {
     <header>
       <h1>"Halls in the Salt"</h1>
       <p class="bed">"Bed no. {controls.bed}"</p>
-      <p class="hint">
-        "Sweep the dark to find rose salt. Click or drag there, and the miners will come."
-      </p>
+      <p class="hint">{@caption}</p>
     </header>
     if @has_gpu == false { <p class="notice">"This page needs WebGPU."</p> }
     if @figures is some(figures) {

@@ -177,3 +177,31 @@ test "a tap starts a road, and a pinch doesn't" {
   wait(1s)
   expect figure(tab, 0) == faces + 1
 }
+
+test "pointing at a hall shows its roof's span and support, in the picture and in words" {
+  set_time_limit(3m)
+  tab = open_mine()
+  twin = work_and_pause(tab, 30s)
+  expect tab.has_text(css(".hint"), "Sweep the dark to find rose salt.")
+  at = patches(3, cell => twin.mine.survey.is_open(cell))[0]
+  bay = twin.mine.survey.roof.bays[places.cell_under(at)] else panic("that cell is open")
+  point_at(tab, at)
+  draw(tab)
+
+  support = places.center_of(bay.support)
+  meters = F64((at - support).length() * 2).to_fixed(1)
+  expect tab.is_visible("This roof is {meters} m from support. Its rock allows {bay.span * 2} m.")
+  expect is_blue(color_of(tab, support)) and is_blue(color_of(tab, at + vec2(F32(bay.span), 0)))
+}
+
+test "a gold ring spreads from a new pillar" {
+  set_time_limit(3m)
+  tab = open_mine()
+  young = work_and_pause(tab, 120s).refusals.filter(refusal => 0.3 < refusal.age < 0.8)
+  draw(tab)
+  expect not young.is_empty()
+  for refusal in young {
+    ring = List.filled_by(8, k => refusal.at + shading.direction(F32(k) * 0.785) * refusal.radius())
+    expect ring.map(at => color_of(tab, at)).count(color => color.g > color.b) >= 5
+  }
+}

@@ -1,7 +1,7 @@
 // The visitor's lantern, which tells the miners where to try. It tells them nothing about the rock.
 import shading { Vec2, smoothstep }
 
-const radius = 38
+const radius = 44
 
 pub data Lantern { at: Vec2 = Vec2.zero(), is_lit: Bool = false }
 

@@ -65,14 +65,22 @@ fn glimpse(at: Vec2, layer: F32, scene: Scene, geology: Geology) -> Rgb {
   light = scene.lantern.light(at)
   if light == 0 { return black }
   richness = geology.richness(at)
-  salt_color(at, layer, richness) * (light * light * (0.06 + richness * richness * 0.17))
+  tint = rgb(0.012, 0.016, 0.035)
+    .mix(rgb(0.1, 0.07, 0.19), smoothstep(0.1, 0.45, richness))
+    .mix(rgb(0.36, 0.035, 0.13), smoothstep(0.55, 0.9, richness))
+  tint * (light * light * (0.35 + bands(at, layer) * 1.2 + glitter(at, scene) * richness * 3))
+}
+
+// The salt was laid down a season at a time, in bands that are paler and darker.
+fn bands(at: Vec2, layer: F32) -> F32 {
+  noise(vec2(layer * 0.45, 3)) * 0.65 + noise(vec2(layer * 1.7, 9) + at * 0.12) * 0.35
 }
 
 fn salt_color(at: Vec2, layer: F32, richness: F32) -> Rgb {
-  bands = noise(vec2(layer * 0.45, 3)) * 0.65 + noise(vec2(layer * 1.7, 9) + at * 0.12) * 0.35
-  rose = rose_salt.mix(blush_salt, smoothstep(0.38, 0.95, bands))
+  paleness = bands(at, layer)
+  rose = rose_salt.mix(blush_salt, smoothstep(0.38, 0.95, paleness))
   salt = white_salt
     .mix(blush_salt, smoothstep(0.5, 0.72, richness))
     .mix(rose, smoothstep(0.66, 0.95, richness))
-  marl.mix(salt, smoothstep(0.05, 0.42, richness)) * (0.88 + bands * 0.24)
+  marl.mix(salt, smoothstep(0.05, 0.42, richness)) * (0.88 + paleness * 0.24)
 }

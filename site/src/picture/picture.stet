@@ -5,6 +5,7 @@ import shading { black }
 import ../places
 import ../world { World }
 import ./carts
+import ./gauges
 import ./halls
 import ./lamps
 import ./scene { Scene }
@@ -16,8 +17,10 @@ pub fn draw(canvas: HTMLCanvasElement, world: World, scene: Scene) {
   frame.render_to_screen(black, (edit pass) => {
     pass.camera = scene.camera
     pass.fill(pixel => halls.color_at(pixel.position_2d(), scene, textures, geology))
+    gauges.draw_refusals(edit pass, world.refusals, scene)
     carts.draw(edit pass, world.haulage.carts, places.center_of(world.mine.shaft), scene)
     stakes.draw(edit pass, world.crew.faces, scene)
     lamps.draw(edit pass, world.crew.faces, scene)
+    gauges.draw_finding(edit pass, world.finding(), scene)
   })
 }
