@@ -20,14 +20,14 @@ canvas { position: absolute; inset: 0; width: 100%; height: 100%; touch-action: 
 main > header {
   position: fixed;
   pointer-events: none;
-  top: 0;
-  left: 0;
-  padding: 1rem 5rem 3rem 1.5rem;
-  background: radial-gradient(farthest-side at 0 0, #120e1cee 60%, transparent);
-  text-shadow: 0 0 6px var(--night), 0 0 12px var(--night);
+  top: 0.7rem;
+  left: 0.8rem;
+  padding: 0.5rem 0.8rem 0.6rem;
+  border-radius: 6px;
+  background: #120e1cc8;
 }
 
-h1 { font: italic 400 1.9rem/1.2 var(--font-heading); }
+h1 { margin: 0; font: italic 400 1.9rem/1.2 var(--font-heading); }
 .bed, .ledger dt { color: var(--dim); font-size: 0.7rem; letter-spacing: 0.08em; text-transform: uppercase; }
 main > header p { margin: 0.2rem 0 0; }
 .hint { max-width: 18rem; }
@@ -48,6 +48,22 @@ main > footer {
 .ledger dd { margin: 0; font-size: 1.1rem; font-variant-numeric: tabular-nums; }
 .rose { color: var(--rose); }
 .amber { color: var(--amber); }
+
+.legend {
+  position: absolute;
+  left: 0.8rem;
+  bottom: 0.7rem;
+  margin: 0;
+  padding: 0.4rem 0.7rem;
+  border-radius: 6px;
+  background: #120e1cb0;
+  font-size: 0.78rem;
+  list-style: none;
+  pointer-events: none;
+}
+
+.legend li { margin: 0; }
+.legend span { display: inline-block; width: 0.65em; height: 0.65em; margin-right: 0.6em; border-radius: 50%; }
 
 .controls { display: flex; flex-wrap: wrap; gap: 0.5rem; pointer-events: auto; }
 

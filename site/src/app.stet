@@ -5,8 +5,9 @@ import graphics
 import shading { Camera2d, vec2 }
 import ./page/controls { Controls }
 import ./page/ledger { Ledger }
+import ./page/legend { Legend }
 import ./page/stage { Stage }
-import ./picture/picture
+import ./picture/picture { Fade }
 import ./picture/scene { Scene }
 import ./places
 import ./world { Figures, World }
@@ -41,7 +42,7 @@ task play {
   run while stage.canvas is some(canvas)
   restart on controls.bed
 
-  var world = World(u32(controls.bed))
+  var world = World(u32(controls.bed)), fade = Fade {}, time = 0.0
   world.run(head_start)
   stage.reset()
   var last_frame = await Window.next_frame()
@@ -49,32 +50,35 @@ task play {
     now = await Window.next_frame()
     seconds = min((now - last_frame) / 1000.0, longest_frame)
     last_frame = now
+    time += seconds
 
     // The world keeps nothing on the GPU, so it can simply wait for a lost one to come back.
     if @has_gpu != true { continue }
-    world.lantern = stage.held_lantern()
-    for stake in stage.take_stakes() { world.set_stake(stake) }
-    world.run(seconds * controls.pace.speed)
-    @figures = world.figures()
-    @caption = world.finding()?.caption() else invitation
-
-    graphics.resize_to_display(canvas)
+    work(edit world, seconds)
     stage.follow(world.spread, seconds * max(controls.pace.speed, 1.0))
-    camera = stage.sight.camera()
-    pixel = camera.size.y / F32(canvas.height)
-    picture.draw(canvas, world, Scene {
-      camera,
-      pixel,
-      time: F32(now / 1000.0),
-      seconds: F32(seconds),
-      lantern: world.lantern,
-    })
+    fade.move_toward(controls.look, F32(seconds))
+    graphics.resize_to_display(canvas)
+    picture.draw(canvas, world, scene_on(canvas, time, seconds), fade)
   }
+}
+
+fn work(edit world: World, seconds: F64) {
+  world.lantern = stage.held_lantern()
+  for stake in stage.take_stakes() { world.set_stake(stake) }
+  world.run(seconds * controls.pace.speed)
+  @figures = world.figures()
+  @caption = world.finding()?.caption() else invitation
+}
+
+fn scene_on(canvas: HTMLCanvasElement, time: F64, seconds: F64) -> Scene {
+  camera = stage.sight.camera()
+  pixel = camera.size.y / F32(canvas.height)
+  Scene { camera, pixel, time: F32(time), seconds: F32(seconds), lantern: stage.held_lantern() }
 }
 
 view Page() {
   <main class="dark" on.keydown={stage.press_key(event)}>
-    <Stage/>
+    <Stage><Legend look={controls.look}/></Stage>
     <header>
       <h1>"Halls in the Salt"</h1>
       <p class="bed">"Bed no. {controls.bed}"</p>

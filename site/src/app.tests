@@ -2,6 +2,7 @@ import shading { vec2 }
 import test_tabs { css, open_tab, wait }
 import ./places
 import ./rules/grid
+import ./rules/survey { Survey }
 import ./visiting {
   color_of, draw, figure, is_amber, is_blue, is_dark, is_rose, is_white, open_first_screen,
   open_mine, patches, point_at, work_and_pause,
@@ -204,4 +205,31 @@ test "a gold ring spreads from a new pillar" {
     ring = List.filled_by(8, k => refusal.at + shading.direction(F32(k) * 0.785) * refusal.radius())
     expect ring.map(at => color_of(tab, at)).count(color => color.g > color.b) >= 5
   }
+}
+
+test "the roof's look shows strain, and the plan is white on rose" {
+  set_time_limit(3m)
+  tab = open_mine()
+  survey = work_and_pause(tab, 90s).mine.survey
+  expect tab.texts(css(".legend li"))
+    == ["Rich salt", "Lean salt", "Barren marl", "Required pillar", "Working face"]
+
+  tab.click("Roof")
+  draw(tab)
+  expect tab.is_visible("At its limit")
+  strained = patches(1, cell => strain_of(survey, cell) > 0.7)
+  easy = patches(1, cell => 0 < strain_of(survey, cell) < 0.45)
+  expect strained.count(at => color_of(tab, at).r > 220) >= 5
+  expect easy.map(at => color_of(tab, at)).count(color => color.r < 110 < color.b) >= 5
+
+  tab.click("Plan")
+  draw(tab)
+  expect tab.is_visible("Left standing")
+  expect strained.count(at => is_white(color_of(tab, at))) >= 5
+  for at in [vec2(120, 150), vec2(370, 100)] { expect is_rose(color_of(tab, at)) }
+}
+
+fn strain_of(survey: Survey, cell: grid.Cell) -> F64 {
+  bay = survey.roof.bays[cell] else return 0
+  F64(grid.distance_squared(cell, bay.support)).sqrt() / F64(bay.span)
 }

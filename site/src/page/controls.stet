@@ -1,6 +1,7 @@
 // What the visitor has chosen, and the buttons that choose it.
 import icons { Icon }
 import url
+import ../picture/picture { Look }
 
 pub table Pace | label: Str | speed: F64 {
   paused       | "Pause"    | 0.0
@@ -15,6 +16,7 @@ pub type BedNumber = Int where 1 <= it <= bed_count
 
 pub var bed: BedNumber = bed_in(Window.address()) else (Random.below(bed_count) + 1)
 pub var pace = Pace.steady
+pub var look = Look.halls
 
 fn bed_in(address: Str) -> BedNumber? {
   query = try url.parse(address)?.query
@@ -28,6 +30,11 @@ pub fn open_next_bed() {
 
 pub view Controls() {
   <div class="controls">
+    <div class="segmented" role="group" aria-label="Look">
+      for choice in Look.all {
+        <button aria-pressed={@look == choice} on.click={@look = choice}>{choice.label}</button>
+      }
+    </div>
     <div class="segmented" role="group" aria-label="Pace">
       for choice in Pace.all {
         <button aria-pressed={@pace == choice} on.click={@pace = choice}>{choice.label}</button>

@@ -79,7 +79,7 @@ fn set_stake(at: Vec2) {
   @last_stake = at
 }
 
-pub view Stage() {
+pub view Stage(children: view()) {
   <div class="stage">
     <canvas
       role="img"
@@ -93,6 +93,7 @@ pub view Stage() {
       on.pointercancel={@pointers.cancel(event)}
       on.wheel.prevent={@sight.move(gestures.wheel(event, always_zooms: true))}
     ></canvas>
+    children()
     <buttons.Buttons
       can_zoom_in={@sight.zoom.scale < closest}
       can_zoom_out={@sight.zoom.scale > 1}

@@ -1,5 +1,5 @@
 // What every shader is told about the frame that it's drawing.
-import shading { Camera2d, Vec2, saturate, smoothstep }
+import shading { Camera2d, Vec2, modulo, saturate, smoothstep }
 import ../miners/lantern { Lantern }
 
 // `pixel` is the width of one of the screen's pixels, in cells. `seconds` have passed since the
@@ -13,6 +13,12 @@ pub fn Scene.line(self, distance: F32, pixels: F32) -> F32 {
 
 // How much of a pixel a shape covers, if the pixel is `distance` cells outside its edge.
 pub fn Scene.inside(self, distance: F32) -> F32 { smoothstep(0.7, -0.7, distance / @pixel) }
+
+// The surveyor's grid has a line every hundred meters.
+pub fn Scene.survey_grid(self, at: Vec2) -> F32 {
+  apart = at.map(cells => modulo(cells - 15, 50) - 25).abs()
+  @line(min(apart.x, apart.y), 1)
+}
 
 pub fn distance_to_segment(at: Vec2, from: Vec2, to: Vec2) -> F32 {
   share = saturate((at - from).dot(to - from) / max((to - from).length_squared(), 0.0001))
