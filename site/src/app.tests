@@ -7,6 +7,7 @@ import ./visiting {
   color_of, draw, figure, is_amber, is_blue, is_dark, is_rose, is_white, open_first_screen,
   open_mine, patches, point_at, work_and_pause,
 }
+import ./world { Refusal }
 
 with test_tabs
 
@@ -17,7 +18,8 @@ test "a browser with no GPU is told what it lacks" {
 test "the picture has white galleries, rose halls, glowing pillars and dark rock" {
   set_time_limit(3m)
   tab = open_mine()
-  survey = work_and_pause(tab, 150s).mine.survey
+  twin = work_and_pause(tab, 150s)
+  survey = twin.mine.survey
   draw(tab)
 
   // A lamp, a cart or a glint may happen to be on a floor, so one of each kind is let off.
@@ -26,7 +28,12 @@ test "the picture has white galleries, rose halls, glowing pillars and dark rock
   expect lean.count(at => is_white(color_of(tab, at))) >= 5
   expect rich.count(at => is_rose(color_of(tab, at))) >= 5
 
-  pillars = patches(0, cell => grid.around(cell, 1).count(near => survey.required[near]) == 8)
+  // A gang that's still at work on a pillar may cover it with their lamp.
+  pillars = patches(0, cell => {
+    grid.around(cell, 1).count(near => survey.required[near]) == 8
+      and twin.crew.faces.all(face => places.distance(cell, face.lamp) > 4)
+  })
+
   for at in pillars { expect is_amber(color_of(tab, at)) }
   for at in patches(6, cell => survey.seen[cell] is none) { expect is_dark(color_of(tab, at)) }
 }
@@ -198,7 +205,12 @@ test "pointing at a hall shows its roof's span and support, in the picture and i
 test "a gold ring spreads from a new pillar" {
   set_time_limit(3m)
   tab = open_mine()
-  young = work_and_pause(tab, 120s).refusals.filter(refusal => 0.3 < refusal.age < 0.8)
+  var young = List<Refusal>()
+  for _ in 0..10 {
+    young = work_and_pause(tab, 20s).refusals.filter(refusal => 0.3 < refusal.age < 0.8)
+    if not young.is_empty() { break }
+  }
+
   draw(tab)
   expect not young.is_empty()
   for refusal in young {

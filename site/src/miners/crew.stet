@@ -58,7 +58,7 @@ pub fn Crew.choose_cuts(edit self, survey: Survey, lantern: Lantern, seconds: F3
   var cuts = List<Cell>(), branches = List<Gallery>()
 
   // While there are few faces, the miners who are left over help in the halls.
-  spare_hands = (170 / F32(@faces.size + 1)).clamp(1, 3)
+  spare_hands = (200 / F32(@faces.size + 1)).clamp(1, 4)
   for edit face in @faces {
     face.lamp = face.lamp.mix(face.at, min(seconds * 3, 1))
     face.effort += face.cuts_a_second(survey, spare_hands) * (1 + lantern.light(face.at) * 3)
@@ -106,7 +106,7 @@ fn Face.cuts_a_second(self, survey: Survey, spare_hands: F32) -> F32 {
   richness = F32(walls.rock_at(survey, @at)?.salt else 0) / F32(pure_salt)
   match @work {
     :gallery(_) => @vigor * (0.95 + richness * richness * 1.4)
-    :hall(room) => @vigor * spare_hands * max(0.75, F32(room.block.size) / 75)
+    :hall(room) => @vigor * spare_hands * max(0.6, F32(room.block.size) / 90)
     :road(_) => 31
   }
 }

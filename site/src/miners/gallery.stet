@@ -44,9 +44,16 @@ pub fn crossroads(at: Vec2, rock: Rock) -> [Gallery; 4] {
 // Takes a lane for a gallery that was only proposed. Returns false if there's no room for it.
 pub fn Gallery.begin(edit self, survey: Survey, edit lanes: Lanes, edit rng: Rng) -> Bool {
   spacing = walls.spacing_under(walls.rock_at(survey, @tip) else return false)
-  ahead = @tip + @forward * lane_gap
-  if lanes.is_crowded(@course, ahead, @forward, spacing * 0.8) { return false }
-  lanes.mark(@course, ahead)
+
+  // A neighbor that has only just begun may be a little ahead or behind, where the tunnel slants,
+  // or may be coming the other way from across the block.
+  for ahead in 1..(spacing - 1).to_int_clamped(0, 20) {
+    if lanes.is_crowded(@course, @tip + @forward * (F32(ahead) + 0.5), @forward, spacing * 0.8) {
+      return false
+    }
+  }
+
+  for ahead in [lane_gap, lane_gap + 1] { lanes.mark(@course, @tip + @forward * ahead) }
   @to_junction = spacing
 
   // Now and then a gang drives a trial heading, in case there's more salt beyond the marl.
@@ -76,9 +83,13 @@ pub fn Gallery.next_cut(
 }
 
 fn Gallery.has_ended(self, survey: Survey) -> Bool {
-  is_blocked = not survey.is_open(places.cell_under(@tip))
-  has_joined = @is_joining and survey.is_open(places.cell_under(@tip + @forward * 2))
+  is_blocked = not @is_open_ahead(survey, 0)
+  has_joined = @is_joining and [2, 3, 4].all(strides => @is_open_ahead(survey, strides))
   is_blocked or has_joined or @hope <= 0 or @length > longest or places.margin(@tip) < 3
+}
+
+fn Gallery.is_open_ahead(self, survey: Survey, strides: Int) -> Bool {
+  survey.is_open(places.cell_under(@tip + @forward * (stride * F32(strides))))
 }
 
 fn Gallery.steer(edit self, survey: Survey, rock: Rock, lantern: Lantern) {

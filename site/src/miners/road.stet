@@ -11,7 +11,6 @@ pub const stake_spacing: F32 = 3
 
 const half_width: F32 = 1.7
 const stride: F32 = 0.5
-const junction_spacing: F32 = 4
 
 // A stake may be out of reach, as one in the heart of a pillar is.
 const most_detours = 8
@@ -68,7 +67,7 @@ fn Road.propose_branches(edit self, survey: Survey, edit branches: List<Gallery>
   if @to_junction <= 0
       and walls.rock_at(survey, @tip) is some(rock)
       and rock.salt >= walls.paying_salt {
-    @to_junction = junction_spacing
+    @to_junction = walls.spacing_under(rock)
     branches.extend(gallery.crossroads(@tip, rock))
   }
 }
