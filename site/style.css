@@ -14,7 +14,7 @@
 html, body { height: 100%; overflow: hidden; background: var(--night); }
 main { display: grid; grid-template: 1fr auto / 100%; height: 100dvh; color: var(--salt); user-select: none; }
 .stage { position: relative; }
-canvas { position: absolute; inset: 0; width: 100%; height: 100%; touch-action: none; }
+canvas { position: absolute; inset: 0; width: 100%; height: 100%; touch-action: none; cursor: crosshair; }
 
 /* The title lies over the picture, and lets the pointer through to it. */
 main > header {
@@ -24,7 +24,7 @@ main > header {
   left: 0.8rem;
   padding: 0.5rem 0.8rem 0.6rem;
   border-radius: 6px;
-  background: #120e1cc8;
+  background: #120e1cdd;
 }
 
 h1 { margin: 0; font: italic 400 1.9rem/1.2 var(--font-heading); }
@@ -46,6 +46,7 @@ main > footer {
 
 .ledger { display: flex; flex-wrap: wrap; gap: 0.3rem 1.4rem; }
 .ledger dd { margin: 0; font-size: 1.1rem; font-variant-numeric: tabular-nums; }
+.ledger .rose { min-width: 10ch; }
 .rose { color: var(--rose); }
 .amber { color: var(--amber); }
 
@@ -56,7 +57,7 @@ main > footer {
   margin: 0;
   padding: 0.4rem 0.7rem;
   border-radius: 6px;
-  background: #120e1cb0;
+  background: #120e1cdd;
   font-size: 0.78rem;
   list-style: none;
   pointer-events: none;
@@ -65,7 +66,12 @@ main > footer {
 .legend li { margin: 0; }
 .legend span { display: inline-block; width: 0.65em; height: 0.65em; margin-right: 0.6em; border-radius: 50%; }
 
-.controls { display: flex; flex-wrap: wrap; gap: 0.5rem; pointer-events: auto; }
+.controls { display: flex; flex-wrap: wrap; gap: 0.5rem; }
+
+.about { width: 36rem; background: #1c1528; user-select: text; }
+.about h2 { font: italic 400 1.6rem/1.2 var(--font-heading); }
+.about p { color: var(--salt); }
+.about > button { margin-top: 1rem; }
 
 @media (max-width: 600px) {
   h1 { font-size: 1.4rem; }

@@ -77,7 +77,13 @@ fn scene_on(canvas: HTMLCanvasElement, time: F64, seconds: F64) -> Scene {
 }
 
 view Page() {
-  <main class="dark" on.keydown={stage.press_key(event)}>
+  <main
+    class="dark"
+    on.keydown={
+      stage.press_key(event)
+      controls.press_key(event)
+    }
+  >
     <Stage><Legend look={controls.look}/></Stage>
     <header>
       <h1>"Halls in the Salt"</h1>

@@ -245,3 +245,17 @@ fn strain_of(survey: Survey, cell: grid.Cell) -> F64 {
   bay = survey.roof.bays[cell] else return 0
   F64(grid.distance_squared(cell, bay.support)).sqrt() / F64(bay.span)
 }
+
+test "the exhibit explains itself, and its keys work" {
+  set_time_limit(3m)
+  tab = open_mine()
+  tab.click("Why lace?")
+  expect tab.has_text(css("dialog"), "But a roof can only span so far.")
+  tab.click("Back to the mine")
+  expect tab.count(css("dialog")) == 0
+
+  for key in ["n", "p", "2"] { tab.press(key) }
+  expect tab.texts(css("[aria-pressed=true]")) == ["Roof", "Pause"] and tab.is_visible("Bed no. 2")
+  for key in ["p", "3"] { tab.press(key) }
+  expect tab.texts(css("[aria-pressed=true]")) == ["Plan", "Work"]
+}

@@ -1,7 +1,9 @@
 // What the visitor has chosen, and the buttons that choose it.
 import icons { Icon }
 import url
+import widgets/shortcuts { Command, Listener }
 import ../picture/picture { Look }
+import ./about { About }
 
 pub table Pace | label: Str | speed: F64 {
   paused       | "Pause"    | 0.0
@@ -17,6 +19,30 @@ pub type BedNumber = Int where 1 <= it <= bed_count
 pub var bed: BedNumber = bed_in(Window.address()) else (Random.below(bed_count) + 1)
 pub var pace = Pace.steady
 pub var look = Look.halls
+
+var shows_about = false
+var listener = Listener()
+
+type Action = toggle(Pace) | show(Look) | next_bed | explain
+
+const commands = [
+  Command { id: Action.toggle(:paused), label: "Pause, or go on", keys: "p" },
+  Command { id: Action.toggle(:hurried), label: "Hurry, or slow down", keys: "h" },
+  Command { id: Action.show(:halls), label: "Show the halls", keys: "1" },
+  Command { id: Action.show(:roof), label: "Show the roof", keys: "2" },
+  Command { id: Action.show(:plan), label: "Show the plan", keys: "3" },
+  Command { id: Action.next_bed, label: "Open a new bed", keys: "n" },
+  Command { id: Action.explain, label: "Explain", keys: "?" },
+]
+
+pub fn press_key(event: KeyEvent) {
+  match @listener.press(event, commands) else return {
+    :toggle(choice) => @pace = if @pace == choice { :steady } else { choice }
+    :show(choice) => @look = choice
+    :next_bed => open_next_bed()
+    :explain => @shows_about = true
+  }
+}
 
 fn bed_in(address: Str) -> BedNumber? {
   query = try url.parse(address)?.query
@@ -41,7 +67,11 @@ pub view Controls() {
       }
     </div>
     <button on.click={open_next_bed()}><Icon name={icons.pickaxe}/>"New bed"</button>
+    <button class="primary" on.click={@shows_about = true}>"Why lace?"</button>
   </div>
+  if @shows_about {
+    <About on.close={@shows_about = false}><shortcuts.Sheet commands={commands}/></About>
+  }
 }
 
 expect bed_in("/?bed=7") == 7

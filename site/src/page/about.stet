@@ -1,0 +1,30 @@
+// The museum's label for the exhibit.
+import widgets/dialog
+
+pub view About(children: view(), on.close) {
+  <dialog.Dialog class="about" aria-label="Why old mine plans look like lace" on.close={on.close()}>
+    <h2>"Why old mine plans look like lace"</h2>
+    <p>
+      "Miners can't see into rock. So they drive narrow galleries along the folds and across them, "
+      "and learn from the walls where the salt is good. That makes the " <b>"net"</b> "."
+    </p>
+    <p>
+      "Where the walls are rich, they carve away the blocks between the galleries. That makes the "
+      <b class="rose">"ribbons"</b> ", which follow the folded seams."
+    </p>
+    <p>
+      "But a roof can only span so far. A cut is refused if it would leave any roof too far from the "
+      "middle of a solid block, 6 m square. The pillars that stay are the "
+      <b class="amber">"eyelets"</b>
+      ", close together under weak rock and far apart under strong."
+    </p>
+    <h3>"Your part"</h3>
+    <p>
+      "Your pointer is a lantern. It shows you the hidden bed, and the miners near it hurry toward it. "
+      "Click or drag to stake out a road. Scroll or pinch to look closer, and move about with two "
+      "fingers or the right button."
+    </p>
+    <details><summary>"Keys"</summary>children()</details>
+    <button class="primary" on.click={on.close()}>"Back to the mine"</button>
+  </dialog.Dialog>
+}
