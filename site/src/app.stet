@@ -4,6 +4,7 @@ import gpu
 import graphics
 import shading { Camera2d, vec2 }
 import ./page/controls { Controls }
+import ./page/ending { Ending }
 import ./page/ledger { Ledger }
 import ./page/legend { Legend }
 import ./page/stage { Stage }
@@ -21,6 +22,9 @@ const head_start = 58.0
 const invitation =
   "Sweep the dark to find rose salt. Click or drag there, and the miners will come."
 
+const farewell = "The mine is worked out, as far as the miners know. Can your lantern find a pocket that they missed?"
+
+var was_touched = false
 var caption: Text = invitation
 var has_gpu: Bool? = none
 var figures: Figures? = none
@@ -42,7 +46,7 @@ task play {
   run while stage.canvas is some(canvas)
   restart on controls.bed
 
-  var world = World(u32(controls.bed)), fade = Fade {}, time = 0.0
+  var world = World(u32(controls.bed)), ending = Ending(), fade = Fade {}, time = 0.0
   world.run(head_start)
   stage.reset()
   var last_frame = await Window.next_frame()
@@ -55,6 +59,7 @@ task play {
     // The world keeps nothing on the GPU, so it can simply wait for a lost one to come back.
     if @has_gpu != true { continue }
     work(edit world, seconds)
+    wind_down(edit ending, world, seconds)
     stage.follow(world.spread, seconds * max(controls.pace.speed, 1.0))
     fade.move_toward(controls.look, F32(seconds))
     graphics.resize_to_display(canvas)
@@ -67,7 +72,16 @@ fn work(edit world: World, seconds: F64) {
   for stake in stage.take_stakes() { world.set_stake(stake) }
   world.run(seconds * controls.pace.speed)
   @figures = world.figures()
-  @caption = world.finding()?.caption() else invitation
+  @caption =
+    world.finding()?.caption() else (if world.is_worked_out() { farewell } else { invitation })
+}
+
+fn wind_down(edit ending: Ending, world: World, seconds: F64) {
+  is_attended = replace(edit @was_touched, false) or controls.pace == :paused
+  match ending.step(seconds, world.is_worked_out(), is_attended) else return {
+    :show_plan => controls.show(:plan)
+    :next_bed => controls.open_next_bed()
+  }
 }
 
 fn scene_on(canvas: HTMLCanvasElement, time: F64, seconds: F64) -> Scene {
@@ -79,7 +93,10 @@ fn scene_on(canvas: HTMLCanvasElement, time: F64, seconds: F64) -> Scene {
 view Page() {
   <main
     class="dark"
+    on.pointermove={@was_touched = true}
+    on.pointerup={@was_touched = true}
     on.keydown={
+      @was_touched = true
       stage.press_key(event)
       controls.press_key(event)
     }

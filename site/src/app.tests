@@ -1,5 +1,5 @@
 import shading { vec2 }
-import test_tabs { css, open_tab, wait }
+import test_tabs { becomes_true, css, open_tab, wait }
 import ./places
 import ./rules/grid
 import ./rules/survey { Survey }
@@ -258,4 +258,16 @@ test "the exhibit explains itself, and its keys work" {
   expect tab.texts(css("[aria-pressed=true]")) == ["Roof", "Pause"] and tab.is_visible("Bed no. 2")
   for key in ["p", "3"] { tab.press(key) }
   expect tab.texts(css("[aria-pressed=true]")) == ["Plan", "Work"]
+}
+
+test "a worked-out mine shows its plan, and then gives way to the next bed" {
+  set_time_limit(5m)
+  tab = open_mine()
+  tab.click("Hurry")
+  expect becomes_true(3m, () => tab.has_text(css(".hint"), "The mine is worked out"))
+  expect figure(tab, 0) == 0 and tab.is_visible("Left standing")
+  wait(40s)
+  expect tab.is_visible("Bed no. 1")
+  wait(8s)
+  expect tab.is_visible("Bed no. 2") and tab.is_visible("Rich salt")
 }

@@ -46,8 +46,9 @@ pub fn Geology.layer(self, at: Vec2) -> F32 {
 // How much of the rock is salt, from 0 to 1. The shaft was sunk in good ground.
 pub fn Geology.richness(self, at: Vec2) -> F32 {
   near_shaft = smoothstep(42, 8, (at - places.middle).length())
+  promise = near_shaft * 0.45 + max(@pocket(at), 0)
   seam = sin(@layer(at) / 10.5 + @offset.y) * 0.5 + 0.5
-  grade = smoothstep(0.25, 0.72, seam * 0.6 + noise(at / 55 + @offset) * 0.4 + near_shaft * 0.45)
+  grade = smoothstep(0.25, 0.72, seam * 0.6 + noise(at / 55 + @offset) * 0.4 + promise)
   mix(0.04, mix(0.48, 1, grade), smoothstep(0, 0.16, @body(at) + near_shaft))
 }
 
@@ -56,7 +57,14 @@ fn Geology.body(self, at: Vec2) -> F32 {
   outward = (at - places.middle) / places.middle
   inside = 0.8 - (outward * outward).length() + (noise(at / 42 - @offset) - 0.5) * 0.42
   clear_of_marl = 0.86 - noise(at.rotate(vec2(0.8, 0.6)) / 48 + @offset * 2)
-  min(inside, clear_of_marl)
+  max(min(inside, clear_of_marl), @pocket(at))
+}
+
+// The two eastern corners each have a small pocket, which the miners seldom find without help.
+fn Geology.pocket(self, at: Vec2) -> F32 {
+  from_pocket = vec2(places.size.x - at.x - 30, min(at.y, places.size.y - at.y) - 24)
+  radius = 12 + noise(at / 23 + @offset) * 14
+  (radius - (from_pocket * vec2(0.8, 1)).length()) / 30
 }
 
 // How strong the roof is, from 0 to 1.

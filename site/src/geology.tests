@@ -15,3 +15,7 @@ test "the grain runs along the layers" (seed: u32, cell: grid.Cell) {
   along = direction(F32(geology.rock(at).grain) / 256 * tau)
   expect (geology.layer(at + along) - geology.layer(at)).abs() < 0.15
 }
+
+test "every bed has a pocket of salt near each eastern corner" (seed: u32) {
+  expect Geology(seed).rock(vec2(450, each(24, 276))).salt >= 12
+}

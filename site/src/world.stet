@@ -86,6 +86,8 @@ fn World.record_refusal(edit self, cell: Cell) {
   }
 }
 
+pub fn World.is_worked_out(self) -> Bool { @crew.faces.is_empty() }
+
 // What's under the lantern, if it's lit.
 pub fn World.finding(self) -> Finding? {
   if @lantern.is_lit { inspect(@mine.survey, places.cell_under(@lantern.at)) } else { none }

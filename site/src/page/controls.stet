@@ -38,7 +38,7 @@ const commands = [
 pub fn press_key(event: KeyEvent) {
   match @listener.press(event, commands) else return {
     :toggle(choice) => @pace = if @pace == choice { :steady } else { choice }
-    :show(choice) => @look = choice
+    :show(choice) => show(choice)
     :next_bed => open_next_bed()
     :explain => @shows_about = true
   }
@@ -51,14 +51,16 @@ fn bed_in(address: Str) -> BedNumber? {
 
 pub fn open_next_bed() {
   @bed = @bed % bed_count + 1
-  if @pace == :paused { @pace = :steady }
+  (@pace, @look) = (:steady, :halls)
 }
+
+pub fn show(choice: Look) { @look = choice }
 
 pub view Controls() {
   <div class="controls">
     <div class="segmented" role="group" aria-label="Look">
       for choice in Look.all {
-        <button aria-pressed={@look == choice} on.click={@look = choice}>{choice.label}</button>
+        <button aria-pressed={@look == choice} on.click={show(choice)}>{choice.label}</button>
       }
     </div>
     <div class="segmented" role="group" aria-label="Pace">

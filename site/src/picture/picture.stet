@@ -60,7 +60,7 @@ fn Ground.draw(self, edit pass: RenderPass, look: Look, alpha: F32) {
       strain.color_at(pixel.position_2d(), @scene, @textures).with_alpha(alpha)
     })
     :plan => pass.fill_with_alpha(:alpha, pixel => {
-      plan.color_at(pixel.position_2d(), @scene, @textures).with_alpha(alpha)
+      plan.color_at(pixel.position_2d(), @scene, @textures, @geology).with_alpha(alpha)
     })
   }
 }

@@ -1,5 +1,6 @@
 // The mine as a plan, in white on rose paper, which is where it looks most like lace.
 import shading { Rgb, Vec2, mix, noise, rgb, sin, smoothstep, vec2 }
+import ../geology { Geology }
 import ../places
 import ./chart { Textures }
 import ./scene { Scene }
@@ -9,7 +10,7 @@ const ink = rgb(0.98, 0.93, 0.9)
 const wash = rgb(0.86, 0.5, 0.56)
 const gilt = rgb(1, 0.62, 0.16)
 
-pub fn color_at(at: Vec2, scene: Scene, textures: Textures) -> Rgb {
+pub fn color_at(at: Vec2, scene: Scene, textures: Textures, geology: Geology) -> Rgb {
   (near, wide) = (chart.read(textures.near, at), chart.read(textures.wide, at))
 
   // Walls are drawn in solid white, and the halls between them are washed and cross-hatched.
@@ -20,9 +21,17 @@ pub fn color_at(at: Vec2, scene: Scene, textures: Textures) -> Rgb {
 
   // Each required pillar has a dot of gold.
   shadow = 1 - chart.read(textures.near, at - 0.6).open * 0.35 - wide.open * 0.3
-  standing =
-    (paper_color(at, scene) * shadow).mix(gilt, near.pillar() * smoothstep(0.27, 0.17, near.open))
+  standing = (paper_color(at, scene).mix(wash, watermark(at, scene, geology)) * shadow).mix(
+    gilt,
+    near.pillar() * smoothstep(0.27, 0.17, near.open),
+  )
   standing.mix(workings, scene.inside(near.depth_in_rock() + 0.2))
+}
+
+// Held up to the lantern, the paper shows where there's still salt.
+fn watermark(at: Vec2, scene: Scene, geology: Geology) -> F32 {
+  light = scene.lantern.light(at)
+  if light == 0 { 0 } else { (light * geology.richness(at)).powi(2) * 0.45 }
 }
 
 fn paper_color(at: Vec2, scene: Scene) -> Rgb {
