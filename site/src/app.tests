@@ -1,5 +1,6 @@
 import shading { vec2 }
 import test_tabs { becomes_true, css, open_tab, wait }
+import ./picture/crystals
 import ./places
 import ./rules/grid
 import ./rules/survey { Survey }
@@ -270,4 +271,19 @@ test "a worked-out mine shows its plan, and then gives way to the next bed" {
   expect tab.is_visible("Bed no. 1")
   wait(8s)
   expect tab.is_visible("Bed no. 2") and tab.is_visible("Rich salt")
+}
+
+test "the halls glitter, in different places from moment to moment" {
+  set_time_limit(3m)
+  tab = open_mine()
+  survey = work_and_pause(tab, 60s).mine.survey
+  for _ in 0..2 { tab.click("Zoom in") }
+  floor = places.cells_within(30, places.middle)
+    .filter(cell => survey.is_open(cell) and survey.seen[cell]?.salt == 25)
+  stars =
+    List.filled_by(60, k => crystals.glint_near(places.center_of(floor[k * floor.size / 60])).0)
+  draw(tab)
+  shining = stars.filter(at => is_white(color_of(tab, at, zoom: 4)))
+  wait(1s)
+  expect shining.count(at => is_rose(color_of(tab, at, zoom: 4))) >= 3
 }

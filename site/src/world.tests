@@ -1,3 +1,6 @@
+import random
+import ./rules/roof_check { is_held }
+
 test "a mine left to itself has hundreds of faces, and is worked out in the end" {
   set_time_limit(2m)
   var world = World(each(1, 2, 3)), most_faces = 0
@@ -17,4 +20,26 @@ test "the frame rate makes no difference to what's dug" {
   for _ in 0..2001 { smooth.run(0.01) }
   jerky.run(20.01)
   expect smooth.figures() == jerky.figures()
+}
+
+test "however a visitor scribbles, the roof is held, the salt adds up and every cart gets home" {
+  set_time_limit(3m)
+  var world = World(each(4, 5)), rng = random.new(1), pen = places.middle
+  for stroke in 0..400 {
+    pen += shading.direction(F32(rng.float() * 6.3)) * (if stroke % 20 == 0 { 60 } else { 3 })
+    world.lantern = Lantern { at: pen, is_lit: true }
+    world.set_stake(pen)
+    world.run(0.2)
+  }
+
+  world.run(600)
+  bed = world.geology.bed()
+  var dug = 0
+  for cell in 0..grid.cell_count {
+    if not world.mine.survey.is_open(cell) { continue }
+    expect is_held(world.mine.survey, cell, bed[cell].span)
+    dug += bed[cell].salt
+  }
+
+  expect world.mine.hauled == dug and world.is_worked_out() and world.haulage.carts.is_empty()
 }

@@ -28,12 +28,17 @@ pub fn facet(at: Vec2, scene: Scene) -> F32 {
 
 // The light of the four-pointed stars that flash here and there.
 pub fn glint(at: Vec2, scene: Scene) -> F32 {
-  square = (at / glint_spacing).map(floor)
-  seed = seed_of(square)
-  center = (square + vec2(random(seed), random(seed + 1)) * 0.4 + 0.3) * glint_spacing
+  (center, seed) = glint_near(at)
   flash = saturate(sin(scene.time * (0.4 + random(seed + 2)) + random(seed + 3) * 90)).powi(24)
   apart = (at - center).abs() / (0.07 + scene.pixel * 0.6)
   rays =
     exp(-min(apart.x, apart.y).powi(2) * 4) * saturate(1 - (at - center).length() / 1.15).powi(2)
   (exp(-apart.length_squared()) + rays) * flash * 1.8
+}
+
+// The place and the seed of the one star that can shine on a point.
+pub fn glint_near(at: Vec2) -> (Vec2, Int) {
+  square = (at / glint_spacing).map(floor)
+  seed = seed_of(square)
+  ((square + vec2(random(seed), random(seed + 1)) * 0.4 + 0.3) * glint_spacing, seed)
 }

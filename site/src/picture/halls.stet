@@ -12,6 +12,7 @@ const marl = rgb(0.2, 0.21, 0.3)
 const white_salt = rgb(0.95, 0.83, 0.9)
 const blush_salt = rgb(0.85, 0.34, 0.52)
 const rose_salt = rgb(0.4, 0.04, 0.15)
+const dusk = rgb(0.62, 0.45, 0.62)
 const ember = rgb(0.2, 0.016, 0.01)
 const amber = rgb(1.3, 0.5, 0.07)
 const pale_amber = rgb(1.9, 1.1, 0.4)
@@ -67,7 +68,7 @@ fn Spot.pillar_color(self, time: F32) -> Rgb {
 // A hall dims toward the middle of each vault, which leaves every pillar in a pool of light.
 fn Spot.floor_color(self) -> Rgb {
   is_hall = smoothstep(0.45, 0.9, @wide.open)
-  vault = 1 - is_hall * smoothstep(0.3, 0.9, @near.strain) * 0.42
+  vault = white.mix(dusk, is_hall * smoothstep(0.3, 0.9, @near.strain))
   pillar_light = amber * (min(@wide.required, 0.085) * 2.6)
   @salt_color() * (pillar_light + vault * (0.93 + @facet * (0.04 + is_hall * 0.13)))
     + pillar_light * (smoothstep(0.62, 0.15, @near.strain) * 0.9)

@@ -29,6 +29,16 @@ pub fn are_near(a: Cell, b: Cell, reach: Int) -> Bool {
 // A cell touches itself and its eight neighbors.
 pub fn touches(a: Cell, b: Cell) -> Bool { are_near(a, b, 1) }
 
+// The rules and their claims both measure with the functions above, so this ties those to plain
+// geometry.
+pub proof fn measures_are_true(a: Cell, b: Cell, x: Int, y: Int, across: Int, down: Int) {
+  require cell_at(x, y) == a
+  require 0 <= x + across < width and b == (y + down) * width + x + across
+
+  claim distance_squared(a, b) == across * across + down * down
+  claim touches(a, b) == (-1 <= across <= 1 and -1 <= down <= 1)
+}
+
 // The square of cells around `center`, without any that would be off the grid.
 pub fn around(center: Cell, reach: u8) -> List<Cell> {
   claim every cell: Cell { result.has(cell) == are_near(center, cell, reach) }

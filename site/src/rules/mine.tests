@@ -1,33 +1,9 @@
 import ./roof { Span }
+import ./roof_check { is_held }
 
-pub fn at(x: Int, y: Int) -> Cell { grid.cell_at(x, y) else panic("that's off the grid") }
+fn at(x: Int, y: Int) -> Cell { grid.cell_at(x, y) else panic("that's off the grid") }
 
-pub fn even_bed(salt: Tonnes, span: Span) -> Bed { List.filled(cell_count, Rock { salt, span }) }
-
-// A slow check of one cell's roof, which uses none of roof.stet's geometry or its record of
-// supports.
-pub fn is_held(mine: Mine, cell: Cell) -> Bool {
-  (x, y, span) = (cell % 480, cell / 480, mine.bed[cell].span)
-  for down in -span..=span {
-    for across in -span..=span {
-      if across * across + down * down <= span * span and is_stout(mine, x + across, y + down) {
-        return true
-      }
-    }
-  }
-
-  false
-}
-
-fn is_stout(mine: Mine, x: Int, y: Int) -> Bool {
-  for k in 0..9 {
-    if grid.cell_at(x + k % 3 - 1, y + k / 3 - 1) is some(cell) and mine.survey.is_open(cell) {
-      return false
-    }
-  }
-
-  true
-}
+fn even_bed(salt: Tonnes, span: Span) -> Bed { List.filled(cell_count, Rock { salt, span }) }
 
 test "a cut hauls its salt, and exposes only its neighbors" {
   var mine = Mine(even_bed(20, 6), at(50, 50))
@@ -80,6 +56,6 @@ test "greedy faces under any roof leave all of it held" (
 
   opened = room.filter(cell => mine.survey.is_open(cell))
   expect opened.size > 9
-  expect opened.all(cell => is_held(mine, cell))
+  expect opened.all(cell => is_held(mine.survey, cell, spans[cell % 7]))
   expect mine.hauled == opened.sum(cell => cell % 26)
 }

@@ -1,0 +1,27 @@
+import ./grid
+import ./survey { Survey }
+
+// A slow check of one cell's roof, which uses none of roof.stet's geometry or its record of
+// supports.
+pub fn is_held(survey: Survey, cell: Int, span: Int) -> Bool {
+  (x, y) = (cell % 480, cell / 480)
+  for down in -span..=span {
+    for across in -span..=span {
+      if across * across + down * down <= span * span and is_stout(survey, x + across, y + down) {
+        return true
+      }
+    }
+  }
+
+  false
+}
+
+fn is_stout(survey: Survey, x: Int, y: Int) -> Bool {
+  for k in 0..9 {
+    if grid.cell_at(x + k % 3 - 1, y + k / 3 - 1) is some(cell) and survey.is_open(cell) {
+      return false
+    }
+  }
+
+  true
+}
