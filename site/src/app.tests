@@ -1,4 +1,4 @@
-import shading { vec2 }
+import shading { Vec2, vec2 }
 import test_tabs { becomes_true, css, open_tab, wait }
 import ./picture/crystals
 import ./places
@@ -8,7 +8,7 @@ import ./visiting {
   color_of, draw, figure, is_amber, is_blue, is_dark, is_rose, is_white, open_first_screen,
   open_mine, patches, point_at, work_and_pause,
 }
-import ./world { Refusal }
+import ./world { Refusal, World }
 
 with test_tabs
 
@@ -29,13 +29,7 @@ test "the picture has white galleries, rose halls, glowing pillars and dark rock
   expect lean.count(at => is_white(color_of(tab, at))) >= 5
   expect rich.count(at => is_rose(color_of(tab, at))) >= 5
 
-  // A gang that's still at work on a pillar may cover it with their lamp.
-  pillars = patches(0, cell => {
-    grid.around(cell, 1).count(near => survey.required[near]) == 8
-      and twin.crew.faces.all(face => places.distance(cell, face.lamp) > 4)
-  })
-
-  for at in pillars { expect is_amber(color_of(tab, at)) }
+  for at in pillars(twin) { expect is_amber(color_of(tab, at)) }
   for at in patches(6, cell => survey.seen[cell] is none) { expect is_dark(color_of(tab, at)) }
 }
 
@@ -144,6 +138,13 @@ test "the lantern shows hidden rose salt, until the pointer leaves" {
   tab.hover("Pause")
   draw(tab)
   expect is_dark(color_of(tab, seam))
+
+  tab.click("Plan")
+  draw(tab)
+  paper = color_of(tab, seam)
+  point_at(tab, seam + 3)
+  draw(tab)
+  expect color_of(tab, seam).g > paper.g + 30
 }
 
 test "a drag sets stakes, and the miners drive a road along them" {
@@ -167,6 +168,21 @@ test "a drag sets stakes, and the miners drive a road along them" {
   }
 
   expect is_dark(color_of(tab, vec2(60, 90)))
+}
+
+test "a click on barren ground brings a gray road" {
+  set_time_limit(3m)
+  tab = open_mine()
+  barren = vec2(12, 200)
+  expect World(1).geology.richness(barren) < 0.05
+  point_at(tab, barren)
+  tab.pointer_down()
+  tab.pointer_up()
+  tab.click("Hurry")
+  wait(8s)
+  draw(tab)
+  road = color_of(tab, barren + vec2(1, 0))
+  expect 85 < road.r < road.b < 170
 }
 
 test "a tap starts a road, and a pinch doesn't" {
@@ -223,7 +239,8 @@ test "a gold ring spreads from a new pillar" {
 test "the roof's look shows strain, and the plan is white on rose" {
   set_time_limit(3m)
   tab = open_mine()
-  survey = work_and_pause(tab, 90s).mine.survey
+  twin = work_and_pause(tab, 90s)
+  survey = twin.mine.survey
   expect tab.texts(css(".legend li"))
     == ["Rich salt", "Lean salt", "Barren marl", "Required pillar", "Working face"]
 
@@ -234,11 +251,13 @@ test "the roof's look shows strain, and the plan is white on rose" {
   easy = patches(1, cell => 0 < strain_of(survey, cell) < 0.45)
   expect strained.count(at => color_of(tab, at).r > 220) >= 5
   expect easy.map(at => color_of(tab, at)).count(color => color.r < 110 < color.b) >= 5
+  for at in pillars(twin) { expect is_amber(color_of(tab, at)) }
 
   tab.click("Plan")
   draw(tab)
   expect tab.is_visible("Left standing")
   expect strained.count(at => is_white(color_of(tab, at))) >= 5
+  for at in pillars(twin) { expect is_amber(color_of(tab, at)) }
   for at in [vec2(120, 150), vec2(370, 100)] { expect is_rose(color_of(tab, at)) }
 }
 
@@ -286,4 +305,20 @@ test "the halls glitter, in different places from moment to moment" {
   shining = stars.filter(at => is_white(color_of(tab, at, zoom: 4)))
   wait(1s)
   expect shining.count(at => is_rose(color_of(tab, at, zoom: 4))) >= 3
+}
+
+// A gang that's still at work on a pillar may cover it with their lamp, so those are left out.
+fn pillars(twin: World) -> List<Vec2> {
+  patches(0, cell => {
+    grid.around(cell, 1).count(near => twin.mine.survey.required[near]) == 8
+      and twin.crew.faces.all(face => places.distance(cell, face.lamp) > 4)
+  })
+}
+
+test "the view pulls back by itself until it shows the whole bed" {
+  set_time_limit(3m)
+  tab = open_first_screen()
+  expect tab.is_enabled("Zoom out")
+  tab.click("Hurry")
+  expect becomes_true(1m, () => tab.is_disabled("Zoom out"))
 }
