@@ -2,7 +2,6 @@
 import browser
 import gpu
 import graphics
-import shading { Camera2d, vec2 }
 import ./page/controls { Controls }
 import ./page/ending { Ending }
 import ./page/ledger { Ledger }
@@ -10,7 +9,6 @@ import ./page/legend { Legend }
 import ./page/stage { Stage }
 import ./picture/picture { Fade }
 import ./picture/scene { Scene }
-import ./places
 import ./world { Figures, World }
 
 // A hidden tab gets no frames, so the time that one frame can make up is limited.
@@ -22,7 +20,7 @@ const head_start = 58.0
 const invitation =
   "Sweep the dark to find rose salt. Click or drag there, and the miners will come."
 
-const farewell = "The mine is worked out, as far as the miners know. Can your lantern find a pocket that they missed?"
+const farewell = "The mine is worked out. Can you find a pocket of salt that the miners missed?"
 
 var was_touched = false
 var caption: Text = invitation
@@ -72,8 +70,11 @@ fn work(edit world: World, seconds: F64) {
   for stake in stage.take_stakes() { world.set_stake(stake) }
   world.run(seconds * controls.pace.speed)
   @figures = world.figures()
-  @caption =
-    world.finding()?.caption() else (if world.is_worked_out() { farewell } else { invitation })
+  @caption = match world.finding() {
+    none | some(:hidden) if world.is_worked_out() => farewell
+    some(finding) => finding.caption()
+    none => invitation
+  }
 }
 
 fn wind_down(edit ending: Ending, world: World, seconds: F64) {

@@ -60,11 +60,8 @@ pub fn Crew.choose_cuts(edit self, survey: Survey, lantern: Lantern, seconds: F3
   // While there are few faces, the miners who are left over help in the halls.
   spare_hands = (200 / F32(@faces.size + 1)).clamp(1, 4)
   for edit face in @faces {
-    face.lamp = face.lamp.mix(face.at, min(seconds * 3, 1))
-    face.effort += face.cuts_a_second(survey, spare_hands) * (1 + lantern.light(face.at) * 3)
-      * seconds
-    if face.effort < 1 { continue }
-    face.effort = 0
+    eagerness = 1 + lantern.light(face.at) * 3
+    if not face.toil(face.cuts_a_second(survey, spare_hands) * eagerness, seconds) { continue }
     choice = match edit face.work {
       :gallery(tunnel) => tunnel.next_cut(survey, lantern, edit @lanes, edit branches)
       :hall(room) => room.next_cut(survey, face.at)
@@ -100,8 +97,18 @@ fn Face.is_carving(self, room: Hall) -> Bool {
   @work is :hall(own) and (own.middle - room.middle).length() < 2
 }
 
+// Returns true when the face is ready for its next cut.
+fn Face.toil(edit self, cuts_a_second: F32, seconds: F32) -> Bool {
+  @lamp = @lamp.mix(@at, min(seconds * 3, 1))
+  @effort += cuts_a_second * seconds
+  if @effort < 1 { return false }
+  @effort = 0
+  true
+}
+
 // Salt is softer than marl, so the mine races ahead along its richest seams. A large block
-// gets a large gang, so that it doesn't hold up the hall around it.
+// gets a large gang, so that it doesn't hold up the hall around it. A road cuts at every step,
+// since the visitor is waiting for it.
 fn Face.cuts_a_second(self, survey: Survey, spare_hands: F32) -> F32 {
   richness = F32(walls.rock_at(survey, @at)?.salt else 0) / F32(pure_salt)
   match @work {

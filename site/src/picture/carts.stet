@@ -1,7 +1,7 @@
 // The carts, and the winding wheel over the shaft that they run to.
 import gpu
 import graphics { RenderPass }
-import shading { Quad, Rgba, Vec2, cos, rgb, sin, vec2 }
+import shading { Quad, Rgba, Vec2, rgb, sin, vec2 }
 import ../haulage { Cart }
 import ./scene { Scene }
 

@@ -1,5 +1,5 @@
 // The mine as its engineer sees it: each piece of roof is colored by how near it is to its limit.
-import shading { Rgb, Vec2, fract, rgb, smoothstep }
+import shading { Rgb, Vec2, rgb, smoothstep }
 import ./chart { Textures }
 import ./scene { Scene }
 
