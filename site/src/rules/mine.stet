@@ -70,8 +70,22 @@ pub fn Mine.advance(edit self, cuts: [Cell]) -> List<Outcome> {
     cuts.has(cell) or @survey.is_open(cell) == (old @survey).is_open(cell)
   }
 
+  // No wall that was asked for is passed over.
+  claim every cell in cuts {
+    if (old @survey).is_workable(cell) { @survey.is_open(cell) or @survey.required[cell] }
+  }
+
   var outcomes = List<Outcome>()
-  for cell in cuts { outcomes.push(@cut(cell)) }
+  for at, cell in cuts {
+    invariant every wall: Cell {
+      if (old @survey).is_workable(wall) {
+        @survey.seen[wall] is not none and not (cuts[..at].has(wall) and @survey.is_workable(wall))
+      }
+    }
+
+    outcomes.push(@cut(cell))
+  }
+
   outcomes
 }
 
@@ -91,7 +105,14 @@ fn Mine.cut(edit self, cell: Cell) -> Outcome {
       == ((old @survey).is_open(other) or (other == cell and result is :cut(_)))
   }
 
-  claim if result is :refused { @survey.required[cell] }
+  claim every other: Cell {
+    @survey.required[other]
+      == ((old @survey).required[other] or (other == cell and result is :refused))
+  }
+
+  claim every other: Cell {
+    (old @survey).seen[other] is none or @survey.seen[other] is not none
+  }
 
   if not @survey.is_workable(cell) { return :missed }
   rock = @bed[cell]
