@@ -47,10 +47,6 @@ pub fn around(center: Cell, reach: u8) -> List<Cell> {
   (top, bottom) = (max(row(center) - reach, 0), min(row(center) + reach + 1, height))
   var cells = List<Cell>()
   for y in top..bottom {
-    invariant every cell: Cell {
-      cells.has(cell) == (are_near(center, cell, reach) and row(cell) < y)
-    }
-
     for x in left..right {
       invariant every cell: Cell {
         cells.has(cell) == (are_near(center, cell, reach) and cell < y * width + x)

@@ -54,7 +54,6 @@ pub fn Mine.new(take bed: Bed, shaft: Cell) -> Mine {
   seen[shaft] = bed[shaft]
   survey = Survey { seen, required: List.filled(cell_count, false), roof: Roof() }
   in_ground = bed.sum(rock => rock.salt)
-  proof all_salt_stands(bed, survey.roof, cell_count)
   Mine { bed, shaft, survey, hauled: 0, in_ground }
 }
 
@@ -149,15 +148,6 @@ fn expose_around(edit seen: [Rock?], bed: Bed, center: Cell) {
 
     seen[wall] = bed[wall]
   }
-}
-
-proof fn all_salt_stands(bed: Bed, roof: Roof, count: Int) {
-  require 0 <= count <= cell_count
-  require every cell: Cell { not roof.is_open(cell) }
-
-  claim standing_salt(bed, roof, count) == bed[..count].sum(rock => rock.salt)
-
-  if count > 0 { all_salt_stands(bed, roof, count - 1) }
 }
 
 proof fn one_cell_less(bed: Bed, before: Roof, after: Roof, cut: Cell, count: Int) {

@@ -74,7 +74,6 @@ pub fn Roof.open(edit self, rock: Cell, span: Span) -> Bool {
   support = nearest_support(@bays, rock, span, without: rock) else return false
   moved = @bays_moved_off(rock) else return false
   for cell, bay in moved {
-    invariant @bays.size == cell_count
     invariant every other: Cell {
       @bays[other]
         == if moved.has(other) and not _rest.has(other) {
