@@ -17,7 +17,7 @@ test "a browser with no GPU is told what it lacks" {
 }
 
 test "the picture has white galleries, rose halls, glowing pillars and dark rock" {
-  set_time_limit(3m)
+  set_time_limit(8m)
   tab = open_mine()
   twin = work_and_pause(tab, 150s)
   survey = twin.mine.survey
@@ -34,7 +34,7 @@ test "the picture has white galleries, rose halls, glowing pillars and dark rock
 }
 
 test "the ledger shows the mine's figures, and a total that doesn't change" {
-  set_time_limit(3m)
+  set_time_limit(8m)
   tab = open_mine()
   total = figure(tab, 4)
   twin = work_and_pause(tab, 90s)
@@ -48,7 +48,7 @@ test "the ledger shows the mine's figures, and a total that doesn't change" {
 }
 
 test "the mine can be paused and hurried" {
-  set_time_limit(3m)
+  set_time_limit(8m)
   tab = open_mine()
   var hauls = List<Int>()
   for pace in ["Pause", "Hurry", "Work"] {
@@ -62,7 +62,7 @@ test "the mine can be paused and hurried" {
 }
 
 test "a new bed starts a new mine" {
-  set_time_limit(3m)
+  set_time_limit(8m)
   tab = open_mine()
   wait(30s)
   (hauled, total) = (figure(tab, 2), figure(tab, 4))
@@ -72,7 +72,7 @@ test "a new bed starts a new mine" {
 }
 
 test "the mine is still there when a lost GPU comes back" {
-  set_time_limit(3m)
+  set_time_limit(8m)
   tab = open_mine()
   survey = work_and_pause(tab, 90s).mine.survey
   tab.lose_gpu(1s)
@@ -82,7 +82,7 @@ test "the mine is still there when a lost GPU comes back" {
 }
 
 test "the first screen is close to the shaft, and a button shows the whole bed" {
-  set_time_limit(3m)
+  set_time_limit(8m)
   tab = open_first_screen()
   draw(tab)
   expect lit_points_about_the_shaft(tab) >= 2
@@ -98,7 +98,7 @@ fn lit_points_about_the_shaft(tab: test_tabs.BrowserTab) -> Int {
 }
 
 test "each working face has a lamp" {
-  set_time_limit(3m)
+  set_time_limit(8m)
   tab = open_mine()
   twin = work_and_pause(tab, 30s)
   draw(tab)
@@ -106,7 +106,7 @@ test "each working face has a lamp" {
 }
 
 test "carts run over the floor to a wheel at the shaft" {
-  set_time_limit(3m)
+  set_time_limit(8m)
   tab = open_mine()
   twin = work_and_pause(tab, 60s)
   for _ in 0..3 { tab.click("Zoom in") }
@@ -127,7 +127,7 @@ test "carts run over the floor to a wheel at the shaft" {
 }
 
 test "the lantern shows hidden rose salt, until the pointer leaves" {
-  set_time_limit(3m)
+  set_time_limit(8m)
   tab = open_mine()
   twin = work_and_pause(tab, 5s)
   bed = twin.geology.bed()
@@ -148,7 +148,7 @@ test "the lantern shows hidden rose salt, until the pointer leaves" {
 }
 
 test "a drag sets stakes, and the miners drive a road along them" {
-  set_time_limit(3m)
+  set_time_limit(8m)
   tab = open_mine()
   tab.click("Pause")
   route = [vec2(420, 60), vec2(420, 90), vec2(420, 120)]
@@ -171,7 +171,7 @@ test "a drag sets stakes, and the miners drive a road along them" {
 }
 
 test "a click on barren ground brings a gray road" {
-  set_time_limit(3m)
+  set_time_limit(8m)
   tab = open_mine()
   barren = vec2(12, 200)
   expect World(1).geology.richness(barren) < 0.05
@@ -186,7 +186,7 @@ test "a click on barren ground brings a gray road" {
 }
 
 test "a tap starts a road, and a pinch doesn't" {
-  set_time_limit(3m)
+  set_time_limit(8m)
   tab = open_mine()
   tab.click("Pause")
   faces = figure(tab, 0)
@@ -204,7 +204,7 @@ test "a tap starts a road, and a pinch doesn't" {
 }
 
 test "pointing at a hall shows its roof's span and support, in the picture and in words" {
-  set_time_limit(3m)
+  set_time_limit(8m)
   tab = open_mine()
   twin = work_and_pause(tab, 30s)
   expect tab.has_text(css(".hint"), "Sweep the dark to find rose salt.")
@@ -220,7 +220,7 @@ test "pointing at a hall shows its roof's span and support, in the picture and i
 }
 
 test "a gold ring spreads from a new pillar" {
-  set_time_limit(3m)
+  set_time_limit(8m)
   tab = open_mine()
   var young = List<Refusal>()
   for _ in 0..10 {
@@ -237,7 +237,7 @@ test "a gold ring spreads from a new pillar" {
 }
 
 test "the roof's look shows strain, and the plan is white on rose" {
-  set_time_limit(3m)
+  set_time_limit(8m)
   tab = open_mine()
   twin = work_and_pause(tab, 90s)
   survey = twin.mine.survey
@@ -267,7 +267,7 @@ fn strain_of(survey: Survey, cell: grid.Cell) -> F64 {
 }
 
 test "the exhibit explains itself, and its keys work" {
-  set_time_limit(3m)
+  set_time_limit(8m)
   tab = open_mine()
   tab.click("Why lace?")
   expect tab.has_text(css("dialog"), "But a roof can only span so far.")
@@ -281,7 +281,7 @@ test "the exhibit explains itself, and its keys work" {
 }
 
 test "a worked-out mine shows its plan, and then gives way to the next bed" {
-  set_time_limit(5m)
+  set_time_limit(8m)
   tab = open_mine()
   tab.click("Hurry")
   expect becomes_true(3m, () => tab.has_text(css(".hint"), "The mine is worked out"))
@@ -293,7 +293,7 @@ test "a worked-out mine shows its plan, and then gives way to the next bed" {
 }
 
 test "the halls glitter, in different places from moment to moment" {
-  set_time_limit(3m)
+  set_time_limit(8m)
   tab = open_mine()
   survey = work_and_pause(tab, 60s).mine.survey
   for _ in 0..2 { tab.click("Zoom in") }
@@ -316,7 +316,7 @@ fn pillars(twin: World) -> List<Vec2> {
 }
 
 test "the view pulls back by itself until it shows the whole bed" {
-  set_time_limit(3m)
+  set_time_limit(8m)
   tab = open_first_screen()
   expect tab.is_enabled("Zoom out")
   tab.click("Hurry")

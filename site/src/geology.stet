@@ -60,7 +60,7 @@ fn Geology.body(self, at: Vec2) -> F32 {
   max(min(inside, clear_of_marl), @pocket(at))
 }
 
-// The two eastern corners each have a small pocket, which the miners seldom find without help.
+// The two eastern corners each have a small pocket, for the visitor to find if the miners don't.
 fn Geology.pocket(self, at: Vec2) -> F32 {
   from_pocket = vec2(places.size.x - at.x - 30, min(at.y, places.size.y - at.y) - 24)
   radius = 12 + noise(at / 23 + @offset) * 14

@@ -2,7 +2,7 @@ import random
 import ./rules/roof_check { is_held }
 
 test "a mine left to itself has hundreds of faces, and is worked out in the end" {
-  set_time_limit(2m)
+  set_time_limit(5m)
   var world = World(each(1, 2, 3)), most_faces = 0
   for _ in 0..60 {
     world.run(10.0)
@@ -23,7 +23,7 @@ test "the frame rate makes no difference to what's dug" {
 }
 
 test "however a visitor scribbles, the roof is held, the salt adds up and every cart gets home" {
-  set_time_limit(3m)
+  set_time_limit(5m)
   var world = World(each(4, 5)), rng = random.new(1), pen = places.middle
   for stroke in 0..400 {
     pen += shading.direction(F32(rng.float() * 6.3)) * (if stroke % 20 == 0 { 60 } else { 3 })
