@@ -5,8 +5,8 @@ import ./places
 import ./rules/grid
 import ./rules/survey { Survey }
 import ./visiting {
-  color_of, draw, figure, is_amber, is_blue, is_dark, is_rose, is_white, open_first_screen,
-  open_mine, patches, point_at, work_and_pause,
+  color_of, draw, figure, finish_mine, is_amber, is_blue, is_dark, is_rose, is_white,
+  open_first_screen, open_mine, patches, point_at, work_and_pause,
 }
 import ./world { Refusal, World }
 
@@ -219,6 +219,39 @@ test "pointing at a hall shows its roof's span and support, in the picture and i
   expect is_blue(color_of(tab, support)) and is_blue(color_of(tab, at + vec2(F32(bay.span), 0)))
 }
 
+const must_stay = "This pillar has to stay. Without it, some roof would be too far from support."
+
+test "the inside of a large pillar says that it has to stay, while the mine works and after" {
+  set_time_limit(8m)
+  tab = open_mine(bed: 12)
+  tab.click("Pause")
+  tall_and_its_wall = [(240, 136), (240, 137), (240, 138), (239, 137)]
+  small_and_wide = [(232, 137), (236, 146), (237, 146)]
+  bent = [(246, 141), (247, 141), (248, 141), (249, 142), (249, 143)]
+  for (x, y) in tall_and_its_wall[..] + small_and_wide + bent {
+    expect caption_at(tab, x, y) == must_stay
+  }
+
+  expect caption_at(tab, 10, 150)
+    == "No miner has seen this rock. Click, and they'll drive a road to it."
+
+  finish_mine(tab)
+  for look in ["Halls", "Roof", "Plan"] {
+    tab.click(look)
+    expect caption_at(tab, 240, 137) == must_stay
+    expect caption_at(tab, 10, 150)
+      == "The mine is worked out. Can you find a pocket of salt that the miners missed?"
+  }
+
+  expect (figure(tab, 1), figure(tab, 2)) == (2_868, 996_203)
+}
+
+fn caption_at(tab: test_tabs.BrowserTab, x: Int, y: Int) -> Text {
+  point_at(tab, vec2(F32(x), F32(y)) + 0.5)
+  wait(500ms)
+  tab.texts(css(".hint"))[0]
+}
+
 test "a gold ring spreads from a new pillar" {
   set_time_limit(8m)
   tab = open_mine()
@@ -283,8 +316,7 @@ test "the exhibit explains itself, and its keys work" {
 test "a worked-out mine shows its plan, and then gives way to the next bed" {
   set_time_limit(8m)
   tab = open_mine()
-  tab.click("Hurry")
-  expect becomes_true(3m, () => tab.has_text(css(".hint"), "The mine is worked out"))
+  finish_mine(tab)
   expect figure(tab, 0) == 0 and tab.is_visible("Left standing")
   wait(40s)
   expect tab.is_visible("Bed no. 1")

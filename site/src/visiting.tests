@@ -1,24 +1,24 @@
 // Helpers for the tests that open the page. They find where things should be in the picture by
 // running a twin of the page's world.
 import shading { Vec2 }
-import test_tabs { BrowserTab, TestColor, css, open_blank_tab, wait }
+import test_tabs { BrowserTab, TestColor, becomes_true, css, open_blank_tab, wait }
 import ./places
 import ./rules/grid { Cell }
 import ./world { World }
 
 // Shows the whole bed, at two pixels to a cell.
-pub fn open_mine() -> BrowserTab {
-  tab = open_first_screen()
+pub fn open_mine(bed: Int = 1) -> BrowserTab {
+  tab = open_first_screen(bed)
   tab.press("0")
   tab
 }
 
-pub fn open_first_screen() -> BrowserTab {
+pub fn open_first_screen(bed: Int = 1) -> BrowserTab {
   tab = open_blank_tab()
   tab.add_gpu()
   tab.resize(960, 600)
   tab.set_frame_rate(2)
-  tab.visit("/?bed=1")
+  tab.visit("/?bed={bed}")
   tab.set_gpu_drawing(false)
   wait(2s)
   tab.resize(960, 600 + tab.bounding_box(css("footer")).height.round().to_int_clamped())
@@ -41,6 +41,11 @@ pub fn work_and_pause(tab: BrowserTab, time: Duration) -> World {
   hauled = figure(tab, 2)
   while twin.mine.hauled < hauled and not twin.crew.faces.is_empty() { twin.run(0.02) }
   twin
+}
+
+pub fn finish_mine(tab: BrowserTab) {
+  tab.click("Hurry")
+  expect becomes_true(3m, () => tab.has_text(css(".hint"), "The mine is worked out"))
 }
 
 pub fn figure(tab: BrowserTab, position: Int) -> Int {
