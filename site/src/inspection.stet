@@ -7,6 +7,14 @@ import ./rules/survey { Survey, pure_salt }
 pub type Finding = hidden | wall(salt: Int) | pillar | roof(at: Vec2, support: Vec2, span: Int)
 
 pub fn inspect(survey: Survey, cell: Cell) -> Finding {
+  spec has_to_stay = survey.required[cell]
+    or any patch: Set<Cell> { patch.has(cell) and is_walled_in(survey, patch) }
+
+  claim (result is :roof(_, _, _)) == survey.is_open(cell)
+  claim (result is :pillar) == (has_to_stay and not survey.is_open(cell))
+  claim if result is :wall(salt) { survey.seen[cell]?.salt == salt }
+  claim if result is :hidden { survey.seen[cell] is none }
+
   if survey.roof.bays[cell] is some(bay) {
     :roof(places.center_of(cell), places.center_of(bay.support), bay.span)
   } else if survey.required[cell] or is_pillar_heart(survey, cell) {
@@ -15,6 +23,17 @@ pub fn inspect(survey: Survey, cell: Cell) -> Finding {
     :wall(rock.salt)
   } else {
     :hidden
+  }
+}
+
+// Whether these cells are all unseen, and touch nothing but each other and marked walls.
+spec fn is_walled_in(survey: Survey, patch: Set<Cell>) -> Bool {
+  every cell in patch {
+    survey.seen[cell] is none and every near: Cell {
+      if grid.touches(cell, near) {
+        if survey.seen[near] is none { patch.has(near) } else { survey.required[near] }
+      }
+    }
   }
 }
 

@@ -1,5 +1,6 @@
 import ./rules/mine { Mine }
 import ./rules/survey { Rock }
+import ./world { World }
 
 fn at(x: Int, y: Int) -> Cell { y * grid.width + x }
 
@@ -32,4 +33,41 @@ test "two unseen cells become a pillar when a cut in their last wall is refused"
 
   expect dug.advance([last_wall]) == [:refused]
   for cell in inside { expect inspect(dug.survey, cell) == :pillar }
+}
+
+test "in a whole mine, a road is promised to just the unseen rock that miners can still work toward" {
+  set_time_limit(5m)
+  var working = World(each(7, 12))
+  working.run(each(90.0, 600.0))
+  survey = working.mine.survey
+  reachable = behind_workable_walls(survey)
+  for cell in 0..grid.cell_count {
+    if survey.seen[cell] is not none { continue }
+    expect inspect(survey, cell) == if reachable.has(cell) { :hidden } else { :pillar }
+  }
+}
+
+// A slow model, which spreads into the unseen rock from every wall that may still be tried.
+fn behind_workable_walls(survey: Survey) -> Set<Cell> {
+  var reached = Set<Cell>(), pending = List<Cell>()
+  for cell in 0..grid.cell_count {
+    if survey.is_workable(cell) { pending.push(cell) }
+  }
+
+  while pending.pop() is some(cell) {
+    for near in grid.around(cell, 1) {
+      if survey.seen[near] is none and reached.add(near) { pending.push(near) }
+    }
+  }
+
+  reached
+}
+
+test "a pillar may be as large as the bed, and one unmarked wall anywhere on it is enough to open it" {
+  rock = Rock { salt: 20, span: 4 }
+  wall = each(at(240, 150), at(479, 299))
+  var survey = Mine(List.filled(grid.cell_count, rock), wall).survey
+  expect inspect(survey, at(0, 0)) == :hidden
+  survey.required[wall] = true
+  expect inspect(survey, at(0, 0)) == :pillar
 }
