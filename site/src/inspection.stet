@@ -17,7 +17,7 @@ pub fn inspect(survey: Survey, cell: Cell) -> Finding {
 
   if survey.roof.bays[cell] is some(bay) {
     :roof(places.center_of(cell), places.center_of(bay.support), bay.span)
-  } else if survey.required[cell] or is_pillar_heart(survey, cell) {
+  } else if survey.required[cell] or is_inside_pillar(survey, cell) {
     :pillar
   } else if survey.seen[cell] is some(rock) {
     :wall(rock.salt)
@@ -29,17 +29,69 @@ pub fn inspect(survey: Survey, cell: Cell) -> Finding {
 // Whether these cells are all unseen, and touch nothing but each other and marked walls.
 spec fn is_walled_in(survey: Survey, patch: Set<Cell>) -> Bool {
   every cell in patch {
-    survey.seen[cell] is none and every near: Cell {
-      if grid.touches(cell, near) {
-        if survey.seen[near] is none { patch.has(near) } else { survey.required[near] }
+    survey.seen[cell] is none and is_enclosed(survey, patch, cell)
+  }
+}
+
+spec fn is_enclosed(survey: Survey, patch: Set<Cell>, cell: Cell) -> Bool {
+  every near: Cell {
+    if grid.touches(cell, near) { is_part_of_pillar(survey, patch, near) }
+  }
+}
+
+spec fn is_part_of_pillar(survey: Survey, patch: Set<Cell>, cell: Cell) -> Bool {
+  if survey.seen[cell] is none { patch.has(cell) } else { survey.required[cell] }
+}
+
+// No miner can reach the inside of a pillar, so it's never tried and never marked. This searches
+// the unseen rock that's joined to a cell for a wall that isn't marked.
+fn is_inside_pillar(survey: Survey, start: Cell) -> Bool {
+  claim result == any patch: Set<Cell> { patch.has(start) and is_walled_in(survey, patch) }
+
+  if survey.seen[start] is not none { return false }
+  var found = Set.of([start]), pending: List<Cell> = [start]
+  while pending.pop() is some(cell) {
+    invariant found.has(start) and are_joined(survey, start, found)
+    invariant every waiting in pending { found.has(waiting) }
+    invariant every done in found { pending.has(done) or is_enclosed(survey, found, done) }
+
+    neighbors = neighbors_inward(cell)
+    for at, near in neighbors {
+      invariant found.has(start) and found.has(cell) and are_joined(survey, start, found)
+      invariant every waiting in pending { found.has(waiting) }
+      invariant every done in found {
+        done == cell or pending.has(done) or is_enclosed(survey, found, done)
       }
+
+      invariant every tried in neighbors[..at] { is_part_of_pillar(survey, found, tried) }
+
+      if survey.seen[near] is none {
+        if found.add(near) { pending.push(near) }
+      } else if not survey.required[near] {
+        return false
+      }
+    }
+  }
+
+  true
+}
+
+// Whether these cells are all unseen, and would be inside any pillar that `start` was inside.
+spec fn are_joined(survey: Survey, start: Cell, cells: Set<Cell>) -> Bool {
+  every cell in cells {
+    survey.seen[cell] is none and every patch: Set<Cell> {
+      if patch.has(start) and is_walled_in(survey, patch) { patch.has(cell) }
     }
   }
 }
 
-// No miner can reach the middle of a pillar, so it's never tried and never marked.
-fn is_pillar_heart(survey: Survey, cell: Cell) -> Bool {
-  grid.around(cell, 1).all(near => near == cell or survey.required[near])
+// The one nearest the middle of the bed comes last, and so is searched first. From far out, that
+// leads straight to the mine's walls, which matters because the pointer asks on every frame.
+fn neighbors_inward(cell: Cell) -> List<Cell> {
+  claim every near: Cell { result.has(near) == grid.touches(cell, near) }
+
+  middle = places.cell_under(places.middle)
+  grid.around(cell, 1).sorted_by(near => -grid.distance_squared(near, middle))
 }
 
 pub fn Finding.caption(self) -> Text {
