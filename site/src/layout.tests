@@ -1,14 +1,17 @@
 // Where the page puts its words and buttons, in windows of many shapes.
-import shading { Vec2 }
+import shading { Vec2, vec2 }
 import test_tabs { BoundingBox, BrowserTab, css, wait }
 import ./places
 import ./rules/grid { Cell }
-import ./visiting { draw, finish_mine, is_white, open_first_screen, patches }
+import ./rules/survey { Survey }
+import ./visiting {
+  draw, finish_mine, is_white, open_first_screen, open_mine, patches, work_and_pause,
+}
 import ./world { World }
 
 with test_tabs
 
-const panels = css("main > header, h1, .hint, .legend, .zoomable-buttons")
+const panels = css("main > header, .legend, .zoomable-buttons, main > footer")
 
 test "nothing hides the finished plan of bed 7" {
   set_time_limit(8m)
@@ -28,6 +31,8 @@ test "nothing hides the finished plan of bed 7" {
     for panel in tab.bounding_boxes(panels) {
       expect cut.count(cell => cell_box(bed, cell).overlaps(panel)) == 0
     }
+
+    expect_clear_and_still(tab, survey, width, height, over_rock: "The mine is worked out")
   }
 
   // The galleries at the top left are drawn just where they were looked for.
@@ -38,6 +43,73 @@ test "nothing hides the finished plan of bed 7" {
     (x, y) = in_canvas(tab, at)
     expect is_white(tab.color_at(css("canvas"), x, y))
   }
+}
+
+test "in a window of any shape, the whole bed is clear, and stays put as the words change" {
+  set_time_limit(8m)
+  tab = open_mine()
+  survey = work_and_pause(tab, 30s).mine.survey
+  var windows: List<(Int, Int)> = [(320, 568), (390, 800), (568, 320), (667, 375), (800, 390)]
+  for width in [600, 820, 1024, 1280, 2560] {
+    for height in [480, 720, 800, 1440] { windows.push((width, height)) }
+  }
+
+  for (width, height) in windows {
+    resize(tab, width, height)
+    expect_clear_and_still(tab, survey, width, height, over_rock: "No miner has seen")
+  }
+}
+
+// Goes through the looks, which have different legends, and points at a different kind of place in
+// each. `over_rock` is how the caption for unseen rock should begin.
+fn expect_clear_and_still(
+  tab: BrowserTab,
+  survey: Survey,
+  width: Int,
+  height: Int,
+  over_rock: Str,
+) {
+  window = BoundingBox { x: 0, y: 0, width: F64(width), height: F64(height) }
+  bed = bed_box(tab)
+  floor = patches(2, cell => survey.is_open(cell))[0]
+  pillar = patches(0, cell => grid.around(cell, 1).count(near => survey.required[near]) == 8)[0]
+  for (look, at, words) in [
+    ("Halls", floor, "This roof is"),
+    ("Roof", pillar, "This pillar has to stay"),
+    ("Plan", vec2(10, 150), over_rock),
+  ] {
+    tab.click(look)
+    wait(500ms)
+    expect_clear(tab, window, bed)
+
+    (x, y) = in_canvas(tab, at)
+    tab.point_at(css("canvas"), x, y)
+    wait(500ms)
+    expect tab.has_text(css(".hint"), words)
+    expect_clear(tab, window, bed)
+  }
+}
+
+// A visitor can lead a road anywhere, so all of the bed has to be clear.
+fn expect_clear(tab: BrowserTab, window: BoundingBox, bed: BoundingBox) {
+  expect bed_box(tab) == bed
+  parts = tab.bounding_boxes(panels) + [bed]
+  expect parts.size == 5 and tab.is_visible("Halls in the Salt")
+  for k, part in parts {
+    expect encloses(window, part)
+    for other in parts[..k] { expect not part.overlaps(other) }
+  }
+
+  header = tab.bounding_box(css("main > header"))
+  for words in tab.bounding_boxes(css("main > header > *")) { expect encloses(header, words) }
+  expect not tab.overflows_horizontally(css("html, main, main > *"))
+}
+
+// Edges are compared to the nearest pixel.
+fn encloses(outer: BoundingBox, inner: BoundingBox) -> Bool {
+  (left, top) = (inner.x - outer.x, inner.y - outer.y)
+  margins = [left, top, outer.width - inner.width - left, outer.height - inner.height - top]
+  margins.all(margin => margin > -0.5)
 }
 
 fn resize(tab: BrowserTab, width: Int, height: Int) {
