@@ -7,40 +7,45 @@
   --rose: #f59ab8;
   --amber: #ffc260;
   --dim: #b5a3b8;
+  --rule: #2c2238;
   --font-heading: "Iowan Old Style", Palatino, "Palatino Linotype", Georgia, serif;
   --font-size: 14px;
 }
 
 html, body { height: 100%; overflow: hidden; background: var(--night); }
-main { display: grid; grid-template: 1fr auto / 100%; height: 100dvh; color: var(--salt); user-select: none; }
-.stage { position: relative; }
-canvas { position: absolute; inset: 0; width: 100%; height: 100%; touch-action: none; cursor: crosshair; }
 
-/* The title lies over the picture, and lets the pointer through to it. */
-main > header {
-  position: fixed;
-  pointer-events: none;
-  top: 0.7rem;
-  left: 0.8rem;
-  padding: 0.5rem 0.8rem 0.6rem;
-  border-radius: 6px;
-  background: #120e1cdd;
+/* Nothing lies over the picture, and its size doesn't depend on the caption or the legend. */
+main {
+  display: grid;
+  grid-template:
+    "header header stage" minmax(0, 1fr)
+    "legend zoom   stage" auto
+    "footer footer footer" auto
+    / 9.5rem 7.5rem minmax(0, 1fr);
+  height: 100dvh;
+  background: var(--night);
+  color: var(--salt);
+  user-select: none;
 }
 
+.stage { grid-area: stage; position: relative; outline: 1px solid var(--rule); }
+canvas { position: absolute; inset: 0; width: 100%; height: 100%; touch-action: none; cursor: crosshair; }
+
+main > header { grid-area: header; padding: 0.7rem 0.8rem 0; }
 h1 { margin: 0; font: italic 400 1.9rem/1.2 var(--font-heading); }
 .bed, .ledger dt { color: var(--dim); font-size: 0.7rem; letter-spacing: 0.08em; text-transform: uppercase; }
 main > header p { margin: 0.2rem 0 0; }
-.hint { max-width: 18rem; }
 .notice { position: fixed; inset: 45% 0 auto; text-align: center; }
 
 main > footer {
+  grid-area: footer;
   display: flex;
   flex-wrap: wrap;
   align-items: center;
   justify-content: space-between;
   gap: 0.6rem 2rem;
   padding: 0.6rem 1.5rem;
-  border-top: 1px solid #2c2238;
+  border-top: 1px solid var(--rule);
   background: var(--night);
 }
 
@@ -50,19 +55,9 @@ main > footer {
 .rose { color: var(--rose); }
 .amber { color: var(--amber); }
 
-.legend {
-  position: absolute;
-  left: 0.8rem;
-  bottom: 0.7rem;
-  margin: 0;
-  padding: 0.4rem 0.7rem;
-  border-radius: 6px;
-  background: #120e1cdd;
-  font-size: 0.78rem;
-  list-style: none;
-  pointer-events: none;
-}
+.zoomable-buttons { grid-area: zoom; position: static; place-self: end; margin: 0 0.8rem 0.6rem 0; }
 
+.legend { grid-area: legend; margin: 0; padding: 0.6rem 0 0.6rem 0.8rem; font-size: 0.78rem; list-style: none; }
 .legend li { margin: 0; }
 .legend span { display: inline-block; width: 0.65em; height: 0.65em; margin-right: 0.6em; border-radius: 50%; }
 
@@ -73,9 +68,35 @@ main > footer {
 .about p { color: var(--salt); }
 .about > button { margin-top: 1rem; }
 
+/* With no room at the side, the words go above and below, in bands of a fixed height. */
+@media (max-aspect-ratio: 6/5) {
+  main {
+    grid-template:
+      "header header" auto
+      "stage  stage" 1fr
+      "legend zoom" auto
+      "footer footer" auto
+      / minmax(0, 1fr) auto;
+  }
+
+  .hint { height: 3lh; }
+
+  .legend {
+    display: grid;
+    grid: repeat(3, 1lh) / auto-flow max-content;
+    column-gap: 1em;
+    font-size: min(0.78rem, 3.2vw);
+  }
+}
+
 @media (max-width: 600px) {
   h1 { font-size: 1.4rem; }
-  main > header, main > footer { padding-left: 0.8rem; }
-  main > footer { padding-right: 0.8rem; }
+  main > footer { padding-inline: 0.8rem; }
   .ledger dd { font-size: 0.9rem; }
+}
+
+/* On a small phone, or one on its side, the words shrink to leave room for the picture. */
+@media (max-height: 400px), (max-width: 720px) and (max-height: 640px) {
+  :root { font-size: 85%; --font-size: 12px; --spacing: 3.5px; }
+  .ledger { margin: 0; }
 }

@@ -6,7 +6,7 @@ import ./page/controls { Controls }
 import ./page/ending { Ending }
 import ./page/ledger { Ledger }
 import ./page/legend { Legend }
-import ./page/stage { Stage }
+import ./page/stage { Stage, ZoomButtons }
 import ./picture/picture { Fade }
 import ./picture/scene { Scene }
 import ./world { Figures, World }
@@ -102,7 +102,9 @@ view Page() {
       controls.press_key(event)
     }
   >
-    <Stage><Legend look={controls.look}/></Stage>
+    <Stage/>
+    <Legend look={controls.look}/>
+    <ZoomButtons/>
     <header>
       <h1>"Halls in the Salt"</h1>
       <p class="bed">"Bed no. {controls.bed}"</p>

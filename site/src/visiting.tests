@@ -6,6 +6,9 @@ import ./places
 import ./rules/grid { Cell }
 import ./world { World }
 
+// The column beside the picture is this many pixels wide.
+const side_width = 272
+
 // Shows the whole bed, at two pixels to a cell.
 pub fn open_mine(bed: Int = 1) -> BrowserTab {
   tab = open_first_screen(bed)
@@ -16,12 +19,12 @@ pub fn open_mine(bed: Int = 1) -> BrowserTab {
 pub fn open_first_screen(bed: Int = 1) -> BrowserTab {
   tab = open_blank_tab()
   tab.add_gpu()
-  tab.resize(960, 600)
+  tab.resize(side_width + 960, 600)
   tab.set_frame_rate(2)
   tab.visit("/?bed={bed}")
   tab.set_gpu_drawing(false)
   wait(2s)
-  tab.resize(960, 600 + tab.bounding_box(css("footer")).height.round().to_int_clamped())
+  tab.resize(side_width + 960, 600 + tab.bounding_box(css("footer")).height.round().to_int_clamped())
   wait(500ms)
   tab
 }

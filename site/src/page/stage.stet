@@ -79,7 +79,7 @@ fn set_stake(at: Vec2) {
   @last_stake = at
 }
 
-pub view Stage(children: view()) {
+pub view Stage() {
   <div class="stage">
     <canvas
       role="img"
@@ -93,11 +93,13 @@ pub view Stage(children: view()) {
       on.pointercancel={@pointers.cancel(event)}
       on.wheel.prevent={@sight.move(gestures.wheel(event, always_zooms: true))}
     ></canvas>
-    children()
-    <buttons.Buttons
-      can_zoom_in={@sight.zoom.scale < closest}
-      can_zoom_out={@sight.zoom.scale > 1}
-      on.zoom={@sight.move(Motion { x: @sight.width / 2, y: @sight.height / 2, scale: value })}
-    />
   </div>
+}
+
+pub view ZoomButtons() {
+  <buttons.Buttons
+    can_zoom_in={@sight.zoom.scale < closest}
+    can_zoom_out={@sight.zoom.scale > 1}
+    on.zoom={@sight.move(Motion { x: @sight.width / 2, y: @sight.height / 2, scale: value })}
+  />
 }
