@@ -24,7 +24,10 @@ pub fn open_first_screen(bed: Int = 1) -> BrowserTab {
   tab.visit("/?bed={bed}")
   tab.set_gpu_drawing(false)
   wait(2s)
-  tab.resize(side_width + 960, 600 + tab.bounding_box(css("footer")).height.round().to_int_clamped())
+  tab.resize(
+    side_width + 960,
+    600 + tab.bounding_box(css("footer")).height.round().to_int_clamped(),
+  )
   wait(500ms)
   tab
 }
