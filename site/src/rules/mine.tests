@@ -42,6 +42,18 @@ test "of four cuts that are each safe alone, the last is refused when they come 
   expect together.survey.required[walls[3]] and not together.survey.is_open(walls[3])
 }
 
+test "the rock beyond the edge is no support by itself" {
+  // The same room is against each edge in turn, where its roof needs one of the two side walls.
+  (x, y) = each((2, 150), (477, 150), (240, 2), (240, 297))
+  var mine = Mine(even_bed(20, 4), at(x - 2, y - 2))
+  expect mine.advance(around(at(x, y), 2)).all(outcome => outcome == :cut(20))
+  walls = [(x - 3, y), (x + 3, y), (x, y - 3), (x, y + 3)].filter_map(
+    ((column, row)) => grid.cell_at(column, row)
+  )
+  back_wall_first = walls.sorted_by(wall => grid.distance_squared(wall, at(240, 150)))
+  expect mine.advance(back_wall_first) == [:cut(20), :cut(20), :refused]
+}
+
 test "greedy faces under any roof leave all of it held" (
   spans: [Span; 7],
   order: u8,

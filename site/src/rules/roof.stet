@@ -18,7 +18,8 @@ pub type Roof { pub readonly bays: List<Bay?> } where bays.size == cell_count
   }
 
 // A sliver of rock would be crushed, so a support is the middle of three cells by three that all
-// stand. It holds any roof whose span reaches that far.
+// stand. It holds any roof whose span reaches that far. Its middle has to be on the grid, but the
+// rest of it may be the rock beyond the edge.
 pub spec fn holds(bays: [Bay?], support: Cell, cell: Cell, span: Span) -> Bool {
   distance_squared(cell, support) <= span * span and every other: Cell {
     if touches(support, other) { bays[other] is none }

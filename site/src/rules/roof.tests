@@ -32,3 +32,22 @@ test "a sliver of rock is no support" {
   // Rows 21 and 22 are nearer, but are only two cells thick.
   expect roof.bays[at(20, 23)]?.support == at(20, 26)
 }
+
+test "two rows of rock are a support along the edge, and one row isn't" {
+  var two_left = Roof(), one_left = Roof()
+  for x in 10..30 {
+    expect two_left.open(at(x, 2), 4) and two_left.open(at(x, 3), 4)
+    expect one_left.open(at(x, 1), 4) and one_left.open(at(x, 2), 4)
+  }
+
+  expect two_left.bays[at(20, 2)]?.support == at(20, 0)
+  expect one_left.bays[at(20, 1)]?.support == at(20, 4)
+}
+
+test "two cells by two are a support in a corner" {
+  corner = at(each(0, 479), each(0, 299))
+  var roof = Roof()
+  tunnel = around(corner, 3).filter(cell => not touches(corner, cell))
+  for cell in tunnel { expect roof.open(cell, 4) }
+  expect tunnel.count(cell => roof.bays[cell]?.support == corner) == 5
+}

@@ -16,7 +16,9 @@ pub fn is_held(survey: Survey, cell: Int, span: Int) -> Bool {
   false
 }
 
+// The rock beyond the edge stands, but is never a support's middle.
 fn is_stout(survey: Survey, x: Int, y: Int) -> Bool {
+  if grid.cell_at(x, y) is none { return false }
   for k in 0..9 {
     if grid.cell_at(x + k % 3 - 1, y + k / 3 - 1) is some(cell) and survey.is_open(cell) {
       return false
