@@ -7,7 +7,7 @@ pub const longest_span = 10
 // How far, in cells, a piece of roof may be from support.
 pub type Span = Int where shortest_span <= it <= longest_span
 
-// The roof over one open cell, and the support that it rests on.
+// The roof over one open cell, and the nearest support, which it rests on.
 pub data Bay { span: Span, support: Cell }
 
 // A cell has a bay once it's been cut, and none while its rock stands.
@@ -16,13 +16,30 @@ pub type Roof { pub readonly bays: List<Bay?> } where bays.size == cell_count
   claim every cell: Cell {
     if @bays[cell] is some(bay) { holds(@bays, bay.support, cell, bay.span) }
   }
+  // The distance that's on record is the true one, since no other support is nearer.
+  claim every cell: Cell {
+    if @bays[cell] is some(bay) { is_nearest(@bays, bay.support, cell) }
+  }
 
 // A sliver of rock would be crushed, so a support is the middle of three cells by three that all
-// stand. It holds any roof whose span reaches that far. Its middle has to be on the grid, but the
-// rest of it may be the rock beyond the edge.
+// stand. The middle has to be on the grid, but the rest may be the rock beyond the edge.
+pub spec fn is_solid(bays: [Bay?], middle: Cell) -> Bool {
+  every other: Cell {
+    if touches(middle, other) { bays[other] is none }
+  }
+}
+
+// A support holds any roof whose span reaches that far.
 pub spec fn holds(bays: [Bay?], support: Cell, cell: Cell, span: Span) -> Bool {
-  distance_squared(cell, support) <= span * span and every other: Cell {
-    if touches(support, other) { bays[other] is none }
+  distance_squared(cell, support) <= span * span and is_solid(bays, support)
+}
+
+// Whether no support anywhere on the grid is nearer to `cell` than this one.
+pub spec fn is_nearest(bays: [Bay?], support: Cell, cell: Cell) -> Bool {
+  every nearer: Cell {
+    if distance_squared(cell, nearer) < distance_squared(cell, support) {
+      not is_solid(bays, nearer)
+    }
   }
 }
 
@@ -105,7 +122,7 @@ fn Roof.bays_moved_off(self, rock: Cell) -> Map<Cell, Bay>? {
   prove every cell: Cell {
     if @bays[cell] is some(bay) { are_near(cell, bay.support, longest_span) }
   } by {
-    if @bays[cell] is some(bay) { within_longest_span(cell, bay.support, bay.span) }
+    if @bays[cell] is some(bay) { within_square(cell, bay.support, bay.span) }
   }
 
   for at, cell in nearby {
@@ -130,13 +147,22 @@ spec fn is_settled(bays: [Bay?], replacement: Bay?, cell: Cell, rock: Cell) -> B
   bay = replacement else before
   bay.span == before.span
     and holds(bays, bay.support, cell, bay.span)
-    and not touches(bay.support, rock)
+    and is_nearest_without(bays, bay.support, cell, rock)
 }
 
-proof fn within_longest_span(cell: Cell, support: Cell, span: Span) {
+// Whether cutting `rock` would spare this support, and spoil any that's nearer to `cell`.
+spec fn is_nearest_without(bays: [Bay?], support: Cell, cell: Cell, rock: Cell) -> Bool {
+  not touches(support, rock) and every nearer: Cell {
+    if distance_squared(cell, nearer) < distance_squared(cell, support) and is_solid(bays, nearer) {
+      touches(nearer, rock)
+    }
+  }
+}
+
+proof fn within_square(cell: Cell, support: Cell, span: Span) {
   require distance_squared(cell, support) <= span * span
 
-  claim are_near(cell, support, longest_span)
+  claim are_near(cell, support, span)
 }
 
 // The nearest support that would still hold the roof over `cell` once `without` had been cut.
@@ -144,18 +170,31 @@ fn nearest_support(bays: [Bay?], cell: Cell, span: Span, without: Cell) -> Cell?
   require bays.size == cell_count
 
   claim match result {
-    some(support) => holds(bays, support, cell, span) and not touches(support, without)
+    some(support) =>
+      holds(bays, support, cell, span) and is_nearest_without(bays, support, cell, without)
     none => depends_on(bays, cell, span, without)
   }
 
   var nearest: Cell? = none, limit = span * span
   candidates = around(cell, u8(span))
+  prove every support: Cell {
+    if distance_squared(cell, support) <= span * span { candidates.has(support) }
+  } by {
+    within_square(cell, support, span)
+  }
+
   for at, support in candidates {
     invariant limit <= span * span
     invariant match nearest {
-      some(found) => holds(bays, found, cell, span) and not touches(found, without)
-      none => limit == span * span and every tried in candidates[..at] {
-        if holds(bays, tried, cell, span) { touches(tried, without) }
+      some(found) => holds(bays, found, cell, span)
+        and not touches(found, without)
+        and limit == distance_squared(cell, found) - 1
+      none => limit == span * span
+    }
+
+    invariant every tried in candidates[..at] {
+      if distance_squared(cell, tried) <= limit and is_solid(bays, tried) {
+        touches(tried, without)
       }
     }
 
@@ -171,9 +210,7 @@ fn nearest_support(bays: [Bay?], cell: Cell, span: Span, without: Cell) -> Cell?
 fn is_support(bays: [Bay?], cell: Cell) -> Bool {
   require bays.size == cell_count
 
-  claim result == every other: Cell {
-    if touches(cell, other) { bays[other] is none }
-  }
+  claim result == is_solid(bays, cell)
 
   // Most cells in a hall fail the first test, which saves listing their neighbors.
   bays[cell] is none and around(cell, 1).all(other => bays[other] is none)

@@ -51,3 +51,13 @@ test "two cells by two are a support in a corner" {
   for cell in tunnel { expect roof.open(cell, 4) }
   expect tunnel.count(cell => roof.bays[cell]?.support == corner) == 5
 }
+
+test "a roof moves to the next nearest support when its own is cut into" {
+  var roof = Roof()
+  for x in 10..30 { expect roof.open(at(x, 20), 10) and roof.open(at(x, 21), 10) }
+  expect roof.bays[at(20, 20)]?.support == at(20, 18)
+
+  // A notch in the wall spoils the three supports behind it.
+  expect roof.open(at(21, 19), 10)
+  expect roof.bays[at(20, 20)]?.support == at(19, 18)
+}
