@@ -2,15 +2,17 @@
 import shading { Vec2 }
 import ./places
 import ./rules/grid { Cell, cell_meters }
+import ./rules/roof { Span, holds, is_nearest }
 import ./rules/survey { Survey, pure_salt }
 
-pub type Finding = hidden | wall(salt: Int) | pillar | roof(at: Vec2, support: Vec2, span: Int)
+pub type Finding = hidden | wall(salt: Int) | pillar | roof(at: Vec2, support: Vec2, span: Span)
 
 pub fn inspect(survey: Survey, cell: Cell) -> Finding {
   spec has_to_stay = survey.required[cell]
     or any patch: Set<Cell> { patch.has(cell) and is_walled_in(survey, patch) }
 
   claim (result is :roof(_, _, _)) == survey.is_open(cell)
+  claim if result is :roof(at, support, span) { is_true_roof(survey, cell, at, support, span) }
   claim (result is :pillar) == (has_to_stay and not survey.is_open(cell))
   claim if result is :wall(salt) { survey.seen[cell]?.salt == salt }
   claim if result is :hidden { survey.seen[cell] is none }
@@ -23,6 +25,17 @@ pub fn inspect(survey: Survey, cell: Cell) -> Finding {
     :wall(rock.salt)
   } else {
     :hidden
+  }
+}
+
+// Whether these are an open cell's own center and span, and the center of the nearest support that
+// holds it.
+spec fn is_true_roof(survey: Survey, cell: Cell, at: Vec2, support: Vec2, span: Span) -> Bool {
+  bays = survey.roof.bays
+  identical(at, places.center_of(cell)) and bays[cell]?.span == span and any nearest: Cell {
+    identical(support, places.center_of(nearest))
+      and holds(bays, nearest, cell, span)
+      and is_nearest(bays, nearest, cell)
   }
 }
 

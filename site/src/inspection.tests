@@ -1,4 +1,6 @@
+import ./miners/lantern { Lantern }
 import ./rules/mine { Mine }
+import ./rules/roof_check { squared_distance_to_support }
 import ./rules/survey { Rock }
 import ./world { World }
 
@@ -14,6 +16,22 @@ test "each kind of place in a small room has its caption" {
   expect inspect(dug.survey, at(55, 55)).caption() == "This wall is 80% salt."
   expect inspect(dug.survey, at(52, 55)) == :pillar
   expect inspect(dug.survey, at(56, 56)) == :hidden
+}
+
+test "over each floor of a mine, the lantern measures to the nearest support, and gives the bed's span" {
+  set_time_limit(5m)
+  var working = World(7)
+  working.run(120)
+  expect working.finding() is none and working.figures().refused > 100
+  for cell, rock in working.geology.bed() {
+    if not working.mine.survey.is_open(cell) { continue }
+    squared = squared_distance_to_support(working.mine.survey, cell, rock.span)
+      else panic("this roof has no support")
+    meters = (F64(squared).sqrt() * 2).to_fixed(1)
+    working.lantern = Lantern { at: places.center_of(cell) + 0.4, is_lit: true }
+    expect working.finding()?.caption()
+      == "This roof is {meters} m from support. Its rock allows {rock.span * 2} m."
+  }
 }
 
 test "two unseen cells become a pillar when a cut in their last wall is refused" {

@@ -29,6 +29,15 @@ pub fn margin(point: Vec2) -> F32 {
 
 test "a cell is under its own center" (cell: Cell) { expect cell_under(center_of(cell)) == cell }
 
+// The claims about captions take center_of on trust, so this tries all of its inputs.
+test "every cell is the unit square at its column and row" {
+  for cell in 0..144_000 {
+    corner = vec2(F32(cell % 480), F32(cell / 480))
+    expect center_of(cell) == corner + 0.5
+    expect cell_under(corner) == cell and cell_under(corner + 0.99) == cell
+  }
+}
+
 expect cell_under(vec2(-5, 1.9)) == 480
 expect cells_within(1, vec2(9.5, 9.5)).size == 5
 expect margin(vec2(483, 100)) == -3
