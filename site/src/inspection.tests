@@ -25,8 +25,11 @@ test "over each floor of a mine, the lantern measures to the nearest support, an
   expect working.finding() is none and working.figures().refused > 100
   for cell, rock in working.geology.bed() {
     if not working.mine.survey.is_open(cell) { continue }
-    squared = squared_distance_to_support(working.mine.survey, cell, rock.span)
-      else panic("this roof has no support")
+    squared = squared_distance_to_support(
+      cell,
+      rock.span,
+      near => working.mine.survey.is_open(near),
+    ) else panic("this roof has no support")
     meters = (F64(squared).sqrt() * 2).to_fixed(1)
     working.lantern = Lantern { at: places.center_of(cell) + 0.4, is_lit: true }
     expect working.finding()?.caption()

@@ -37,7 +37,7 @@ test "however a visitor scribbles, the roof is held, the salt adds up and every 
   var dug = 0
   for cell in 0..grid.cell_count {
     if not world.mine.survey.is_open(cell) { continue }
-    expect is_held(world.mine.survey, cell, bed[cell].span)
+    expect is_held(cell, bed[cell].span, near => world.mine.survey.is_open(near))
     dug += bed[cell].salt
   }
 

@@ -60,6 +60,42 @@ pub fn Mine.new(take bed: Bed, shaft: Cell) -> Mine {
 // What came of asking for a cut. It's `missed` if there was no wall there to work.
 pub type Outcome = cut(Tonnes) | refused | missed
 
+// What should come of asking for one cut.
+spec fn due_outcome(mine: Mine, cell: Cell) -> Outcome {
+  if not mine.survey.is_workable(cell) {
+    :missed
+  } else if is_needed(mine.survey.roof.bays, cell, mine.bed[cell].span) {
+    :refused
+  } else {
+    :cut(mine.bed[cell].salt)
+  }
+}
+
+// Whether these outcomes are all that happened between two states of a mine: just the cells that
+// were reported as cut have been opened, and just those that were refused have been marked.
+spec fn is_full_report(before: Mine, after: Mine, cuts: [Cell], outcomes: [Outcome]) -> Bool {
+  after.bed == before.bed
+    and after.shaft == before.shaft
+    and outcomes.size <= cuts.size
+    and every cell: Cell {
+      was_cut = any k in 0..outcomes.size { cuts[k] == cell and outcomes[k] is :cut(_) }
+      was_refused = any k in 0..outcomes.size { cuts[k] == cell and outcomes[k] is :refused }
+      after.survey.is_open(cell) == (before.survey.is_open(cell) or was_cut)
+        and after.survey.required[cell] == (before.survey.required[cell] or was_refused)
+    }
+}
+
+// Whether an outcome is the one that was due, in the mine that the `earlier` ones had left.
+spec fn was_due(before: Mine, cuts: [Cell], earlier: [Outcome], outcome: Outcome) -> Bool {
+  earlier.size < cuts.size and any then: Mine {
+    is_full_report(before, then, cuts, earlier) and outcome == due_outcome(then, cuts[earlier.size])
+  }
+}
+
+spec fn tonnes_of(outcome: Outcome) -> Int {
+  if outcome is :cut(tonnes) { tonnes } else { 0 }
+}
+
 // Makes the cuts that the faces have chosen together. Two cuts may each be safe alone and not both,
 // so each is checked against the roof that the ones before it have left.
 pub fn Mine.advance(edit self, cuts: [Cell]) -> List<Outcome> {
@@ -69,6 +105,15 @@ pub fn Mine.advance(edit self, cuts: [Cell]) -> List<Outcome> {
     cuts.has(cell) or @survey.is_open(cell) == (old @survey).is_open(cell)
   }
 
+  // Each outcome is the right one at its turn, and together they tell all that changed.
+  claim every k in 0..result.size { was_due(old self, cuts, result[..k], result[k]) }
+  claim is_full_report(old self, self, cuts, result)
+
+  // No tonne and no refusal is reported twice, even if several faces ask for one cell.
+  claim @hauled == old @hauled + result.sum(tonnes_of)
+  claim @survey.required_count()
+    == (old @survey).required_count() + result.count(outcome => outcome is :refused)
+
   // No wall that was asked for is passed over.
   claim every cell in cuts {
     if (old @survey).is_workable(cell) { @survey.is_open(cell) or @survey.required[cell] }
@@ -76,6 +121,11 @@ pub fn Mine.advance(edit self, cuts: [Cell]) -> List<Outcome> {
 
   var outcomes = List<Outcome>()
   for at, cell in cuts {
+    invariant outcomes.size == at and is_full_report(old self, self, cuts, outcomes)
+    invariant every k in 0..at { was_due(old self, cuts, outcomes[..k], outcomes[k]) }
+    invariant @hauled == old @hauled + outcomes.sum(tonnes_of)
+    invariant @survey.required_count()
+      == (old @survey).required_count() + outcomes.count(outcome => outcome is :refused)
     invariant every wall: Cell {
       if (old @survey).is_workable(wall) {
         @survey.seen[wall] is not none and not (cuts[..at].has(wall) and @survey.is_workable(wall))
@@ -89,16 +139,11 @@ pub fn Mine.advance(edit self, cuts: [Cell]) -> List<Outcome> {
 }
 
 fn Mine.cut(edit self, cell: Cell) -> Outcome {
-  claim result
-    == if not old @survey.is_workable(cell) {
-      Outcome.missed
-    } else if is_needed(old @survey.roof.bays, cell, @bed[cell].span) {
-      Outcome.refused
-    } else {
-      Outcome.cut(@bed[cell].salt)
-    }
-
+  claim result == due_outcome(old self, cell)
   claim @bed == old @bed and @shaft == old @shaft
+  claim @hauled == old @hauled + tonnes_of(result)
+  claim @survey.required_count()
+    == (old @survey).required_count() + (if result is :refused { 1 } else { 0 })
   claim every other: Cell {
     @survey.is_open(other)
       == ((old @survey).is_open(other) or (other == cell and result is :cut(_)))

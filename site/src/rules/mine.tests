@@ -1,3 +1,4 @@
+import random
 import ./roof { Span }
 import ./roof_check { is_held }
 
@@ -68,6 +69,42 @@ test "greedy faces under any roof leave all of it held" (
 
   opened = room.filter(cell => mine.survey.is_open(cell))
   expect opened.size > 9
-  expect opened.all(cell => is_held(mine.survey, cell, spans[cell % 7]))
+  expect opened.all(cell => is_held(cell, spans[cell % 7], near => mine.survey.is_open(near)))
   expect mine.hauled == opened.sum(cell => cell % 26)
+}
+
+// A slow model, which keeps no supports and no survey, and checks every roof afresh at each cut.
+data PlainMine { shaft: Cell, open: Set<Cell> = Set(), marked: Set<Cell> = Set() }
+
+fn PlainMine.ask(edit self, bed: Bed, cell: Cell) -> Outcome {
+  is_wall = cell == @shaft
+    or @open.any(
+      floor => (floor % 480 - cell % 480).abs() <= 1 and (floor / 480 - cell / 480).abs() <= 1
+    )
+  if not is_wall or @open.has(cell) or @marked.has(cell) { return :missed }
+  _ = @open.add(cell)
+  if @open.all(floor => is_held(floor, bed[floor].span, near => @open.has(near))) {
+    return :cut(bed[cell].salt)
+  }
+
+  _ = (@open.swap_remove(cell), @marked.add(cell))
+  :refused
+}
+
+test "crowded rounds of cuts come out as a slow model says, in the middle and at each edge and corner" {
+  set_time_limit(5m)
+  shaft = at(each(0, 240, 479), each(0, 150, 299))
+  room = around(shaft, 10).sorted_by(cell => grid.distance_squared(cell, shaft))[..90]
+  var rng = random.new(u32(shaft)), bed = even_bed(0, 4)
+  for cell in room {
+    bed[cell] = Rock { salt: rng.below(26), span: 4 + rng.below(3) }
+  }
+
+  var mine = Mine(bed, shaft), model = PlainMine { shaft }
+  for _ in 0..20 {
+    cuts = List.filled_by(60, _ => room[rng.below(room.size)])
+    expect mine.advance(cuts) == cuts.map(cell => model.ask(bed, cell))
+  }
+
+  expect model.open.size > 50 and model.marked.size > 5
 }

@@ -22,3 +22,5 @@ pub fn Survey.is_open(self, cell: Cell) -> Bool { @roof.is_open(cell) }
 pub fn Survey.is_workable(self, cell: Cell) -> Bool {
   @seen[cell] is not none and not @is_open(cell) and not @required[cell]
 }
+
+pub spec fn Survey.required_count(self) -> Int { @required.count(is_required => is_required) }
