@@ -3,6 +3,7 @@
 import shading { Vec2, vec2 }
 import ./places
 import ./rules/grid { Cell }
+import ./rules/survey { Tonnes }
 
 const tonnes_per_cart = 420
 const cells_a_second: F32 = 9
@@ -26,6 +27,13 @@ pub type Haulage {
   unloaded_tonnes: Int = 0,
 }
 
+pub spec fn Haulage.has_floor(self, cell: Cell) -> Bool { @floor.has(cell) }
+
+// Whether the salt that's waiting for a cart is what full loads leave over from this total.
+pub spec fn Haulage.has_rest_of(self, hauled: Int) -> Bool {
+  hauled >= 0 and @unloaded_tonnes == hauled % tonnes_per_cart
+}
+
 pub fn Haulage.new(shaft: Cell) -> Haulage {
   var distances = List.filled(grid.cell_count, unreachable)
   distances[shaft] = 0
@@ -33,7 +41,10 @@ pub fn Haulage.new(shaft: Cell) -> Haulage {
 }
 
 // Adds a cell that has just been cut, and sends off a cart if that makes a load.
-pub fn Haulage.add_floor(edit self, cell: Cell, tonnes: Int) {
+pub fn Haulage.add_floor(edit self, cell: Cell, tonnes: Tonnes) {
+  claim @unloaded_tonnes + (@carts.size - old @carts.size) * tonnes_per_cart
+    == old @unloaded_tonnes + tonnes
+
   @floor.push(cell)
   @review(cell)
   @unloaded_tonnes += tonnes

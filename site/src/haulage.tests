@@ -6,7 +6,8 @@ fn horseshoe() -> Haulage {
   for x in 10..40 { haulage.add_floor(at(x, 10), 0) }
   for y in 10..20 { haulage.add_floor(at(40, y), 0) }
   for x in reverse 11..41 { haulage.add_floor(at(x, 20), 0) }
-  haulage.add_floor(at(10, 20), tonnes_per_cart)
+  haulage.unloaded_tonnes = tonnes_per_cart - 20
+  haulage.add_floor(at(10, 20), 20)
   haulage
 }
 

@@ -8,7 +8,9 @@ import ./miners/lantern { Lantern }
 import ./picture/chart { Chart }
 import ./places
 import ./rules/grid { Cell }
-import ./rules/mine { Mine, Outcome }
+import ./rules/mine { Mine, tonnes_of }
+import ./rules/roof { is_in_reach }
+import ./rules/survey { Survey }
 
 const step_seconds = 1.0 / 30.0
 
@@ -33,6 +35,13 @@ pub type World {
   refused: Int = 0,
   unspent: F64 = 0,
 }
+  // The ledger counts each required cell once.
+  claim @refused == @mine.survey.required_count()
+  // The carts know just the floor that's been cut, and are loaded with just the salt that's hauled.
+  claim every cell: Cell { @haulage.has_floor(cell) == @mine.survey.is_open(cell) }
+  claim @haulage.has_rest_of(@mine.hauled)
+  // The picture is drawn from the chart, which is never out of date in any cell.
+  claim every cell: Cell { @chart.shows(@mine.survey, cell) }
 
 pub fn World.new(seed: u32) -> World {
   folds = Geology(seed)
@@ -59,31 +68,46 @@ pub fn World.run(edit self, seconds: F64) {
 
 fn World.step(edit self, seconds: F32) {
   cuts = @crew.choose_cuts(@mine.survey, @lantern, seconds)
-  outcomes = @mine.advance(cuts)
+  @make_cuts(cuts)
   @crew.begin_halls(@mine.survey)
-  for k, cell in cuts { @record(cell, outcomes[k]) }
   @haulage.step(seconds)
   for edit refusal in @refusals { refusal.age += seconds }
   @refusals.retain(refusal => refusal.age < refusal_seconds)
 }
 
-fn World.record(edit self, cell: Cell, outcome: Outcome) {
-  match outcome {
-    :cut(tonnes) => @haulage.add_floor(cell, tonnes)
-    :refused => @record_refusal(cell)
-    :missed => return
-  }
+fn World.make_cuts(edit self, cuts: [Cell]) {
+  outcomes = @mine.advance(cuts)
+  for at, cell in cuts {
+    invariant @refused == old @refused + outcomes[..at].count(outcome => outcome is :refused)
+    invariant @haulage.has_rest_of(old @mine.hauled + outcomes[..at].sum(tonnes_of))
+    invariant every floor: Cell {
+      was_cut = any k in 0..at { cuts[k] == floor and outcomes[k] is :cut(_) }
+      @haulage.has_floor(floor) == ((old @haulage).has_floor(floor) or was_cut)
+    }
 
-  @chart.update_around(@mine.survey, cell)
-  @spread = @spread.max((places.center_of(cell) - places.middle).abs())
+    invariant every stale: Cell {
+      @chart.shows(@mine.survey, stale)
+        or any k in at..cuts.size { outcomes[k] is not :missed and is_in_reach(cuts[k], stale) }
+    }
+
+    match outcomes[at] {
+      :cut(tonnes) => @haulage.add_floor(cell, tonnes)
+      :refused => {
+        @refused += 1
+        if first_refusal(@mine.survey, cell) is some(refusal) { @refusals.push(refusal) }
+      }
+      :missed => continue
+    }
+
+    @chart.update_around(@mine.survey, cell)
+    @spread = @spread.max((places.center_of(cell) - places.middle).abs())
+  }
 }
 
-fn World.record_refusal(edit self, cell: Cell) {
-  @refused += 1
-  is_first = grid.around(cell, 2).count(near => @mine.survey.required[near]) == 1
-  if is_first and @mine.survey.seen[cell] is some(rock) {
-    @refusals.push(Refusal { at: places.center_of(cell), span: F32(rock.span) })
-  }
+// This is none if some other cell of the same pillar is marked too.
+fn first_refusal(survey: Survey, cell: Cell) -> Refusal? {
+  if grid.around(cell, 2).count(near => survey.required[near]) != 1 { return none }
+  Refusal { at: places.center_of(cell), span: F32(try survey.seen[cell]?.span) }
 }
 
 pub fn World.is_worked_out(self) -> Bool { @crew.faces.is_empty() }

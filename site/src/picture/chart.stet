@@ -4,27 +4,43 @@ import graphics { Frame, Texture }
 import shading { Rgba, Vec2, exp, rgba, smoothstep, transparent, vec2 }
 import ../places
 import ../rules/grid { Cell }
-import ../rules/roof { longest_span }
-import ../rules/survey { Survey, pure_salt }
+import ../rules/roof { Bay, is_in_reach, longest_span }
+import ../rules/survey { Rock, Survey, pure_salt }
 
 pub type Chart { words: List<u32> } where words.size == grid.cell_count
+
+// Whether the chart is up to date in one cell.
+pub spec fn Chart.shows(self, survey: Survey, cell: Cell) -> Bool {
+  @words[cell] == word(cell, survey.roof.bays[cell], survey.seen[cell], survey.required[cell])
+}
 
 pub fn Chart.new() -> Chart { Chart { words: List.filled(grid.cell_count, 0) } }
 
 // Call this for each cell that a face has tried to cut. A cut can move the support of any roof that
 // was in reach of it.
 pub fn Chart.update_around(edit self, survey: Survey, tried: Cell) {
-  for cell in grid.around(tried, longest_span + 1) { @words[cell] = texel(survey, cell).to_bytes() }
-}
-
-// Its channels are those of a Reading, in order.
-fn texel(survey: Survey, cell: Cell) -> Rgba {
-  if survey.roof.bays[cell] is some(bay) and survey.seen[cell] is some(rock) {
-    strain = F32(grid.distance_squared(cell, bay.support)).sqrt() / F32(bay.span)
-    return rgba(1, 0, F32(rock.salt) / F32(pure_salt), strain)
+  claim every cell: Cell {
+    if is_in_reach(tried, cell) or (old self).shows(survey, cell) { @shows(survey, cell) }
   }
 
-  if survey.required[cell] { rgba(0, 1, 0, 0) } else { transparent }
+  nearby = grid.around(tried, longest_span + 1)
+  for at, cell in nearby {
+    invariant every done: Cell {
+      if nearby[..at].has(done) or (old self).shows(survey, done) { @shows(survey, done) }
+    }
+
+    @words[cell] = word(cell, survey.roof.bays[cell], survey.seen[cell], survey.required[cell])
+  }
+}
+
+// Its bytes are the channels of a Reading, in order.
+fn word(cell: Cell, roof: Bay?, seen: Rock?, is_required: Bool) -> u32 {
+  if roof is some(bay) and seen is some(rock) {
+    strain = F32(grid.distance_squared(cell, bay.support)).sqrt() / F32(bay.span)
+    return rgba(1, 0, F32(rock.salt) / F32(pure_salt), strain).to_bytes()
+  }
+
+  if is_required { rgba(0, 1, 0, 0).to_bytes() } else { 0 }
 }
 
 // The shares of the cells about a point that are `open` and `required`, and the mean richness and

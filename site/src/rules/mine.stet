@@ -1,7 +1,7 @@
 // The hidden bed, and what has been done to it. Other modules can only change a Mine by asking it
 // for cuts, so its rules hold whatever the miners try.
 import ./grid { Cell, around, cell_count, touches }
-import ./roof { Roof, holds, is_needed }
+import ./roof { Roof, holds, is_in_reach, is_needed }
 import ./survey { Rock, Survey, Tonnes }
 
 pub type Bed = List<Rock> where it.size == cell_count
@@ -92,7 +92,7 @@ spec fn was_due(before: Mine, cuts: [Cell], earlier: [Outcome], outcome: Outcome
   }
 }
 
-spec fn tonnes_of(outcome: Outcome) -> Int {
+pub spec fn tonnes_of(outcome: Outcome) -> Int {
   if outcome is :cut(tonnes) { tonnes } else { 0 }
 }
 
@@ -114,6 +114,12 @@ pub fn Mine.advance(edit self, cuts: [Cell]) -> List<Outcome> {
   claim @survey.required_count()
     == (old @survey).required_count() + result.count(outcome => outcome is :refused)
 
+  // The survey only changes near a wall that was tried.
+  claim every cell: Cell {
+    @survey.is_same_at(old @survey, cell)
+      or any k in 0..cuts.size { result[k] is not :missed and is_in_reach(cuts[k], cell) }
+  }
+
   // No wall that was asked for is passed over.
   claim every cell in cuts {
     if (old @survey).is_workable(cell) { @survey.is_open(cell) or @survey.required[cell] }
@@ -126,6 +132,11 @@ pub fn Mine.advance(edit self, cuts: [Cell]) -> List<Outcome> {
     invariant @hauled == old @hauled + outcomes.sum(tonnes_of)
     invariant @survey.required_count()
       == (old @survey).required_count() + outcomes.count(outcome => outcome is :refused)
+    invariant every other: Cell {
+      @survey.is_same_at(old @survey, other)
+        or any k in 0..at { outcomes[k] is not :missed and is_in_reach(cuts[k], other) }
+    }
+
     invariant every wall: Cell {
       if (old @survey).is_workable(wall) {
         @survey.seen[wall] is not none and not (cuts[..at].has(wall) and @survey.is_workable(wall))
@@ -156,6 +167,10 @@ fn Mine.cut(edit self, cell: Cell) -> Outcome {
 
   claim every other: Cell {
     (old @survey).seen[other] is none or @survey.seen[other] is not none
+  }
+
+  claim every other: Cell {
+    @survey.is_same_at(old @survey, other) or (result is not :missed and is_in_reach(cell, other))
   }
 
   if not @survey.is_workable(cell) { return :missed }

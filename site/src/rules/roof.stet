@@ -57,6 +57,9 @@ pub spec fn is_needed(bays: [Bay?], rock: Cell, span: Span) -> Bool {
   }
 }
 
+// A cut can only move the supports of the roofs that are in reach of it.
+pub spec fn is_in_reach(cut: Cell, cell: Cell) -> Bool { are_near(cut, cell, longest_span + 1) }
+
 // Rock is never put back, so what the roof needs once, it needs for good.
 pub proof fn stays_needed(before: Roof, after: Roof, rock: Cell, span: Span) {
   require is_needed(before.bays, rock, span)
@@ -88,6 +91,7 @@ pub fn Roof.open(edit self, rock: Cell, span: Span) -> Bool {
   claim result == not is_needed(old @bays, rock, span)
   claim if result { @bays[rock]?.span == span } else { identical(self, old self) }
   claim every cell: Cell { cell == rock or @bays[cell]?.span == (old @bays)[cell]?.span }
+  claim every cell: Cell { is_in_reach(rock, cell) or @bays[cell] == (old @bays)[cell] }
 
   support = nearest_support(@bays, rock, span, without: rock) else return false
   moved = @bays_moved_off(rock) else return false
@@ -117,6 +121,10 @@ fn Roof.bays_moved_off(self, rock: Cell) -> Map<Cell, Bay>? {
     }
   }
 
+  claim if result is some(moved) {
+    every cell, _ in moved { is_in_reach(rock, cell) }
+  }
+
   var moved = Map<Cell, Bay>()
   nearby = around(rock, longest_span + 1)
   prove every cell: Cell {
@@ -126,6 +134,7 @@ fn Roof.bays_moved_off(self, rock: Cell) -> Map<Cell, Bay>? {
   }
 
   for at, cell in nearby {
+    invariant every done, _ in moved { is_in_reach(rock, done) }
     invariant every done: Cell {
       if moved.has(done) or not nearby[at..].has(done) {
         is_settled(@bays, moved.get(done), done, rock)

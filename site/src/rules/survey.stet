@@ -24,3 +24,9 @@ pub fn Survey.is_workable(self, cell: Cell) -> Bool {
 }
 
 pub spec fn Survey.required_count(self) -> Int { @required.count(is_required => is_required) }
+
+pub spec fn Survey.is_same_at(self, other: Survey, cell: Cell) -> Bool {
+  @seen[cell] == other.seen[cell]
+    and @required[cell] == other.required[cell]
+    and @roof.bays[cell] == other.roof.bays[cell]
+}
