@@ -4,6 +4,8 @@ import ./grid { Cell, around, cell_count, touches }
 import ./roof { Roof, holds, is_in_reach, is_needed }
 import ./survey { Rock, Survey, Tonnes }
 
+part mine_twins
+
 pub type Bed = List<Rock> where it.size == cell_count
 
 // `hauled` and `in_ground` are tonnes of salt.
