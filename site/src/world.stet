@@ -8,9 +8,11 @@ import ./miners/lantern { Lantern }
 import ./picture/chart { Chart }
 import ./places
 import ./rules/grid { Cell }
-import ./rules/mine { Mine, tonnes_of }
+import ./rules/mine { Bed, Mine, tonnes_of }
 import ./rules/roof { is_in_reach }
 import ./rules/survey { Survey }
+
+part world_twins
 
 const step_seconds = 1.0 / 30.0
 
@@ -44,11 +46,19 @@ pub type World {
   claim every cell: Cell { @chart.shows(@mine.survey, cell) }
 
 pub fn World.new(seed: u32) -> World {
+  // The miners' luck comes from the seed, and owes nothing to what's in the bed.
+  claim identical(result, World.sunk_in(Geology(seed), Geology(seed).bed(), luck: seed))
+
   folds = Geology(seed)
-  sunk = Mine(folds.bed(), places.cell_under(places.middle))
+  World.sunk_in(folds, folds.bed(), luck: seed)
+}
+
+// `luck` seeds the miners' random choices.
+fn World.sunk_in(folds: Geology, take bed: Bed, luck: u32) -> World {
+  sunk = Mine(bed, places.cell_under(places.middle))
   World {
     geology: folds,
-    crew: Crew(sunk.survey, sunk.shaft, seed),
+    crew: Crew(sunk.survey, sunk.shaft, luck),
     haulage: Haulage(sunk.shaft),
     mine: sunk,
     chart: Chart(),
@@ -71,11 +81,18 @@ fn World.step(edit self, seconds: F32) {
   @make_cuts(cuts)
   @crew.begin_halls(@mine.survey)
   @haulage.step(seconds)
-  for edit refusal in @refusals { refusal.age += seconds }
-  @refusals.retain(refusal => refusal.age < refusal_seconds)
+  age_refusals(edit @refusals, seconds)
+}
+
+fn age_refusals(edit refusals: List<Refusal>, seconds: F32) {
+  for edit refusal in refusals { refusal.age += seconds }
+  refusals.retain(refusal => refusal.age < refusal_seconds)
 }
 
 fn World.make_cuts(edit self, cuts: [Cell]) {
+  claim @mine == (old @mine).after_advance(cuts)
+  claim @mine.survey.has_seen_all_of(old @mine.survey)
+
   outcomes = @mine.advance(cuts)
   for at, cell in cuts {
     invariant @refused == old @refused + outcomes[..at].count(outcome => outcome is :refused)

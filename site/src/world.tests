@@ -1,5 +1,6 @@
 import random
 import ./rules/roof_check { is_held }
+import ./rules/survey { Rock }
 
 test "a mine left to itself has hundreds of faces, and is worked out in the end" {
   set_time_limit(5m)
@@ -42,4 +43,44 @@ test "however a visitor scribbles, the roof is held, the salt adds up and every 
   }
 
   expect world.mine.hauled == dug and world.is_worked_out() and world.haulage.carts.is_empty()
+}
+
+// It shines the lantern, stakes out a road to a far pocket, and waits until there are halls.
+const busy_visit: List<Act> = [
+  :wait(20),
+  :hold(Lantern { at: places.middle - 20, is_lit: true }),
+  :stake(shading.vec2(450, 24)),
+  :wait(40),
+  :hold(Lantern {}),
+  :wait(20),
+]
+
+fn visited(folds: Geology, bed: Bed) -> World {
+  World.sunk_in(folds, bed, luck: 1).after_visit(busy_visit) else panic("a visit always ends")
+}
+
+fn unlike(rock: Rock) -> Rock {
+  Rock { salt: 25 - rock.salt, span: if rock.span < 7 { 10 } else { 4 }, grain: rock.grain +% 40 }
+}
+
+test "a visit goes just the same if the geology and all of the unexposed rock are changed" {
+  set_time_limit(5m)
+  folds = Geology(each(1, 7, 12))
+  bed = folds.bed()
+  world = visited(folds, bed)
+  seen = world.mine.survey.seen
+  twin =
+    visited(Geology(99), List.filled_by(grid.cell_count, cell => seen[cell] else unlike(bed[cell])))
+  expect world.figures().refused > 50 and twin.mine.in_ground != world.mine.in_ground
+  expect twin.mine.survey == world.mine.survey and twin.crew.faces == world.crew.faces
+}
+
+test "the miners do dig elsewhere if only the salt in the rock that they expose is changed" {
+  set_time_limit(5m)
+  folds = Geology(1)
+  bed = folds.bed()
+  (world, other) = (visited(folds, bed), visited(folds, bed.map(rock => Rock { ..rock, salt: 12 })))
+  apart = places.cells_within(60, places.middle)
+    .count(cell => world.mine.survey.is_open(cell) != other.mine.survey.is_open(cell))
+  expect apart > 1_000
 }

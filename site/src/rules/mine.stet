@@ -116,7 +116,8 @@ pub fn Mine.advance(edit self, cuts: [Cell]) -> List<Outcome> {
   claim @survey.required_count()
     == (old @survey).required_count() + result.count(outcome => outcome is :refused)
 
-  // The survey only changes near a wall that was tried.
+  // The survey forgets no rock, and only changes near a wall that was tried.
+  claim @survey.has_seen_all_of(old @survey)
   claim every cell: Cell {
     @survey.is_same_at(old @survey, cell)
       or any k in 0..cuts.size { result[k] is not :missed and is_in_reach(cuts[k], cell) }
@@ -131,6 +132,7 @@ pub fn Mine.advance(edit self, cuts: [Cell]) -> List<Outcome> {
   for at, cell in cuts {
     invariant outcomes.size == at and is_full_report(old self, self, cuts, outcomes)
     invariant every k in 0..at { was_due(old self, cuts, outcomes[..k], outcomes[k]) }
+    invariant @survey.has_seen_all_of(old @survey)
     invariant @hauled == old @hauled + outcomes.sum(tonnes_of)
     invariant @survey.required_count()
       == (old @survey).required_count() + outcomes.count(outcome => outcome is :refused)
@@ -167,10 +169,7 @@ fn Mine.cut(edit self, cell: Cell) -> Outcome {
       == ((old @survey).required[other] or (other == cell and result is :refused))
   }
 
-  claim every other: Cell {
-    (old @survey).seen[other] is none or @survey.seen[other] is not none
-  }
-
+  claim @survey.has_seen_all_of(old @survey)
   claim every other: Cell {
     @survey.is_same_at(old @survey, other) or (result is not :missed and is_in_reach(cell, other))
   }

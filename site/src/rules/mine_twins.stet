@@ -1,52 +1,30 @@
 // The proof that a round of cuts tells the miners nothing about the rock that it leaves unexposed.
 part of mine
 
-// Whether two mines look the same to their miners. Their hidden rock may differ in any way.
-pub spec fn Mine.looks_like(self, twin: Mine) -> Bool { identical(@survey, twin.survey) }
+pub proof fn advance_keeps_twins(mine: Mine, twin: Mine, cuts: [Cell]) {
+  require mine.has_twin(twin)
 
-// Whether this mine's bed has the same rock wherever the survey has seen any.
-pub spec fn Mine.fits(self, survey: Survey) -> Bool {
-  every cell: Cell { survey.seen[cell] is none or survey.seen[cell] == @bed[cell] }
+  claim stay_twins(mine.after_advance(cuts), twin.after_advance(cuts))
+
+  if mine.after_advance(cuts) is not none and twin.after_advance(cuts) is not none {
+    cuts_keep_twins(mine, twin, cuts, cuts.size)
+  }
 }
 
-pub fn Mine.advanced(self, cuts: [Cell]) -> Mine? {
+// Twins have the same survey, until the first has exposed rock in which their beds differ.
+pub spec fn Mine.has_twin(self, twin: Mine) -> Bool {
+  if @survey.is_true_of(twin.bed) { identical(@survey, twin.survey) }
+}
+
+// Only claims can call this, so the bed stays private to all code that runs.
+pub spec fn Mine.hidden_bed(self) -> Bed { @bed }
+
+// A claim can't edit a mine, so these two edit a copy. To a proof, each is none if it doesn't
+// return.
+pub fn Mine.after_advance(self, cuts: [Cell]) -> Mine? {
   var later = copy self
   _ = later.advance(cuts)
   later
-}
-
-pub proof fn advance_alike(mine: Mine, twin: Mine, cuts: [Cell]) {
-  require mine.looks_like(twin)
-
-  claim if mine.advanced(cuts) is some(one)
-      and twin.advanced(cuts) is some(other)
-      and twin.fits(one.survey) {
-    one.looks_like(other)
-  }
-
-  if mine.advanced(cuts) is not none and twin.advanced(cuts) is not none {
-    cuts_alike(mine, twin, cuts, cuts.size)
-  }
-}
-
-proof fn cuts_alike(mine: Mine, twin: Mine, cuts: [Cell], count: Int) {
-  require mine.looks_like(twin) and 0 <= count <= cuts.size
-  require Mine.advance.given(mine, cuts).reaches(count)
-    and Mine.advance.given(twin, cuts).reaches(count)
-
-  spec one = Mine.advance.given(mine, cuts).after(count).self
-  spec other = Mine.advance.given(twin, cuts).after(count).self
-  claim other.bed == twin.bed
-  claim if twin.fits(one.survey) { one.looks_like(other) }
-
-  if count > 0 {
-    cuts_alike(mine, twin, cuts, count - 1)
-    cut_alike(
-      Mine.advance.given(mine, cuts).after(count - 1).self,
-      Mine.advance.given(twin, cuts).after(count - 1).self,
-      cuts[count - 1],
-    )
-  }
 }
 
 fn Mine.after_cut(self, cell: Cell) -> Mine? {
@@ -55,18 +33,38 @@ fn Mine.after_cut(self, cell: Cell) -> Mine? {
   later
 }
 
-proof fn cut_alike(mine: Mine, twin: Mine, cell: Cell) {
-  claim if mine.looks_like(twin)
-      and mine.after_cut(cell) is some(one)
-      and twin.after_cut(cell) is some(other)
-      and twin.fits(one.survey) {
-    one.looks_like(other)
-  }
+spec fn stay_twins(mine: Mine?, twin: Mine?) -> Bool {
+  if mine is some(one) and twin is some(other) { one.has_twin(other) }
+}
 
-  if mine.looks_like(twin)
-      and mine.after_cut(cell) is some(one)
+proof fn cuts_keep_twins(mine: Mine, twin: Mine, cuts: [Cell], count: Int) {
+  require mine.has_twin(twin) and 0 <= count <= cuts.size
+  require Mine.advance.given(mine, cuts).reaches(count)
+  require Mine.advance.given(twin, cuts).reaches(count)
+
+  spec one = Mine.advance.given(mine, cuts).after(count).self
+  spec other = Mine.advance.given(twin, cuts).after(count).self
+  claim one.has_twin(other)
+
+  if count > 0 {
+    cuts_keep_twins(mine, twin, cuts, count - 1)
+    cut_keeps_twins(
+      Mine.advance.given(mine, cuts).after(count - 1).self,
+      Mine.advance.given(twin, cuts).after(count - 1).self,
+      cuts[count - 1],
+    )
+  }
+}
+
+proof fn cut_keeps_twins(mine: Mine, twin: Mine, cell: Cell) {
+  require mine.has_twin(twin)
+
+  claim stay_twins(mine.after_cut(cell), twin.after_cut(cell))
+
+  if mine.after_cut(cell) is some(one)
       and twin.after_cut(cell) is some(other)
-      and twin.fits(one.survey) {
+      and one.survey.is_true_of(twin.bed) {
+    prove mine.survey.is_true_of(twin.bed)
     prove if mine.survey.is_workable(cell) { mine.bed[cell] == twin.bed[cell] }
     prove one.survey.roof == other.survey.roof
     prove one.survey.required == other.survey.required

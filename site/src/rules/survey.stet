@@ -30,3 +30,14 @@ pub spec fn Survey.is_same_at(self, other: Survey, cell: Cell) -> Bool {
     and @required[cell] == other.required[cell]
     and @roof.bays[cell] == other.roof.bays[cell]
 }
+
+// Whether a bed has just the rock that was seen, wherever any was.
+pub spec fn Survey.is_true_of(self, bed: [Rock]) -> Bool {
+  every cell: Cell { @seen[cell] is none or @seen[cell] == bed.get(cell) }
+}
+
+pub spec fn Survey.has_seen_all_of(self, earlier: Survey) -> Bool {
+  every cell: Cell {
+    earlier.seen[cell] is none or @seen[cell] == earlier.seen[cell]
+  }
+}
