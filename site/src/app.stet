@@ -2,6 +2,7 @@
 import browser
 import gpu
 import graphics
+import ./miners/crew { Crew }
 import ./page/controls { Controls }
 import ./page/ending { Ending }
 import ./page/ledger { Ledger }
@@ -9,7 +10,26 @@ import ./page/legend { Legend }
 import ./page/stage { Stage, ZoomButtons }
 import ./picture/picture { Fade }
 import ./picture/scene { Scene }
+import ./rules/mine { Mine }
 import ./world { Figures, World }
+
+// These are the only ways in that world_twins.stet covers, so any other has to be added there too.
+claim never uses Mine.advance except [World.run]
+claim never uses Crew.choose_cuts except [World.run]
+claim never uses Crew.begin_halls except [World.run]
+claim never uses Crew.set_stake except [World.set_stake]
+
+// The page can read the geology too. But the miners get only the visitor's own stakes and lantern.
+claim before World.set_stake(_, point) {
+  any stage.take_stakes returned stakes {
+    any stake in stakes { identical(stake, point) }
+  }
+}
+
+claim before World.run(world, _) {
+  not world.lantern.is_lit
+    or any stage.held_lantern returned held { identical(held, world.lantern) }
+}
 
 // A hidden tab gets no frames, so the time that one frame can make up is limited.
 const longest_frame = 0.5

@@ -55,6 +55,9 @@ pub fn Crew.set_stake(edit self, survey: Survey, point: Vec2) {
 
 // Lets every face work for a moment, and returns the cells that they want to cut, all at once.
 pub fn Crew.choose_cuts(edit self, survey: Survey, lantern: Lantern, seconds: F32) -> List<Cell> {
+  // No face ever asks for a cut in rock that hasn't been seen.
+  claim every cell in result { survey.is_workable(cell) }
+
   var cuts = List<Cell>(), branches = List<Gallery>()
 
   // While there are few faces, the miners who are left over help in the halls.
