@@ -147,6 +147,27 @@ test "the lantern shows hidden rose salt, until the pointer leaves" {
   expect color_of(tab, seam).g > paper.g + 30
 }
 
+test "without the lantern, hidden salt has the same tint as hidden marl, in every look" {
+  set_time_limit(8m)
+  tab = open_mine()
+  twin = work_and_pause(tab, 5s)
+  (bed, seen) = (twin.geology.bed(), twin.mine.survey.seen)
+  salt = patches(8, cell => bed[cell].salt == 25 and seen[cell] is none)
+  marl = patches(8, cell => bed[cell].salt <= 1 and seen[cell] is none)
+  for look in ["Halls", "Roof", "Plan"] {
+    tab.click(look)
+    draw(tab)
+    expect (redness(tab, salt) - redness(tab, marl)).abs() < 0.015
+  }
+}
+
+// The share of these points' color that's red. Unlike brightness, the folds and the paper's fading
+// leave it alone.
+fn redness(tab: test_tabs.BrowserTab, points: [Vec2]) -> F64 {
+  colors = points.map(at => color_of(tab, at))
+  F64(colors.sum(color => color.r)) / F64(colors.sum(color => color.r + color.g + color.b))
+}
+
 test "a drag sets stakes, and the miners drive a road along them" {
   set_time_limit(8m)
   tab = open_mine()
@@ -217,6 +238,7 @@ test "pointing at a hall shows its roof's span and support, in the picture and i
   meters = F64((at - support).length() * 2).to_fixed(1)
   expect tab.is_visible("This roof is {meters} m from support. Its rock allows {bay.span * 2} m.")
   expect is_blue(color_of(tab, support)) and is_blue(color_of(tab, at + vec2(F32(bay.span), 0)))
+  expect is_blue(color_of(tab, at)) and is_blue(color_of(tab, at.mix(support, 0.4)))
 }
 
 const must_stay = "This pillar has to stay. Without it, some roof would be too far from support."
@@ -284,6 +306,12 @@ test "the roof's look shows strain, and the plan is white on rose" {
   easy = patches(1, cell => 0 < strain_of(survey, cell) < 0.45)
   expect strained.count(at => color_of(tab, at).r > 220) >= 5
   expect easy.map(at => color_of(tab, at)).count(color => color.r < 110 < color.b) >= 5
+
+  // Only a roof that's at its limit pales from pink toward white.
+  at_limit = patches(0, cell => strain_of(survey, cell) == 1)
+  stretched = patches(1, cell => 0.55 < strain_of(survey, cell) < 0.85)
+  expect at_limit.count(at => is_white(color_of(tab, at))) >= 5
+  expect stretched.count(at => is_rose(color_of(tab, at))) >= 5
   for at in pillars(twin) { expect is_amber(color_of(tab, at)) }
 
   tab.click("Plan")
@@ -297,6 +325,36 @@ test "the roof's look shows strain, and the plan is white on rose" {
 fn strain_of(survey: Survey, cell: grid.Cell) -> F64 {
   bay = survey.roof.bays[cell] else return 0
   F64(grid.distance_squared(cell, bay.support)).sqrt() / F64(bay.span)
+}
+
+test "each key in the legend has the kind of color that the picture is tested for" {
+  set_time_limit(8m)
+  tab = open_mine()
+  expect is_rose(key_color(tab, "Rich salt")) and is_white(key_color(tab, "Lean salt"))
+  expect is_amber(key_color(tab, "Required pillar")) and is_blue(key_color(tab, "Working face"))
+  marl = key_color(tab, "Barren marl")
+  expect 85 < marl.r < marl.b < 170
+
+  tab.click("Roof")
+  easy = key_color(tab, "Roof near support")
+  expect easy.r < 110 < easy.b
+  expect is_rose(key_color(tab, "Far from support")) and is_white(key_color(tab, "At its limit"))
+
+  tab.click("Plan")
+  expect is_white(key_color(tab, "Cut away")) and is_rose(key_color(tab, "Left standing"))
+}
+
+fn key_color(tab: test_tabs.BrowserTab, label: Str) -> test_tabs.TestColor {
+  position = tab.texts(css(".legend li")).find(label) else panic("the legend has no such key")
+  style = tab.attribute(css(".legend li:nth-child({position + 1}) span"), "style")
+    else panic("the key has no color")
+  numbers = style
+    .replace("(", ",")
+    .replace(")", ",")
+    .split(',')
+    .list()
+    .filter_map(part => part.trim().to_int())
+  test_tabs.TestColor { r: numbers[0], g: numbers[1], b: numbers[2] }
 }
 
 test "the exhibit explains itself, and its keys work" {

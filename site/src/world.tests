@@ -84,3 +84,21 @@ test "the miners do dig elsewhere if only the salt in the rock that they expose 
     .count(cell => world.mine.survey.is_open(cell) != other.mine.survey.is_open(cell))
   expect apart > 1_000
 }
+
+test "each new pillar gets one ring, which is as wide as its rock's span and then fades" {
+  set_time_limit(5m)
+  var world = World(1), ringed = List<Cell>()
+  bed = world.geology.bed()
+  for _ in 0..90 * 30 {
+    world.run(step_seconds)
+    expect world.refusals.all(refusal => refusal.age < 2)
+    for refusal in world.refusals.filter(refusal => refusal.age < 0.05) {
+      cell = places.cell_under(refusal.at)
+      expect world.mine.survey.required[cell] and refusal.span == F32(bed[cell].span)
+      expect not ringed.any(earlier => grid.touches(earlier, cell))
+      ringed.push(cell)
+    }
+  }
+
+  expect ringed.size >= 10
+}
