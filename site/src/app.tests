@@ -69,6 +69,9 @@ test "a new bed starts a new mine" {
   tab.click("New bed")
   wait(2s)
   expect tab.is_visible("Bed no. 2") and figure(tab, 2) < hauled and figure(tab, 4) != total
+
+  // The view is back at the shaft.
+  expect tab.is_enabled("Zoom out")
 }
 
 test "the mine is still there when a lost GPU comes back" {
@@ -168,6 +171,22 @@ fn redness(tab: test_tabs.BrowserTab, points: [Vec2]) -> F64 {
   F64(colors.sum(color => color.r)) / F64(colors.sum(color => color.r + color.g + color.b))
 }
 
+test "the faces hurry while the pointer rests near them" {
+  set_time_limit(8m)
+  var hauls = List<Int>()
+  for at in [places.middle, vec2(10, 150)] {
+    tab = open_mine()
+    point_at(tab, at)
+    before = figure(tab, 2)
+    wait(10s)
+    hauls.push(figure(tab, 2) - before)
+    tab.close()
+  }
+
+  // The second place is out of every face's sight, and the two runs are otherwise the same.
+  expect hauls[0] > hauls[1] > 0
+}
+
 test "a drag sets stakes, and the miners drive a road along them" {
   set_time_limit(8m)
   tab = open_mine()
@@ -222,6 +241,28 @@ test "a tap starts a road, and a pinch doesn't" {
   tab.tap(css("canvas"))
   wait(1s)
   expect figure(tab, 0) == faces + 1
+}
+
+test "the main button starts a road, and the right button doesn't" {
+  set_time_limit(8m)
+  tab = open_mine()
+  tab.click("Pause")
+  faces = figure(tab, 0)
+  tab.right_click(css("canvas"))
+  wait(1s)
+  expect figure(tab, 0) == faces
+  tab.click(css("canvas"))
+  wait(1s)
+  expect figure(tab, 0) == faces + 1
+}
+
+test "the wheel zooms in" {
+  set_time_limit(8m)
+  tab = open_mine()
+  tab.click("Pause")
+  expect tab.is_disabled("Zoom out")
+  for _ in 0..10 { tab.scroll_by(css("canvas"), 0, -100) }
+  expect tab.is_enabled("Zoom out")
 }
 
 test "pointing at a hall shows its roof's span and support, in the picture and in words" {
@@ -380,6 +421,20 @@ test "a worked-out mine shows its plan, and then gives way to the next bed" {
   expect tab.is_visible("Bed no. 1")
   wait(8s)
   expect tab.is_visible("Bed no. 2") and tab.is_visible("Rich salt")
+}
+
+test "a worked-out mine stays while the pointer moves, a key is pressed or it's paused" {
+  set_time_limit(8m)
+  tab = open_mine()
+  finish_mine(tab)
+  wait(30s)
+  point_at(tab, vec2(10, 150))
+  wait(30s)
+  tab.press("1")
+  wait(30s)
+  tab.click("Pause")
+  wait(50s)
+  expect tab.is_visible("Bed no. 1")
 }
 
 test "the halls glitter, in different places from moment to moment" {

@@ -45,13 +45,15 @@ test "however a visitor scribbles, the roof is held, the salt adds up and every 
   expect world.mine.hauled == dug and world.is_worked_out() and world.haulage.carts.is_empty()
 }
 
-// It shines the lantern, stakes out a road to a far pocket, and waits until there are halls.
+// It shines the lantern, stakes out roads to a far pocket and into the hidden bed, and waits until
+// there are halls.
 const busy_visit: List<Act> = [
   :wait(20),
   :hold(Lantern { at: places.middle - 20, is_lit: true }),
   :stake(shading.vec2(450, 24)),
   :wait(40),
   :hold(Lantern {}),
+  :stake(shading.vec2(150, 200)),
   :wait(20),
 ]
 
