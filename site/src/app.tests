@@ -265,6 +265,26 @@ test "the wheel zooms in" {
   expect tab.is_enabled("Zoom out")
 }
 
+test "the arrow keys move the view, whichever button has the focus, unless the label is open" {
+  set_time_limit(8m)
+  tab = open_mine()
+  tab.click("Pause")
+  over_shaft = caption_at(tab, 240, 150)
+  expect over_shaft.starts_with("This roof is")
+  for button in ["Pause", "Roof", "Zoom in"] {
+    tab.click(button)
+    for key in ["0", "+", "+", "+"] { tab.press(key) }
+    expect caption_at(tab, 240, 150) == over_shaft
+    for _ in 0..10 { tab.press("right") }
+    expect caption_at(tab, 240, 150).starts_with("No miner has seen")
+  }
+
+  for key in ["0", "+", "+", "+", "?"] { tab.press(key) }
+  for _ in 0..10 { tab.press("right") }
+  tab.click("Back to the mine")
+  expect caption_at(tab, 240, 150) == over_shaft
+}
+
 test "pointing at a hall shows its roof's span and support, in the picture and in words" {
   set_time_limit(8m)
   tab = open_mine()
