@@ -29,7 +29,8 @@ pub fn follow(spread: Vec2, seconds: F64) {
   if @pointers.count() == 0 { @sight.keep_in_sight(spread, seconds) }
 }
 
-// gestures would leave a key to whichever button has the focus, but none of ours has a use for these.
+// gestures would leave a key to whichever button has the focus, but none of ours has a use for
+// these.
 pub fn press_key(event: KeyEvent) {
   pressed = KeyEvent { ..event, target_is_self: true }
   if gestures.key(pressed, @sight.width, @sight.height) is some(motion) { @sight.move(motion) }

@@ -131,16 +131,6 @@ pub fn Mine.advance(edit self, cuts: [Cell]) -> List<Outcome> {
   var outcomes = List<Outcome>()
   for at, cell in cuts {
     invariant outcomes.size == at and is_full_report(old self, self, cuts, outcomes)
-    invariant every k in 0..at { was_due(old self, cuts, outcomes[..k], outcomes[k]) }
-    invariant @survey.has_seen_all_of(old @survey)
-    invariant @hauled == old @hauled + outcomes.sum(tonnes_of)
-    invariant @survey.required_count()
-      == (old @survey).required_count() + outcomes.count(outcome => outcome is :refused)
-    invariant every other: Cell {
-      @survey.is_same_at(old @survey, other)
-        or any k in 0..at { outcomes[k] is not :missed and is_in_reach(cuts[k], other) }
-    }
-
     invariant every wall: Cell {
       if (old @survey).is_workable(wall) {
         @survey.seen[wall] is not none and not (cuts[..at].has(wall) and @survey.is_workable(wall))

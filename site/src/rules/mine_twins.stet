@@ -66,9 +66,10 @@ proof fn cut_keeps_twins(mine: Mine, twin: Mine, cell: Cell) {
       and one.survey.is_true_of(twin.bed) {
     prove mine.survey.is_true_of(twin.bed)
     prove if mine.survey.is_workable(cell) { mine.bed[cell] == twin.bed[cell] }
+
+    // So each part of the two surveys changes in the same way.
     prove one.survey.roof == other.survey.roof
     prove one.survey.required == other.survey.required
     prove every near: Cell { one.survey.seen[near] == other.survey.seen[near] }
-    prove one.survey.seen == other.survey.seen
   }
 }

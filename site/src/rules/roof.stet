@@ -134,7 +134,6 @@ fn Roof.bays_moved_off(self, rock: Cell) -> Map<Cell, Bay>? {
   }
 
   for at, cell in nearby {
-    invariant every done, _ in moved { is_in_reach(rock, done) }
     invariant every done: Cell {
       if moved.has(done) or not nearby[at..].has(done) {
         is_settled(@bays, moved.get(done), done, rock)
@@ -188,12 +187,9 @@ fn nearest_support(bays: [Bay?], cell: Cell, span: Span, without: Cell) -> Cell?
   candidates = around(cell, u8(span))
   prove every support: Cell {
     if distance_squared(cell, support) <= span * span { candidates.has(support) }
-  } by {
-    within_square(cell, support, span)
   }
 
   for at, support in candidates {
-    invariant limit <= span * span
     invariant match nearest {
       some(found) => holds(bays, found, cell, span)
         and not touches(found, without)
