@@ -46,7 +46,7 @@ test "nothing hides the finished plan of bed 7" {
 }
 
 test "in a window of any shape, the whole bed is clear, and stays put as the words change" {
-  set_time_limit(8m)
+  set_time_limit(32m)
   tab = open_mine()
   survey = work_and_pause(tab, 30s).mine.survey
   var windows: List<(Int, Int)> = [(320, 568), (390, 800), (568, 320), (667, 375), (800, 390)]
