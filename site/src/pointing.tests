@@ -1,9 +1,10 @@
 // Where the visitor's stakes go. A test's steps let frames run in between, so these tests take the
 // GPU away to act before the next one, as a quick visitor can.
 import shading { vec2 }
-import test_tabs { wait }
+import test_tabs { css, wait }
 import ./places
-import ./visiting { color_of, draw, is_blue, open_mine, point_at }
+import ./visiting { color_of, draw, figure, is_blue, open_mine, point_at }
+import ./world { World }
 
 with test_tabs
 
@@ -23,4 +24,57 @@ test "a click just as a new bed opens sends its road there, and not to the far c
   draw(tab)
   expect not is_blue(color_of(tab, vec2(476, 296)))
   expect is_blue(color_of(tab, places.middle.mix(vec2(60, 40), 1 / opening_scale)))
+}
+
+type Upset = new_bed | new_window | new_page
+
+test "a click stakes the ground that's under it, whatever has changed since the last frame" {
+  set_time_limit(8m)
+  upset = each(Upset.all)
+  tab = open_mine()
+  window = tab.bounding_box(css("main"))
+  (width, height) = (window.width.to_int_clamped(), window.height.round().to_int_clamped())
+  tab.lose_gpu(1s)
+  match upset {
+    :new_bed => tab.press("n")
+    :new_window => tab.resize(width + 300, height)
+    :new_page => tab.reload()
+  }
+
+  tab.press("p")
+  (canvas, aim) = (tab.bounding_box(css("canvas")), vec2(400, -220))
+  tab.point_at(css("canvas"), canvas.width / 2 + F64(aim.x), canvas.height / 2 + F64(aim.y))
+  tab.pointer_down()
+  tab.pointer_up()
+
+  tab.resize(width, height)
+  wait(5s)
+  tab.press("0")
+  draw(tab)
+  cell_pixels: F32 = if upset == :new_window { 2 } else { 2 * opening_scale }
+  expect is_blue(color_of(tab, places.middle + aim / cell_pixels))
+}
+
+type Gesture = click | drag | tap
+
+test "a new bed gets no road from a gesture that began on the last one" {
+  set_time_limit(8m)
+  gesture = each(Gesture.all)
+  tab = open_mine()
+  tab.lose_gpu(1s)
+  point_at(tab, vec2(60, 40))
+  if gesture == :tap { tab.finger_down(css("canvas"), 120, 80) } else { tab.pointer_down() }
+  if gesture == :click { tab.pointer_up() }
+
+  for key in ["n", "p"] { tab.press(key) }
+  if gesture == :tap { tab.finger_up() }
+  if gesture == :drag {
+    point_at(tab, vec2(70, 40))
+    tab.pointer_up()
+  }
+
+  wait(5s)
+  var untouched = World(2)
+  untouched.run(58)
+  expect (figure(tab, 0), figure(tab, 2)) == (untouched.crew.faces.size, untouched.mine.hauled)
 }
