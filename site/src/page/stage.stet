@@ -18,15 +18,22 @@ var is_leading = false
 var last_stake: Vec2? = none
 var new_stakes: List<Vec2> = []
 
-pub fn reset() { @sight = Viewpoint() }
+// Call this for each new bed. Stakes and drags that were meant for the last one are dropped.
+pub fn reset() {
+  (@sight, @pointers, @new_stakes) = (Viewpoint(), Pointers(), [])
+  measure()
+}
 
 // Call this on each frame, with how far the mine has spread.
 pub fn follow(spread: Vec2, seconds: F64) {
+  measure()
+  if @pointers.count() == 0 { @sight.keep_in_sight(spread, seconds) }
+}
+
+fn measure() {
   if @canvas is some(shown) {
     @sight.resize(F64(shown.client_width), F64(shown.client_height))
   }
-
-  if @pointers.count() == 0 { @sight.keep_in_sight(spread, seconds) }
 }
 
 // gestures would leave a key to whichever button has the focus, but none of ours has a use for
@@ -44,6 +51,8 @@ pub fn held_lantern() -> Lantern {
 pub fn take_stakes() -> List<Vec2> { replace(edit @new_stakes, []) }
 
 fn press_pointer(event: PointerEvent) {
+  // The window may have changed since the last frame.
+  measure()
   @pointers.press(event)
   @hover = (event.x, event.y)
   @last_stake = none
