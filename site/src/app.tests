@@ -443,14 +443,16 @@ test "a worked-out mine shows its plan, and then gives way to the next bed" {
   expect tab.is_visible("Bed no. 2") and tab.is_visible("Rich salt")
 }
 
-test "a worked-out mine stays while the pointer moves, a key is pressed or it's paused" {
+test "a worked-out mine stays while the pointer moves, a key is pressed, the wheel turns or it's paused" {
   set_time_limit(8m)
   tab = open_mine()
   finish_mine(tab)
   wait(30s)
-  point_at(tab, vec2(10, 150))
+  tab.hover(css("canvas"))
   wait(30s)
   tab.press("1")
+  wait(30s)
+  tab.scroll_by(css("canvas"), 0, -100)
   wait(30s)
   tab.click("Pause")
   wait(50s)
