@@ -443,17 +443,34 @@ test "a worked-out mine shows its plan, and then gives way to the next bed" {
   expect tab.is_visible("Bed no. 2") and tab.is_visible("Rich salt")
 }
 
-test "a worked-out mine stays while the pointer moves, a key is pressed, the wheel turns or it's paused" {
+type Input = move | wheel | move_off | press | lift | touch | untouch | key | key_in_label
+
+test "a worked-out mine stays while it gets any kind of input, or it's paused" {
   set_time_limit(8m)
   tab = open_mine()
   finish_mine(tab)
   wait(30s)
-  tab.hover(css("canvas"))
-  wait(30s)
-  tab.press("1")
-  wait(30s)
-  tab.scroll_by(css("canvas"), 0, -100)
-  wait(30s)
+
+  // The waits before and after any one input are together long enough to lose the mine. The presses
+  // are on the title, since a road would put the miners back to work.
+  for input in Input.all {
+    match input {
+      :move => tab.hover(css("canvas"))
+      :wheel => tab.scroll_by(css("canvas"), 0, -100)
+      :move_off => tab.hover(css("h1"))
+      :press => tab.pointer_down()
+      :lift => tab.pointer_up()
+      :touch => tab.finger_down(css("h1"), 20, 10)
+      :untouch => tab.finger_up()
+      :key => tab.press("?")
+      :key_in_label => tab.press("tab")
+    }
+
+    wait(30s)
+    if not tab.is_visible("Bed no. 1") { panic("the mine was lost after this input: {input.name}") }
+  }
+
+  tab.click("Back to the mine")
   tab.click("Pause")
   wait(50s)
   expect tab.is_visible("Bed no. 1")
