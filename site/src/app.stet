@@ -115,7 +115,11 @@ view Page() {
   <main
     class="dark"
     on.pointermove={@was_touched = true}
+    on.pointerdown={@was_touched = true}
     on.pointerup={@was_touched = true}
+    on.wheel={@was_touched = true}
+    // A key that's pressed inside the label is only heard here as it's let go.
+    on.keyup={@was_touched = true}
     on.keydown={
       @was_touched = true
       stage.press_key(event)
