@@ -36,6 +36,7 @@ const commands = [
 ]
 
 pub fn press_key(event: KeyEvent) {
+  if event.repeat { return }
   match @listener.press(event, commands) else return {
     :toggle(choice) => @pace = if @pace == choice { :steady } else { choice }
     :show(choice) => show(choice)
