@@ -1,6 +1,8 @@
 // What a visitor can do with the keys alone.
-import test_tabs { css, wait }
-import ./visiting { figure, open_mine }
+import shading { Vec2, vec2 }
+import test_tabs { BrowserTab, css, wait }
+import ./places
+import ./visiting { color_of, draw, figure, is_blue, open_mine, point_at }
 
 with test_tabs
 
@@ -24,4 +26,65 @@ test "the keys alone can measure a roof and start a road" {
   tab.press("r")
   wait(1s)
   expect figure(tab, 0) == faces + 1
+}
+
+fn caption(tab: BrowserTab) -> Text {
+  wait(500ms)
+  tab.texts(css(".hint"))[0]
+}
+
+test "wherever the keys take the lantern, it does what the pointer would do there" {
+  set_time_limit(8m)
+  tab = open_mine(bed: 12)
+  tab.press("p")
+  unlit = caption(tab)
+
+  // The keys take it on from where the pointer left it, by three cells a step at this scale.
+  var at = places.middle + 0.5, by_keys = List<(Vec2, Text)>()
+  point_at(tab, at)
+  for (key, way, steps) in [
+    ("w", vec2(0, -1), 5),
+    ("a", vec2(-1, 0), 3),
+    ("s", vec2(0, 1), 9),
+    ("d", vec2(1, 0), 30),
+  ] {
+    tab.key_down(key)
+    for step in 0..steps {
+      if step > 0 { tab.key_repeat(key) }
+      at += way * 3
+      by_keys.push((at, caption(tab)))
+    }
+
+    tab.key_up(key)
+  }
+
+  (mark, canvas) = (tab.bounding_box(css(".crosshair")), tab.bounding_box(css("canvas")))
+  middle = vec2(F32(mark.x + mark.width / 2 - canvas.x), F32(mark.y + mark.height / 2 - canvas.y))
+  expect (middle - at * 2).length() < 1
+
+  tab.press("r")
+  tab.press("escape")
+  expect caption(tab) == unlit and tab.count(css(".crosshair")) == 0
+  draw(tab)
+  expect is_blue(color_of(tab, at))
+  tab.set_gpu_drawing(false)
+
+  for words in ["This roof", "This pillar", "This wall", "No miner"] {
+    expect by_keys.any(((_, text)) => text.starts_with(words))
+  }
+
+  for (point, text) in by_keys {
+    point_at(tab, point)
+    expect caption(tab) == text
+  }
+}
+
+test "the label tells of the keys for the lantern and the view" {
+  set_time_limit(8m)
+  tab = open_mine()
+  tab.press("?")
+  tab.click("Keys")
+  for words in ["Move the lantern up", "Stake out a road to the lantern", "The arrow keys"] {
+    expect tab.has_text(css("dialog"), words)
+  }
 }
