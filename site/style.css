@@ -14,7 +14,7 @@
 
 html, body { height: 100%; overflow: hidden; background: var(--night); }
 
-/* Nothing lies over the picture, and its size doesn't depend on the caption or the legend. */
+/* No panel lies over the picture, and its size doesn't depend on the caption or the legend. */
 main {
   display: grid;
   grid-template:
@@ -28,8 +28,21 @@ main {
   user-select: none;
 }
 
-.stage { grid-area: stage; position: relative; outline: 1px solid var(--rule); }
+.stage { grid-area: stage; position: relative; overflow: hidden; outline: 1px solid var(--rule); }
 canvas { position: absolute; inset: 0; width: 100%; height: 100%; touch-action: none; cursor: crosshair; }
+
+.crosshair {
+  position: absolute;
+  width: 15px;
+  height: 15px;
+  translate: -50% -50%;
+  background:
+    linear-gradient(var(--salt) 0 0) center / 100% 1px no-repeat,
+    linear-gradient(var(--salt) 0 0) center / 1px 100% no-repeat,
+    linear-gradient(var(--night) 0 0) center / 100% 3px no-repeat,
+    linear-gradient(var(--night) 0 0) center / 3px 100% no-repeat;
+  pointer-events: none;
+}
 
 main > header { grid-area: header; padding: 0.7rem 0.8rem 0; }
 h1 { margin: 0; font: italic 400 1.9rem/1.2 var(--font-heading); }

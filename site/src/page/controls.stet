@@ -4,6 +4,7 @@ import url
 import widgets/shortcuts { Command, Listener }
 import ../picture/picture { Look }
 import ./about { About }
+import ./stage
 
 pub table Pace | label: Str | speed: F64 {
   paused       | "Pause"    | 0.0
@@ -73,7 +74,11 @@ pub view Controls() {
     <button class="primary" on.click={@shows_about = true}>"Why lace?"</button>
   </div>
   if @shows_about {
-    <About on.close={@shows_about = false}><shortcuts.Sheet commands={commands}/></About>
+    <About on.close={@shows_about = false}>
+      <shortcuts.Sheet commands={stage.commands}/>
+      <shortcuts.Sheet commands={commands}/>
+      <p>"The arrow keys move the view, + and - zoom it, and 0 shows the whole bed."</p>
+    </About>
   }
 }
 

@@ -1,6 +1,7 @@
-// The canvas, and what the pointer does on it.
+// The canvas, and what the pointer and the keys do on it.
 import browser
 import shading { Vec2 }
+import widgets/shortcuts { Command, Listener }
 import extra/gestures { Motion, Pointers }
 import extra/zoomable/buttons
 import ../miners/lantern { Lantern }
@@ -11,7 +12,11 @@ pub var canvas: HTMLCanvasElement? = none
 pub var sight = Viewpoint()
 
 var pointers = Pointers()
+var listener = Listener()
+
+// Where the lantern is in the canvas. If the keys put it there, it needs a crosshair of its own.
 var hover: (F64, F64)? = none
+var is_keyed = false
 
 // One finger or the main button leads a road. Any other drag moves the view.
 var is_leading = false
@@ -36,11 +41,39 @@ fn measure() {
   }
 }
 
-// gestures would leave a key to whichever button has the focus, but none of ours has a use for
-// these.
+pub type Action = nudge(across: F64, down: F64) | stake | put_out
+
+pub const commands = [
+  Command { id: Action.nudge(0, -1), label: "Move the lantern up", keys: "w" },
+  Command { id: Action.nudge(-1, 0), label: "Move the lantern left", keys: "a" },
+  Command { id: Action.nudge(0, 1), label: "Move the lantern down", keys: "s" },
+  Command { id: Action.nudge(1, 0), label: "Move the lantern right", keys: "d" },
+  Command { id: Action.stake, label: "Stake out a road to the lantern", keys: "r" },
+  Command { id: Action.put_out, label: "Put the lantern out", keys: "escape" },
+]
+
 pub fn press_key(event: KeyEvent) {
+  measure()
+
+  // gestures would leave a key to whichever button has the focus, but none of ours has a use for
+  // these.
   pressed = KeyEvent { ..event, target_is_self: true }
   if gestures.key(pressed, @sight.width, @sight.height) is some(motion) { @sight.move(motion) }
+
+  match @listener.press(event, commands) else return {
+    :nudge(across, down) => nudge_lantern(across, down)
+    :stake => if @hover is some((x, y)) and not event.repeat { set_stake(@sight.point_under(x, y)) }
+    :put_out => @hover = none
+  }
+}
+
+// A step is a share of the picture, so it's finer when the view is closer.
+fn nudge_lantern(across: F64, down: F64) {
+  (width, height) = (@sight.width, @sight.height)
+  (x, y) = @hover else (width / 2, height / 2)
+  step = min(width, height) / 100
+  @hover = ((x + across * step).clamp(0, width), (y + down * step).clamp(0, height))
+  @is_keyed = true
 }
 
 pub fn held_lantern() -> Lantern {
@@ -50,11 +83,13 @@ pub fn held_lantern() -> Lantern {
 
 pub fn take_stakes() -> List<Vec2> { replace(edit @new_stakes, []) }
 
+fn hold_lantern(event: PointerEvent) { (@hover, @is_keyed) = ((event.x, event.y), false) }
+
 fn press_pointer(event: PointerEvent) {
   // The window may have changed since the last frame.
   measure()
   @pointers.press(event)
-  @hover = (event.x, event.y)
+  hold_lantern(event)
   @last_stake = none
   @is_leading = @pointers.count() == 1 and event.button == 0 and not event.shift
 
@@ -63,7 +98,7 @@ fn press_pointer(event: PointerEvent) {
 }
 
 fn move_pointer(event: PointerEvent) {
-  @hover = (event.x, event.y)
+  hold_lantern(event)
   motion = @pointers.move(event) else return
   if @is_leading {
     lead_to(motion.x - motion.dx, motion.y - motion.dy)
@@ -105,6 +140,9 @@ pub view Stage() {
       on.pointercancel={@pointers.cancel(event)}
       on.wheel.prevent={@sight.move(gestures.wheel(event, always_zooms: true))}
     ></canvas>
+    if @is_keyed and @hover is some((x, y)) {
+      <span class="crosshair" style.left="{x}px" style.top="{y}px"></span>
+    }
   </div>
 }
 
