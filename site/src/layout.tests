@@ -5,7 +5,7 @@ import ./places
 import ./rules/grid { Cell }
 import ./rules/survey { Survey }
 import ./visiting {
-  draw, finish_mine, is_white, open_first_screen, open_mine, patches, work_and_pause,
+  draw, finish_mine, is_dark, is_white, open_first_screen, open_mine, patches, work_and_pause,
 }
 import ./world { World }
 
@@ -39,10 +39,7 @@ test "nothing hides the finished plan of bed 7" {
   draw(tab)
   corner =
     patches(1, cell => survey.is_open(cell) and grid.column(cell) < 110 and grid.row(cell) < 52)
-  for at in corner {
-    (x, y) = in_canvas(tab, at)
-    expect is_white(tab.color_at(css("canvas"), x, y))
-  }
+  for at in corner { expect is_white(color_at(tab, at)) }
 }
 
 test "in a window of any shape, the whole bed is clear, and stays put as the words change" {
@@ -58,6 +55,44 @@ test "in a window of any shape, the whole bed is clear, and stays put as the wor
     resize(tab, width, height)
     expect_clear_and_still(tab, survey, width, height, over_rock: "No miner has seen")
   }
+}
+
+test "a road that reaches the edge of the bed stops there, in the picture and in words" {
+  set_time_limit(8m)
+  tab = open_mine()
+  resize(tab, 1232, 873)
+  (edge, beyond) = (vec2(240.5, 0.5), vec2(240.5, -30))
+  dig_out_to(tab, edge)
+  draw(tab)
+  expect not is_dark(color_at(tab, edge)) and is_dark(color_at(tab, beyond))
+  tab.set_gpu_drawing(false)
+  expect caption_at(tab, beyond).starts_with("Sweep the dark")
+}
+
+// A stake is kept a little inside the edge, but each new road there widens the last one's end.
+fn dig_out_to(tab: BrowserTab, edge: Vec2) {
+  tab.click("Hurry")
+  for _ in 0..30 {
+    if caption_at(tab, edge).starts_with("This roof is") { break }
+    tab.pointer_down()
+    tab.pointer_up()
+    wait(1s)
+  }
+
+  expect caption_at(tab, edge).starts_with("This roof is")
+  tab.click("Pause")
+}
+
+fn caption_at(tab: BrowserTab, point: Vec2) -> Text {
+  (x, y) = in_canvas(tab, point)
+  tab.point_at(css("canvas"), x, y)
+  wait(500ms)
+  tab.texts(css(".hint"))[0]
+}
+
+fn color_at(tab: BrowserTab, point: Vec2) -> test_tabs.TestColor {
+  (x, y) = in_canvas(tab, point)
+  tab.color_at(css("canvas"), x, y)
 }
 
 // Goes through the looks, which have different legends, and points at a different kind of place in
@@ -82,10 +117,7 @@ fn expect_clear_and_still(
     wait(500ms)
     expect_clear(tab, window, bed)
 
-    (x, y) = in_canvas(tab, at)
-    tab.point_at(css("canvas"), x, y)
-    wait(500ms)
-    expect tab.has_text(css(".hint"), words)
+    expect caption_at(tab, at).starts_with(words)
     expect_clear(tab, window, bed)
   }
 }
