@@ -5,7 +5,8 @@ import ./places
 import ./rules/grid { Cell }
 import ./rules/survey { Survey }
 import ./visiting {
-  draw, finish_mine, is_dark, is_white, open_first_screen, open_mine, patches, work_and_pause,
+  draw, finish_mine, is_dark, is_rose, is_white, open_first_screen, open_mine, patches,
+  work_and_pause,
 }
 import ./world { World }
 
@@ -57,16 +58,34 @@ test "in a window of any shape, the whole bed is clear, and stays put as the wor
   }
 }
 
-test "a road that reaches the edge of the bed stops there, in the picture and in words" {
+test "a road that reaches any edge of the bed stops there, in every look and in words" {
   set_time_limit(8m)
   tab = open_mine()
-  resize(tab, 1232, 873)
-  (edge, beyond) = (vec2(240.5, 0.5), vec2(240.5, -30))
-  dig_out_to(tab, edge)
-  draw(tab)
-  expect not is_dark(color_at(tab, edge)) and is_dark(color_at(tab, beyond))
-  tab.set_gpu_drawing(false)
-  expect caption_at(tab, beyond).starts_with("Sweep the dark")
+  for (width, height, edge, outward) in [
+    (1232, 873, vec2(240.5, 0.5), vec2(0, -1)),
+    (1232, 873, vec2(240.5, 299.5), vec2(0, 1)),
+    (1432, 673, vec2(0.5, 150.5), vec2(-1, 0)),
+    (1432, 673, vec2(479.5, 150.5), vec2(1, 0)),
+  ] {
+    resize(tab, width, height)
+    dig_out_to(tab, edge)
+    beyond = [edge + outward * 6, edge + outward * 30]
+    for look in ["Halls", "Roof", "Plan"] {
+      tab.click(look)
+      draw(tab)
+      expect not is_rock(tab, edge, look)
+      for at in beyond { expect is_rock(tab, at, look) }
+      tab.set_gpu_drawing(false)
+    }
+
+    for at in beyond[..] + [edge + outward] {
+      expect caption_at(tab, at).starts_with("Sweep the dark")
+    }
+  }
+}
+
+fn is_rock(tab: BrowserTab, point: Vec2, look: Str) -> Bool {
+  if look == "Plan" { is_rose(color_at(tab, point)) } else { is_dark(color_at(tab, point)) }
 }
 
 // A stake is kept a little inside the edge, but each new road there widens the last one's end.

@@ -129,8 +129,16 @@ fn first_refusal(survey: Survey, cell: Cell) -> Refusal? {
 
 pub fn World.is_worked_out(self) -> Bool { @crew.faces.is_empty() }
 
-// What's under the lantern, if it's lit.
+// What's under the lantern, if it's lit and over the bed.
 pub fn World.finding(self) -> Finding? {
+  spec at = @lantern.at
+  spec is_over_bed = 0 <= at.x < F32(grid.width) and 0 <= at.y < F32(grid.height)
+
+  claim (result is not none) == (@lantern.is_lit and is_over_bed)
+  claim if result is some(found) {
+    identical(found, inspect(@mine.survey, places.cell_under(at)))
+  }
+
   if @lantern.is_lit { inspect(@mine.survey, places.cell_under(@lantern.at)) } else { none }
 }
 
