@@ -9,6 +9,8 @@ pub fn center_of(cell: Cell) -> Vec2 {
   vec2(F32(grid.column(cell)) + 0.5, F32(grid.row(cell)) + 0.5)
 }
 
+pub fn is_on_grid(point: Vec2) -> Bool { 0 <= point.x < size.x and 0 <= point.y < size.y }
+
 // For a point that's off the grid, this is the nearest cell on it.
 pub fn cell_under(point: Vec2) -> Cell {
   point.y.floor().to_int_clamped(0, grid.height - 1) * grid.width

@@ -139,7 +139,8 @@ pub fn World.finding(self) -> Finding? {
     identical(found, inspect(@mine.survey, places.cell_under(at)))
   }
 
-  if @lantern.is_lit { inspect(@mine.survey, places.cell_under(@lantern.at)) } else { none }
+  if not @lantern.is_lit or not places.is_on_grid(@lantern.at) { return none }
+  inspect(@mine.survey, places.cell_under(@lantern.at))
 }
 
 pub data Figures { faces: Int, refused: Int, hauled: Int, in_ground: Int }

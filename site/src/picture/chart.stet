@@ -50,7 +50,15 @@ pub data Reading { open: F32, required: F32, richness: F32, strain: F32 }
 pub fn read(texture: Texture, at: Vec2) -> Reading {
   mean = texture.sample(at / places.size)
   weight = max(mean.r, 0.002)
-  Reading { open: mean.r, required: mean.g, richness: mean.b / weight, strain: mean.a / weight }
+
+  // A texture's edge goes on for ever, but beyond the bed there's only rock.
+  on_bed = smoothstep(-0.5, 0.5, places.margin(at))
+  Reading {
+    open: mean.r * on_bed,
+    required: mean.g * on_bed,
+    richness: mean.b / weight,
+    strain: mean.a / weight,
+  }
 }
 
 // Close to a wall, this is about how many cells into the rock a point is. It's negative in the
