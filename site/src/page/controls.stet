@@ -4,7 +4,7 @@ import url
 import widgets/shortcuts { Command, Listener }
 import ../picture/picture { Look }
 import ./about { About }
-import ./stage
+import ./stage { StageKeys }
 
 pub table Pace | label: Str | speed: F64 {
   paused       | "Pause"    | 0.0
@@ -75,9 +75,8 @@ pub view Controls() {
   </div>
   if @shows_about {
     <About on.close={@shows_about = false}>
-      <shortcuts.Sheet commands={stage.commands}/>
       <shortcuts.Sheet commands={commands}/>
-      <p>"The arrow keys move the view, + and - zoom it, and 0 shows the whole bed."</p>
+      <StageKeys/>
     </About>
   }
 }

@@ -1,9 +1,9 @@
 // The canvas, and what the pointer and the keys do on it.
 import browser
 import shading { Vec2 }
-import widgets/shortcuts { Command, Listener }
 import extra/gestures { Motion, Pointers }
 import extra/zoomable/buttons
+import widgets/shortcuts { Command, Listener }
 import ../miners/lantern { Lantern }
 import ../miners/road { stake_spacing }
 import ./viewpoint { Viewpoint, closest }
@@ -41,9 +41,9 @@ fn measure() {
   }
 }
 
-pub type Action = nudge(across: F64, down: F64) | stake | put_out
+type Action = nudge(across: F64, down: F64) | stake | put_out
 
-pub const commands = [
+const commands = [
   Command { id: Action.nudge(0, -1), label: "Move the lantern up", keys: "w" },
   Command { id: Action.nudge(-1, 0), label: "Move the lantern left", keys: "a" },
   Command { id: Action.nudge(0, 1), label: "Move the lantern down", keys: "s" },
@@ -144,6 +144,11 @@ pub view Stage() {
       <span class="crosshair" style.left="{x}px" style.top="{y}px"></span>
     }
   </div>
+}
+
+pub view StageKeys() {
+  <shortcuts.Sheet commands={commands}/>
+  <p>"The arrow keys move the view, + and - zoom it, and 0 shows the whole bed."</p>
 }
 
 pub view ZoomButtons() {
