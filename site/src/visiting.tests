@@ -39,11 +39,11 @@ pub fn draw(tab: BrowserTab) {
 }
 
 // Hurries the mine for a while and then pauses it. Returns a twin that has hauled just as much.
-pub fn work_and_pause(tab: BrowserTab, time: Duration) -> World {
+pub fn work_and_pause(tab: BrowserTab, time: Duration, bed: u32 = 1) -> World {
   tab.click("Hurry")
   wait(time / 5)
   tab.click("Pause")
-  var twin = World(1)
+  var twin = World(bed)
   hauled = figure(tab, 2)
   while twin.mine.hauled < hauled and not twin.crew.faces.is_empty() { twin.run(0.02) }
   twin
