@@ -2,6 +2,9 @@
 // shaft, from a lone cell to one that's five cells thick.
 import shading { vec2 }
 import test_tabs { BrowserTab, TestColor }
+import ./inspection { inspect }
+import ./places
+import ./rules/grid { Cell }
 import ./visiting { color_of, draw, open_mine, work_and_pause }
 import ./world { World }
 
@@ -25,4 +28,34 @@ test "a pillar of one cell glows, and so does the heart of a thick one" {
   draw(tab)
   (lone, heart) = (vec2(251.5, 163.5), vec2(216.5, 138.5))
   expect [lone, heart].map(at => glows(color_of(tab, at, zoom))) == [true, true]
+}
+
+test "in every look, each cell that's said to be a pillar glows, and the floor beside it doesn't" {
+  set_time_limit(16m)
+  (tab, twin) = open_pillars()
+  survey = twin.mine.survey
+  in_sight = places.cells_within(35, places.middle).filter(cell => is_uncovered(twin, cell))
+  pillars = in_sight.filter(cell => inspect(survey, cell) == :pillar)
+
+  // The picture rounds a pillar's bends, so this leaves out any floor that's tucked into one.
+  floors = in_sight.filter(cell => {
+    standing = grid.around(cell, 1).filter(near => not survey.is_open(near))
+    survey.is_open(cell) and standing.size <= 2 and standing.any(near => survey.required[near])
+  })
+
+  expect pillars.size > 200 and floors.size > 200
+  for look in ["Halls", "Roof", "Plan"] {
+    tab.click(look)
+    draw(tab)
+    expect pillars.filter(cell => not glows(color_of(tab, places.center_of(cell), zoom))) == []
+    expect floors.filter(cell => glows(color_of(tab, places.center_of(cell), zoom))) == []
+  }
+}
+
+// Whether a cell is clear of the lamps, the carts, the rings and the wheel.
+fn is_uncovered(world: World, cell: Cell) -> Bool {
+  world.crew.faces.all(face => places.distance(cell, face.lamp) > 4)
+    and world.haulage.carts.all(cart => places.distance(cell, cart.at) > 1.5)
+    and world.refusals.all(refusal => places.distance(cell, refusal.at) > refusal.span + 1)
+    and places.distance(cell, places.middle) > 5
 }
