@@ -19,7 +19,7 @@ pub fn inspect(survey: Survey, cell: Cell) -> Finding {
 
   if survey.roof.bays[cell] is some(bay) {
     :roof(places.center_of(cell), places.center_of(bay.support), bay.span)
-  } else if survey.required[cell] or is_inside_pillar(survey, cell) {
+  } else if survey.required[cell] or inside_of_pillar(survey, cell) is not none {
     :pillar
   } else if survey.seen[cell] is some(rock) {
     :wall(rock.salt)
@@ -57,11 +57,13 @@ spec fn is_part_of_pillar(survey: Survey, patch: Set<Cell>, cell: Cell) -> Bool 
 }
 
 // No miner can reach the inside of a pillar, so it's never tried and never marked. This searches
-// the unseen rock that's joined to a cell for a wall that isn't marked.
-fn is_inside_pillar(survey: Survey, start: Cell) -> Bool {
-  claim result == any patch: Set<Cell> { patch.has(start) and is_walled_in(survey, patch) }
+// the unseen rock that's joined to a cell, and returns it all unless it has a wall that isn't marked.
+pub fn inside_of_pillar(survey: Survey, start: Cell) -> Set<Cell>? {
+  claim (result is not none)
+    == any patch: Set<Cell> { patch.has(start) and is_walled_in(survey, patch) }
+  claim if result is some(inside) { inside.has(start) and is_walled_in(survey, inside) }
 
-  if survey.seen[start] is not none { return false }
+  if survey.seen[start] is not none { return none }
   var found = Set.of([start]), pending: List<Cell> = [start]
   while pending.pop() is some(cell) {
     invariant found.has(start) and are_joined(survey, start, found)
@@ -81,12 +83,12 @@ fn is_inside_pillar(survey: Survey, start: Cell) -> Bool {
       if survey.seen[near] is none {
         if found.add(near) { pending.push(near) }
       } else if not survey.required[near] {
-        return false
+        return none
       }
     }
   }
 
-  true
+  found
 }
 
 // Whether these cells are all unseen, and would be inside any pillar that `start` was inside.

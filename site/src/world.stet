@@ -111,6 +111,7 @@ fn World.make_cuts(edit self, cuts: [Cell]) {
       :cut(tonnes) => @haulage.add_floor(cell, tonnes)
       :refused => {
         @refused += 1
+        @chart.fill_pillars_behind(@mine.survey, cell)
         if first_refusal(@mine.survey, cell) is some(refusal) { @refusals.push(refusal) }
       }
       :missed => continue

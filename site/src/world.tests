@@ -104,3 +104,18 @@ test "each new pillar gets one ring, which is as wide as its rock's span and the
 
   expect ringed.size >= 10
 }
+
+test "at each stage of a mine, the chart has the inside of just those pillars that the pointer finds" {
+  set_time_limit(10m)
+  var world = World(each(12, 6355))
+  for seconds in [60.0, 30.0, 300.0] {
+    world.run(seconds)
+    survey = world.mine.survey
+    for cell in 0..grid.cell_count {
+      is_inside = survey.seen[cell] is none and inspect(survey, cell) == :pillar
+      expect world.chart.insides.has(cell) == is_inside
+    }
+  }
+
+  expect world.chart.insides.size > 300
+}

@@ -1,17 +1,21 @@
 // The survey as the GPU needs it: one word for each cell, which shaders soften into textures.
 import gpu
 import graphics { Frame, Texture }
-import shading { Rgba, Vec2, exp, rgba, smoothstep, transparent, vec2 }
+import shading { Rgba, Vec2, exp, floor, rgba, smoothstep, transparent, vec2 }
+import ../inspection { inside_of_pillar }
 import ../places
 import ../rules/grid { Cell }
 import ../rules/roof { Bay, is_in_reach, longest_span }
 import ../rules/survey { Rock, Survey, pure_salt }
 
-pub type Chart { words: List<u32> } where words.size == grid.cell_count
+// `insides` are the unseen cells that are walled in by required ones, and glow with them.
+pub type Chart { words: List<u32>, pub readonly insides: Set<Cell> = Set() }
+  where words.size == grid.cell_count
 
 // Whether the chart is up to date in one cell.
 pub spec fn Chart.shows(self, survey: Survey, cell: Cell) -> Bool {
-  @words[cell] == word(cell, survey.roof.bays[cell], survey.seen[cell], survey.required[cell])
+  is_pillar = survey.required[cell] or @insides.has(cell)
+  @words[cell] == word(cell, survey.roof.bays[cell], survey.seen[cell], is_pillar)
 }
 
 pub fn Chart.new() -> Chart { Chart { words: List.filled(grid.cell_count, 0) } }
@@ -29,8 +33,29 @@ pub fn Chart.update_around(edit self, survey: Survey, tried: Cell) {
       if nearby[..at].has(done) or (old self).shows(survey, done) { @shows(survey, done) }
     }
 
-    @words[cell] = word(cell, survey.roof.bays[cell], survey.seen[cell], survey.required[cell])
+    @update(survey, cell)
   }
+}
+
+// Call this for each cell that's been refused, which may be the last wall of a pillar.
+pub fn Chart.fill_pillars_behind(edit self, survey: Survey, wall: Cell) {
+  claim every cell: Cell {
+    if (old self).shows(survey, cell) { @shows(survey, cell) }
+  }
+
+  for start in grid.around(wall, 1) {
+    if @insides.has(start) { continue }
+    inside = inside_of_pillar(survey, start) else continue
+    for cell in inside {
+      _ = @insides.add(cell)
+      @update(survey, cell)
+    }
+  }
+}
+
+fn Chart.update(edit self, survey: Survey, cell: Cell) {
+  is_pillar = survey.required[cell] or @insides.has(cell)
+  @words[cell] = word(cell, survey.roof.bays[cell], survey.seen[cell], is_pillar)
 }
 
 // Its bytes are the channels of a Reading, in order.
@@ -65,8 +90,8 @@ pub fn read(texture: Texture, at: Vec2) -> Reading {
 // open.
 pub fn Reading.depth_in_rock(self) -> F32 { (0.56 - @open) * 2 }
 
-// How surely the rock here is a required pillar, from 0 to 1. Only a pillar's walls are ever tried
-// and marked, so it doesn't take much.
+// How surely the rock here is a required pillar, from 0 to 1. Only some of its walls may have been
+// tried and marked so far, so it doesn't take much.
 pub fn Reading.pillar(self) -> F32 { smoothstep(0.12, 0.5, @required / max(1 - @open, 0.05)) }
 
 // `near` is blurred just enough to round off the cells' corners, and `wide` over a whole hall.
@@ -82,9 +107,35 @@ pub fn Chart.render(self, edit frame: Frame, seconds: F32) -> Textures {
     })
   })
 
-  near = blurred(edit frame, cells, grid.width * 2, grid.height * 2, reach: 1, spacing: 0.75)
-  wide = blurred(edit frame, near, grid.width, grid.height, reach: 3, spacing: 1.7)
-  Textures { near, wide }
+  rounded = blurred(edit frame, cells, grid.width * 2, grid.height * 2, reach: 1, spacing: 0.75)
+  Textures {
+    near: with_slivers(edit frame, rounded, cells),
+    wide: blurred(edit frame, rounded, grid.width, grid.height, reach: 3, spacing: 1.7),
+  }
+}
+
+// Blurring wears a sliver of rock away, so this puts back the middle of any that's required.
+fn with_slivers(edit frame: Frame, rounded: Texture, cells: Texture) -> Texture {
+  frame.render_to_texture(rounded.width, rounded.height, transparent, (edit pass) => {
+    pass.fill_with_alpha(:replace, pixel => {
+      mean = rounded.sample(pixel.uv)
+      required = smoothstep(0.3, 0.55, cells.sample(pixel.uv).g) * 0.85
+      solid = if required > 0 { required * thinness(rounded, pixel.uv * places.size) } else { 0 }
+      open = mean * min((1 - solid) / max(mean.r, 0.002), 1)
+      Rgba { ..open, g: max(mean.g, solid) }
+    })
+  })
+}
+
+// This is 0 if the cell under a point touches one that's deep in rock, and 1 if it's in a sliver.
+fn thinness(rounded: Texture, at: Vec2) -> F32 {
+  var least_open: F32 = 1
+  for k in 0..9 {
+    center = at.map(floor) + vec2(F32(k % 3), F32(k / 3)) - 0.5
+    least_open = min(least_open, rounded.sample(center / places.size).r)
+  }
+
+  smoothstep(0.06, 0.12, least_open)
 }
 
 // Averages a square of samples that are `spacing` cells apart, and go `reach` steps each way.
