@@ -3,7 +3,7 @@ import shading { Vec2 }
 import ./places
 import ./rules/grid { Cell, cell_meters }
 import ./rules/roof { Span, holds, is_nearest }
-import ./rules/survey { Survey, pure_salt }
+import ./rules/survey { Survey, is_enclosed, is_part_of_pillar, is_walled_in, pure_salt }
 
 pub type Finding = hidden | wall(salt: Int) | pillar | roof(at: Vec2, support: Vec2, span: Span)
 
@@ -39,25 +39,9 @@ spec fn is_true_roof(survey: Survey, cell: Cell, at: Vec2, support: Vec2, span: 
   }
 }
 
-// Whether these cells are all unseen, and touch nothing but each other and marked walls.
-spec fn is_walled_in(survey: Survey, patch: Set<Cell>) -> Bool {
-  every cell in patch {
-    survey.seen[cell] is none and is_enclosed(survey, patch, cell)
-  }
-}
-
-spec fn is_enclosed(survey: Survey, patch: Set<Cell>, cell: Cell) -> Bool {
-  every near: Cell {
-    if grid.touches(cell, near) { is_part_of_pillar(survey, patch, near) }
-  }
-}
-
-spec fn is_part_of_pillar(survey: Survey, patch: Set<Cell>, cell: Cell) -> Bool {
-  if survey.seen[cell] is none { patch.has(cell) } else { survey.required[cell] }
-}
-
 // No miner can reach the inside of a pillar, so it's never tried and never marked. This searches
-// the unseen rock that's joined to a cell, and returns it all unless it has a wall that isn't marked.
+// the unseen rock that's joined to a cell, and returns it all unless it has a wall that isn't
+// marked.
 pub fn inside_of_pillar(survey: Survey, start: Cell) -> Set<Cell>? {
   claim (result is not none)
     == any patch: Set<Cell> { patch.has(start) and is_walled_in(survey, patch) }

@@ -10,7 +10,7 @@ import ./places
 import ./rules/grid { Cell }
 import ./rules/mine { Bed, Mine, tonnes_of }
 import ./rules/roof { is_in_reach }
-import ./rules/survey { Survey }
+import ./rules/survey { Survey, is_walled_in }
 
 part world_twins
 
@@ -44,6 +44,8 @@ pub type World {
   claim @haulage.has_rest_of(@mine.hauled)
   // The picture is drawn from the chart, which is never out of date in any cell.
   claim every cell: Cell { @chart.shows(@mine.survey, cell) }
+  // Any unseen rock that it lights is inside a pillar.
+  claim is_walled_in(@mine.survey, @chart.insides)
 
 pub fn World.new(seed: u32) -> World {
   // The miners' luck comes from the seed, and owes nothing to what's in the bed.

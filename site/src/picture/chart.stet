@@ -6,7 +6,7 @@ import ../inspection { inside_of_pillar }
 import ../places
 import ../rules/grid { Cell }
 import ../rules/roof { Bay, is_in_reach, longest_span }
-import ../rules/survey { Rock, Survey, pure_salt }
+import ../rules/survey { Rock, Survey, is_walled_in, pure_salt }
 
 // `insides` are the unseen cells that are walled in by required ones, and glow with them.
 pub type Chart { words: List<u32>, pub readonly insides: Set<Cell> = Set() }
@@ -43,13 +43,32 @@ pub fn Chart.fill_pillars_behind(edit self, survey: Survey, wall: Cell) {
     if (old self).shows(survey, cell) { @shows(survey, cell) }
   }
 
+  claim if is_walled_in(survey, old @insides) { is_walled_in(survey, @insides) }
+
   for start in grid.around(wall, 1) {
-    if @insides.has(start) { continue }
-    inside = inside_of_pillar(survey, start) else continue
-    for cell in inside {
-      _ = @insides.add(cell)
-      @update(survey, cell)
+    if not @insides.has(start) and inside_of_pillar(survey, start) is some(inside) {
+      @fill(survey, inside)
     }
+  }
+}
+
+fn Chart.fill(edit self, survey: Survey, inside: Set<Cell>) {
+  claim every cell: Cell {
+    @insides.has(cell) == ((old @insides).has(cell) or inside.has(cell))
+  }
+
+  claim every cell: Cell {
+    if (old self).shows(survey, cell) { @shows(survey, cell) }
+  }
+
+  for cell in inside {
+    invariant every other: Cell {
+      @insides.has(other)
+        == ((old @insides).has(other) or (inside.has(other) and not _rest.has(other)))
+    }
+
+    _ = @insides.add(cell)
+    @update(survey, cell)
   }
 }
 

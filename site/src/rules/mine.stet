@@ -2,7 +2,7 @@
 // for cuts, so its rules hold whatever the miners try.
 import ./grid { Cell, around, cell_count, touches }
 import ./roof { Roof, holds, is_in_reach, is_needed }
-import ./survey { Rock, Survey, Tonnes }
+import ./survey { Rock, Survey, Tonnes, is_walled_in }
 
 part mine_twins
 
@@ -123,6 +123,11 @@ pub fn Mine.advance(edit self, cuts: [Cell]) -> List<Outcome> {
       or any k in 0..cuts.size { result[k] is not :missed and is_in_reach(cuts[k], cell) }
   }
 
+  // The inside of a pillar is never broken into.
+  claim every patch: Set<Cell> {
+    if is_walled_in(old @survey, patch) { is_walled_in(@survey, patch) }
+  }
+
   // No wall that was asked for is passed over.
   claim every cell in cuts {
     if (old @survey).is_workable(cell) { @survey.is_open(cell) or @survey.required[cell] }
@@ -162,6 +167,10 @@ fn Mine.cut(edit self, cell: Cell) -> Outcome {
   claim @survey.has_seen_all_of(old @survey)
   claim every other: Cell {
     @survey.is_same_at(old @survey, other) or (result is not :missed and is_in_reach(cell, other))
+  }
+
+  claim every patch: Set<Cell> {
+    if is_walled_in(old @survey, patch) { is_walled_in(@survey, patch) }
   }
 
   if not @survey.is_workable(cell) { return :missed }

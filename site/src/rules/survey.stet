@@ -41,3 +41,20 @@ pub spec fn Survey.has_seen_all_of(self, earlier: Survey) -> Bool {
     earlier.seen[cell] is none or @seen[cell] == earlier.seen[cell]
   }
 }
+
+// Whether these cells are all unseen, and touch nothing but each other and marked walls.
+pub spec fn is_walled_in(survey: Survey, patch: Set<Cell>) -> Bool {
+  every cell in patch {
+    survey.seen[cell] is none and is_enclosed(survey, patch, cell)
+  }
+}
+
+pub spec fn is_enclosed(survey: Survey, patch: Set<Cell>, cell: Cell) -> Bool {
+  every near: Cell {
+    if grid.touches(cell, near) { is_part_of_pillar(survey, patch, near) }
+  }
+}
+
+pub spec fn is_part_of_pillar(survey: Survey, patch: Set<Cell>, cell: Cell) -> Bool {
+  if survey.seen[cell] is none { patch.has(cell) } else { survey.required[cell] }
+}
