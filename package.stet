@@ -7,6 +7,9 @@ limits site
   // The miners may not ask the geology what's in the rock, or make a mine of their own to try cuts in.
   only site/src/world, site/src/picture/ may use site/src/geology.stet
   only site/src/world may use site/src/rules/mine.stet
-  only site/src/app, site/src/page/, site/src/picture/, site/src/world may use site/src/picture/, site/src/world.stet
+  only site/src/app, site/src/page/, site/src/picture/, site/src/world may use site/src/picture/
+
+  // A world has its geology in it, so the code that makes the visitor's stakes may not have one.
+  only site/src/app, site/src/page/ledger, site/src/picture/, site/src/world may use site/src/world.stet
 
 ui site/
