@@ -1,4 +1,5 @@
 // A mine at work. This joins the rules, the miners and the chart, and needs no GPU.
+import random
 import shading { Vec2 }
 import ./geology { Geology }
 import ./haulage { Haulage }
@@ -60,7 +61,7 @@ fn World.sunk_in(folds: Geology, take bed: Bed, luck: u32) -> World {
   sunk = Mine(bed, places.cell_under(places.middle))
   World {
     geology: folds,
-    crew: Crew(sunk.survey, sunk.shaft, luck),
+    crew: Crew(sunk.survey, sunk.shaft, random.new(luck)),
     haulage: Haulage(sunk.shaft),
     mine: sunk,
     chart: Chart(),

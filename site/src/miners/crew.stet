@@ -33,8 +33,9 @@ pub type Crew {
   rng: Rng,
 }
 
-pub fn Crew.new(survey: Survey, shaft: Cell, seed: u32) -> Crew {
-  var crew = Crew { lanes: Lanes(), rng: random.new(seed) }
+// The miners are given their random numbers and not the seed, from which the bed can be worked out.
+pub fn Crew.new(survey: Survey, shaft: Cell, take rng: Rng) -> Crew {
+  var crew = Crew { lanes: Lanes(), rng }
   if survey.seen[shaft] is some(rock) {
     crew.begin_galleries(survey, gallery.crossroads(places.center_of(shaft), rock))
   }

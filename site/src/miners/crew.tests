@@ -15,7 +15,7 @@ data Shift { mine: Mine, crew: Crew, lantern: Lantern = Lantern {} }
 
 fn Shift.new(take bed: Bed) -> Shift {
   dug = Mine(bed, shaft)
-  Shift { crew: Crew(dug.survey, shaft, 1), mine: dug }
+  Shift { crew: Crew(dug.survey, shaft, random.new(1)), mine: dug }
 }
 
 // Returns every cut that was asked for, in order.
