@@ -14,7 +14,7 @@ pub type Chart { words: List<u32>, pub readonly insides: Set<Cell> = Set() }
 
 // Whether the chart is up to date in one cell.
 pub spec fn Chart.shows(self, survey: Survey, cell: Cell) -> Bool {
-  is_pillar = survey.required[cell] or @insides.has(cell)
+  is_pillar = survey.required[cell] or (survey.seen[cell] is none and @insides.has(cell))
   @words[cell] == word(cell, survey.roof.bays[cell], survey.seen[cell], is_pillar)
 }
 
@@ -73,7 +73,7 @@ fn Chart.fill(edit self, survey: Survey, inside: Set<Cell>) {
 }
 
 fn Chart.update(edit self, survey: Survey, cell: Cell) {
-  is_pillar = survey.required[cell] or @insides.has(cell)
+  is_pillar = survey.required[cell] or (survey.seen[cell] is none and @insides.has(cell))
   @words[cell] = word(cell, survey.roof.bays[cell], survey.seen[cell], is_pillar)
 }
 
