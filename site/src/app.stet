@@ -60,6 +60,15 @@ task find_gpu {
   }
 }
 
+// Handlers for these on <main> would capture the pointer, and take its drags from the canvas. A key
+// that's pressed inside the label is only heard as it's let go.
+task notice_visitor {
+  loop {
+    await Window.wait_for(["pointermove", "pointerdown", "pointerup", "wheel", "keydown", "keyup"])
+    @was_touched = true
+  }
+}
+
 task play {
   run while stage.canvas is some(canvas)
   restart on controls.bed
@@ -114,14 +123,7 @@ fn scene_on(canvas: HTMLCanvasElement, time: F64, seconds: F64) -> Scene {
 view Page() {
   <main
     class="dark"
-    on.pointermove={@was_touched = true}
-    on.pointerdown={@was_touched = true}
-    on.pointerup={@was_touched = true}
-    on.wheel={@was_touched = true}
-    // A key that's pressed inside the label is only heard here as it's let go.
-    on.keyup={@was_touched = true}
     on.keydown={
-      @was_touched = true
       stage.press_key(event)
       controls.press_key(event)
     }
