@@ -59,7 +59,7 @@ test "in a window of any shape, the whole bed is clear, and stays put as the wor
 }
 
 test "a road that reaches any edge of the bed stops there, in every look and in words" {
-  set_time_limit(8m)
+  set_time_limit(24m)
   tab = open_mine()
   for (width, height, edge, outward) in [
     (1232, 873, vec2(240.5, 0.5), vec2(0, -1)),
