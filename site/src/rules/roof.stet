@@ -21,8 +21,8 @@ pub type Roof { pub readonly bays: List<Bay?> } where bays.size == cell_count
     if @bays[cell] is some(bay) { is_nearest(@bays, bay.support, cell) }
   }
 
-// A sliver of rock would be crushed, so a support is the middle of three cells by three that all
-// stand. The middle has to be on the grid, but the rest may be the rock beyond the edge.
+// A sliver carries only what's directly on it, so a support is the middle of three cells by three
+// that all stand. The middle has to be on the grid, but the rest may be the rock beyond the edge.
 pub spec fn is_solid(bays: [Bay?], middle: Cell) -> Bool {
   every other: Cell {
     if touches(middle, other) { bays[other] is none }
