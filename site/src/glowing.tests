@@ -1,5 +1,5 @@
-// Which cells the picture shows as required pillars. Bed 6355 has pillars of every size near its
-// shaft, from a lone cell to one that's five cells thick.
+// Which cells the picture shows as required pillars. Near their shafts, bed 6355 has a pillar of
+// one cell, and bed 630 has one that's five cells thick.
 import shading { vec2 }
 import test_tabs { BrowserTab, TestColor }
 import ./inspection { inspect }
@@ -12,9 +12,9 @@ with test_tabs
 
 const zoom = 4.0
 
-fn open_pillars() -> (BrowserTab, World) {
-  tab = open_mine(bed: 6355)
-  twin = work_and_pause(tab, 50s, bed: 6355)
+fn open_pillars(bed: u32) -> (BrowserTab, World) {
+  tab = open_mine(bed)
+  twin = work_and_pause(tab, 50s, bed)
   for _ in 0..2 { tab.click("Zoom in") }
   (tab, twin)
 }
@@ -24,15 +24,23 @@ fn glows(color: TestColor) -> Bool { color.r > 190 and color.g > color.b + 40 }
 
 test "a pillar of one cell glows, and so does the heart of a thick one" {
   set_time_limit(8m)
-  (tab, _) = open_pillars()
+  is_lone = each(true, false)
+  (tab, twin) = open_pillars(if is_lone { 6355 } else { 630 })
+  at = if is_lone { vec2(228.5, 171.5) } else { vec2(241.5, 159.5) }
+  around = grid.around(places.cell_under(at), 1)
+  if is_lone {
+    expect around.count(cell => twin.mine.survey.is_open(cell)) == 8
+  } else {
+    expect around.all(cell => twin.chart.insides.has(cell))
+  }
+
   draw(tab)
-  (lone, heart) = (vec2(251.5, 163.5), vec2(216.5, 138.5))
-  expect [lone, heart].map(at => glows(color_of(tab, at, zoom))) == [true, true]
+  expect glows(color_of(tab, at, zoom))
 }
 
 test "in every look, each cell that's said to be a pillar glows, and the floor beside it doesn't" {
   set_time_limit(16m)
-  (tab, twin) = open_pillars()
+  (tab, twin) = open_pillars(each(6355, 630))
   survey = twin.mine.survey
   in_sight = places.cells_within(35, places.middle).filter(cell => is_uncovered(twin, cell))
   pillars = in_sight.filter(cell => inspect(survey, cell) == :pillar)

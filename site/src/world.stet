@@ -17,6 +17,9 @@ part world_twins
 
 const step_seconds = 1.0 / 30.0
 
+// This seeds the miners' random choices. It's the same in every bed, so it tells them nothing.
+const luck = 12
+
 pub const refusal_seconds: F32 = 2
 
 // The first cut of a pillar to be refused, which the picture marks for a moment.
@@ -49,15 +52,14 @@ pub type World {
   claim is_walled_in(@mine.survey, @chart.insides)
 
 pub fn World.new(seed: u32) -> World {
-  // The miners' luck comes from the seed, and owes nothing to what's in the bed.
-  claim identical(result, World.sunk_in(Geology(seed), Geology(seed).bed(), luck: seed))
+  // The seed decides the rock and nothing else, so world_twins.stet covers all that it changes.
+  claim identical(result, World.sunk_in(Geology(seed), Geology(seed).bed()))
 
   folds = Geology(seed)
-  World.sunk_in(folds, folds.bed(), luck: seed)
+  World.sunk_in(folds, folds.bed())
 }
 
-// `luck` seeds the miners' random choices.
-fn World.sunk_in(folds: Geology, take bed: Bed, luck: u32) -> World {
+fn World.sunk_in(folds: Geology, take bed: Bed) -> World {
   sunk = Mine(bed, places.cell_under(places.middle))
   World {
     geology: folds,

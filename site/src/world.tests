@@ -58,7 +58,7 @@ const busy_visit: List<Act> = [
 ]
 
 fn visited(folds: Geology, bed: Bed) -> World {
-  World.sunk_in(folds, bed, luck: 1).after_visit(busy_visit) else panic("a visit always ends")
+  World.sunk_in(folds, bed).after_visit(busy_visit) else panic("a visit always ends")
 }
 
 fn unlike(rock: Rock) -> Rock {
@@ -75,6 +75,37 @@ test "a visit goes just the same if the geology and all of the unexposed rock ar
     visited(Geology(99), List.filled_by(grid.cell_count, cell => seen[cell] else unlike(bed[cell])))
   expect world.figures().refused > 50 and twin.mine.in_ground != world.mine.in_ground
   expect twin.mine.survey == world.mine.survey and twin.crew.faces == world.crew.faces
+}
+
+// Works a mine until it's worked out, and returns each round's cuts.
+fn cuts_in(take world: World) -> List<List<Cell>> {
+  var rounds = List<List<Cell>>()
+  while not world.is_worked_out() {
+    rounds.push(world.next_cuts(F32(step_seconds)))
+    world.run(step_seconds)
+  }
+
+  rounds
+}
+
+test "the very same rock gets the same cuts in the same order, under the numbers 7 and 12" {
+  set_time_limit(10m)
+  (number, other_number) = each((u32(7), u32(12)), (u32(12), u32(7)))
+  cuts = cuts_in(World(number))
+  expect cuts.sum(round => round.size) > 10_000
+  expect cuts_in(World.sunk_in(Geology(other_number), Geology(number).bed())) == cuts
+}
+
+fn plan_of(number: u32) -> Survey {
+  var world = World(number)
+  world.run(600)
+  world.mine.survey
+}
+
+test "beds 7 and 12 have different plans, and each is the same whenever it's opened" {
+  set_time_limit(5m)
+  (seven, twelve) = (plan_of(7), plan_of(12))
+  expect seven.required != twelve.required and plan_of(7) == seven and plan_of(12) == twelve
 }
 
 test "the miners do dig elsewhere if only the salt in the rock that they expose is changed" {
@@ -107,7 +138,7 @@ test "each new pillar gets one ring, which is as wide as its rock's span and the
 
 test "at each stage of a mine, the chart has the inside of just those pillars that the pointer finds" {
   set_time_limit(10m)
-  var world = World(each(12, 6355))
+  var world = World(each(12, 630))
   for seconds in [60.0, 30.0, 300.0] {
     world.run(seconds)
     survey = world.mine.survey

@@ -13,11 +13,10 @@ pub proof fn hidden_rock_changes_nothing(
   bed: Bed,
   other_folds: Geology,
   other_bed: Bed,
-  luck: u32,
   visit: [Act],
 ) {
-  spec world = World.sunk_in(folds, bed, luck)
-  spec twin = World.sunk_in(other_folds, other_bed, luck)
+  spec world = World.sunk_in(folds, bed)
+  spec twin = World.sunk_in(other_folds, other_bed)
   claim if world.after_visit(visit) is some(one)
       and twin.after_visit(visit) is some(other)
       and one.mine.survey.is_true_of(other_bed) {

@@ -33,7 +33,6 @@ pub type Crew {
   rng: Rng,
 }
 
-// The miners are given their random numbers and not the seed, from which the bed can be worked out.
 pub fn Crew.new(survey: Survey, shaft: Cell, take rng: Rng) -> Crew {
   var crew = Crew { lanes: Lanes(), rng }
   if survey.seen[shaft] is some(rock) {
