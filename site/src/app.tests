@@ -5,7 +5,7 @@ import ./places
 import ./rules/grid
 import ./rules/survey { Survey }
 import ./visiting {
-  color_of, draw, figure, finish_mine, is_amber, is_blue, is_dark, is_rose, is_white,
+  caption_at, color_of, draw, figure, finish_mine, is_amber, is_blue, is_dark, is_rose, is_white,
   open_first_screen, open_mine, patches, point_at, work_and_pause,
 }
 import ./world { Refusal, World }
@@ -327,12 +327,6 @@ test "the inside of a large pillar says that it has to stay, while the mine work
   }
 
   expect (figure(tab, 1), figure(tab, 2)) == (2_868, 996_203)
-}
-
-fn caption_at(tab: test_tabs.BrowserTab, x: Int, y: Int) -> Text {
-  point_at(tab, vec2(F32(x), F32(y)) + 0.5)
-  wait(500ms)
-  tab.texts(css(".hint"))[0]
 }
 
 test "a gold ring spreads from a new pillar" {

@@ -1,6 +1,6 @@
 // Helpers for the tests that open the page. They find where things should be in the picture by
 // running a twin of the page's world.
-import shading { Vec2 }
+import shading { Vec2, vec2 }
 import test_tabs { BrowserTab, TestColor, becomes_true, css, open_blank_tab, wait }
 import ./places
 import ./rules/grid { Cell }
@@ -93,4 +93,10 @@ pub fn is_blue(color: TestColor) -> Bool { color.b > 200 and color.b > color.r +
 
 pub fn point_at(tab: BrowserTab, point: Vec2) {
   tab.point_at(css("canvas"), F64(point.x * 2), F64(point.y * 2))
+}
+
+pub fn caption_at(tab: BrowserTab, x: Int, y: Int) -> Text {
+  point_at(tab, vec2(F32(x), F32(y)) + 0.5)
+  wait(500ms)
+  tab.texts(css(".hint"))[0]
 }

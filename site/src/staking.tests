@@ -1,0 +1,73 @@
+// Which of the visitor's stakes bring a road, and how far it comes.
+import shading { Vec2, vec2 }
+import test_tabs { BrowserTab, css, wait }
+import ./inspection { inspect }
+import ./places
+import ./visiting { caption_at, figure, finish_mine, open_mine, patches, point_at }
+import ./world { World }
+
+with test_tabs
+
+fn finish_bed_12() -> (BrowserTab, World) {
+  tab = open_mine(bed: 12)
+  finish_mine(tab)
+  tab.click("Work")
+  var twin = World(12)
+  twin.run(600)
+  (tab, twin)
+}
+
+fn ledger(tab: BrowserTab) -> List<Text> { tab.texts(css(".ledger dd")) }
+
+fn expect_caption(tab: BrowserTab, words: Str) {
+  wait(500ms)
+  expect tab.has_text(css(".hint"), words)
+}
+
+test "a click on a floor, a tap on a pillar's wall and R over its inside dig nothing" {
+  set_time_limit(8m)
+  (tab, twin) = finish_bed_12()
+  (survey, before) = (twin.mine.survey, ledger(tab))
+  (wall, inside) = (vec2(239.5, 137.5), vec2(240.5, 137.5))
+  expect survey.required[places.cell_under(wall)] and survey.seen[places.cell_under(inside)] is none
+
+  point_at(tab, patches(3, cell => survey.is_open(cell))[3])
+  tab.pointer_down()
+  tab.pointer_up()
+  expect_caption(tab, "This roof is")
+
+  tab.finger_down(css("canvas"), F64(wall.x * 2), F64(wall.y * 2))
+  expect_caption(tab, "This pillar has to stay")
+  tab.finger_up()
+
+  point_at(tab, inside)
+  tab.press("r")
+  expect_caption(tab, "This pillar has to stay")
+
+  wait(10s)
+  expect ledger(tab) == before and figure(tab, 0) == 0
+}
+
+fn drag(tab: BrowserTab, from: Vec2, to: Vec2) {
+  point_at(tab, from)
+  tab.pointer_down()
+  point_at(tab, to)
+  tab.pointer_up()
+}
+
+test "a drag along a hall digs nothing, and one that leaves it brings a road" {
+  set_time_limit(8m)
+  (tab, twin) = finish_bed_12()
+  before = ledger(tab)
+  along =
+    List.filled_by(25, k => inspect(twin.mine.survey, places.cell_under(vec2(F32(228 + k), 137))))
+  expect along.has(:pillar) and along.all(found => found is :pillar | :roof(_, _, _))
+  drag(tab, vec2(228.5, 137.5), vec2(252.5, 137.5))
+  wait(10s)
+  expect ledger(tab) == before
+
+  expect inspect(twin.mine.survey, places.cell_under(vec2(228, 5))) == :hidden
+  drag(tab, vec2(228.5, 137.5), vec2(228.5, 5.5))
+  wait(30s)
+  expect caption_at(tab, 228, 5).starts_with("This roof is")
+}
