@@ -3,6 +3,7 @@ import browser
 import gpu
 import graphics
 import ./miners/crew { Crew }
+import ./miners/road { Road }
 import ./page/controls { Controls }
 import ./page/ending { Ending }
 import ./page/ledger { Ledger }
@@ -18,6 +19,9 @@ claim never uses Mine.advance except [World.run]
 claim never uses Crew.choose_cuts except [World.run]
 claim never uses Crew.begin_halls except [World.run]
 claim never uses Crew.set_stake except [World.set_stake]
+
+// Every road begins with a stake, so the claims about stakes cover them all.
+claim never uses Road.toward except [Crew.set_stake]
 
 // The page can read the geology too. But the miners get only the visitor's own stakes and lantern.
 claim before World.set_stake(_, point) {

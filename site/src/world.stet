@@ -70,7 +70,14 @@ fn World.sunk_in(folds: Geology, take bed: Bed) -> World {
   }
 }
 
-pub fn World.set_stake(edit self, point: Vec2) { @crew.set_stake(@mine.survey, point) }
+pub fn World.set_stake(edit self, point: Vec2) {
+  // A visitor who only taps a floor or a pillar sets nobody to work.
+  claim if @mine.survey.is_floor_or_pillar(places.cell_under(point)) {
+    @crew.faces.size == old @crew.faces.size
+  }
+
+  @crew.set_stake(@mine.survey, point)
+}
 
 // The steps are all the same length, so a bed is mined the same way on any screen and at any pace.
 pub fn World.run(edit self, seconds: F64) {

@@ -45,6 +45,14 @@ pub fn Crew.new(survey: Survey, shaft: Cell, take rng: Rng) -> Crew {
 // A stake carries on the road that ends beside it, if there is one, and otherwise begins a new
 // road.
 pub fn Crew.set_stake(edit self, survey: Survey, point: Vec2) {
+  spec cell = places.cell_under(point)
+
+  // A stake on a floor or a pillar begins no road. With none under way, it changes nothing at all.
+  claim if survey.is_floor_or_pillar(cell) { @faces.size == old @faces.size }
+  claim if survey.is_floor_or_pillar(cell) and not (old self).has_road() {
+    identical(self, old self)
+  }
+
   stake = point.max(Vec2.zero() + 4).min(places.size - 4)
   for edit face in @faces {
     if edit face.work is :road(way) and way.extend(stake) { return }
@@ -52,6 +60,8 @@ pub fn Crew.set_stake(edit self, survey: Survey, point: Vec2) {
 
   if Road.toward(survey, stake) is some(way) { @add_face(:road(way), way.tip) }
 }
+
+pub spec fn Crew.has_road(self) -> Bool { @faces.any(face => face.work is :road(_)) }
 
 // Lets every face work for a moment, and returns the cells that they want to cut, all at once.
 pub fn Crew.choose_cuts(edit self, survey: Survey, lantern: Lantern, seconds: F32) -> List<Cell> {

@@ -49,6 +49,13 @@ pub spec fn is_walled_in(survey: Survey, patch: Set<Cell>) -> Bool {
   }
 }
 
+// A pillar is its marked walls, and any unseen rock that they wall in.
+pub spec fn Survey.is_floor_or_pillar(self, cell: Cell) -> Bool {
+  @is_open(cell)
+    or @required[cell]
+    or any patch: Set<Cell> { patch.has(cell) and is_walled_in(self, patch) }
+}
+
 pub spec fn is_enclosed(survey: Survey, patch: Set<Cell>, cell: Cell) -> Bool {
   every near: Cell {
     if grid.touches(cell, near) { is_part_of_pillar(survey, patch, near) }
