@@ -238,7 +238,8 @@ test "a tap starts a road, and a pinch doesn't" {
   tab.finger_up()
   wait(1s)
   expect figure(tab, 0) == faces and tab.is_enabled("Zoom out")
-  tab.tap(css("canvas"))
+  tab.finger_down(css("canvas"), 600, 100)
+  tab.finger_up()
   wait(1s)
   expect figure(tab, 0) == faces + 1
 }
@@ -248,10 +249,12 @@ test "the main button starts a road, and the right button doesn't" {
   tab = open_mine()
   tab.click("Pause")
   faces = figure(tab, 0)
+  point_at(tab, vec2(60, 40))
   tab.right_click(css("canvas"))
   wait(1s)
   expect figure(tab, 0) == faces
-  tab.click(css("canvas"))
+  tab.pointer_down()
+  tab.pointer_up()
   wait(1s)
   expect figure(tab, 0) == faces + 1
 }

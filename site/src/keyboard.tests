@@ -23,6 +23,7 @@ test "the keys alone can measure a roof and start a road" {
   for key in ["d", "a"] { tab.press(key) }
   wait(1s)
   expect tab.has_text(css(".hint"), "This roof is")
+  for _ in 0..15 { tab.press("w") }
   tab.press("r")
   wait(1s)
   expect figure(tab, 0) == faces + 1

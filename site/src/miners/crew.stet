@@ -2,6 +2,7 @@
 // of them may be made.
 import random { Rng }
 import shading { Vec2 }
+import ../inspection { inspect }
 import ../places
 import ../rules/grid { Cell }
 import ../rules/survey { Survey, pure_salt }
@@ -43,7 +44,7 @@ pub fn Crew.new(survey: Survey, shaft: Cell, take rng: Rng) -> Crew {
 }
 
 // A stake carries on the road that ends beside it, if there is one, and otherwise begins a new
-// road.
+// road, unless it's on a floor or a pillar.
 pub fn Crew.set_stake(edit self, survey: Survey, point: Vec2) {
   spec cell = places.cell_under(point)
 
@@ -58,6 +59,7 @@ pub fn Crew.set_stake(edit self, survey: Survey, point: Vec2) {
     if edit face.work is :road(way) and way.extend(stake) { return }
   }
 
+  if inspect(survey, places.cell_under(point)) is :roof(_, _, _) | :pillar { return }
   if Road.toward(survey, stake) is some(way) { @add_face(:road(way), way.tip) }
 }
 

@@ -112,12 +112,38 @@ test "a road follows its stakes through barren rock, and galleries spread where 
   expect places.cells_within(20, far_pocket).count(cell => shift.mine.survey.is_open(cell)) > 300
 }
 
-test "a road ends even if its stake is off the grid, or in the heart of a pillar" {
+fn finished_hall() -> Shift {
   var shift = Shift(pocket(20, Rock { salt: 24, span: 5 }))
   _ = shift.work(200)
-  heart = grid.around(shaft, 20)
-    .first_where(cell => grid.around(cell, 1).count(near => shift.mine.survey.required[near]) == 8)
-  shift.crew.set_stake(shift.mine.survey, places.center_of(heart else panic("there's no pillar")))
+  shift
+}
+
+test "a stake begins a road just where the caption speaks of a wall or of unseen rock" {
+  set_time_limit(5m)
+  shift = finished_hall()
+  var kinds = Set<Text>()
+  for cell in grid.around(shaft, 26).filter(cell => grid.row(cell) % 5 == 0) {
+    var crew = copy shift.crew
+    crew.set_stake(shift.mine.survey, places.center_of(cell))
+    kind = inspect(shift.mine.survey, cell).caption()[..9]
+    expect crew.faces.size == if kind is "This wall" | "No miner " { 1 } else { 0 }
+    _ = kinds.add(kind)
+  }
+
+  expect kinds.size == 4
+}
+
+test "a road is carried on over floors and pillars, and ends even in a pillar's heart or off the grid" {
+  var shift = finished_hall()
+  heart = grid.around(shaft, 10).first_where(
+    cell => grid.around(cell, 1).count(near => shift.mine.survey.required[near]) == 8
+  ) else panic("there's no pillar")
+  for k in reverse 0..20 {
+    shift.crew.set_stake(shift.mine.survey, places.center_of(heart) + shading.vec2(F32(k) * 3, 0))
+  }
+
+  expect shift.crew.faces.size == 1
+  expect shift.crew.faces[0].work is :road(way) and way.stakes.size == 20
   shift.crew.set_stake(shift.mine.survey, shading.vec2(240, -900))
   _ = shift.work(100)
   expect shift.crew.faces.is_empty() and shift.is_open(0, -146)
