@@ -1,6 +1,6 @@
 // Which of the visitor's stakes bring a road, and how far it comes.
 import shading { Vec2, vec2 }
-import test_tabs { BrowserTab, css, wait }
+import test_tabs { BrowserTab, becomes_true, css, wait }
 import ./inspection { inspect }
 import ./places
 import ./visiting { caption_at, figure, finish_mine, open_mine, patches, point_at }
@@ -70,4 +70,26 @@ test "a drag along a hall digs nothing, and one that leaves it brings a road" {
   drag(tab, vec2(228.5, 137.5), vec2(228.5, 5.5))
   wait(30s)
   expect caption_at(tab, 228, 5).starts_with("This roof is")
+}
+
+test "one click brings a road to a cell at the very edge, and so does a click beyond it" {
+  set_time_limit(12m)
+  (click, (x, y)) = each(
+    (vec2(240.5, 0.5), (240, 0)),
+    (vec2(479.5, 150.5), (479, 150)),
+    (vec2(240.5, -9.5), (240, 0)),
+  )
+
+  // The window is made taller, to show some rock above the bed.
+  tab = open_mine(bed: 12)
+  window = tab.bounding_box(css("main"))
+  (width, height) = (window.width.to_int_clamped(), window.height.round().to_int_clamped())
+  tab.resize(width, height + 100)
+  point_at(tab, click + vec2(0, 25))
+  tab.pointer_down()
+  tab.pointer_up()
+  tab.resize(width, height)
+
+  expect caption_at(tab, x, y).starts_with("No miner has seen")
+  expect becomes_true(29s, () => tab.has_text(css(".hint"), "m from support"))
 }
