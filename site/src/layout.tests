@@ -88,16 +88,12 @@ fn is_rock(tab: BrowserTab, point: Vec2, look: Str) -> Bool {
   if look == "Plan" { is_rose(color_at(tab, point)) } else { is_dark(color_at(tab, point)) }
 }
 
-// A stake is kept a little inside the edge, but each new road there widens the last one's end.
 fn dig_out_to(tab: BrowserTab, edge: Vec2) {
   tab.click("Hurry")
-  for _ in 0..30 {
-    if caption_at(tab, edge).starts_with("This roof is") { break }
-    tab.pointer_down()
-    tab.pointer_up()
-    wait(1s)
-  }
-
+  expect caption_at(tab, edge).starts_with("No miner has seen")
+  tab.pointer_down()
+  tab.pointer_up()
+  wait(6s)
   expect caption_at(tab, edge).starts_with("This roof is")
   tab.click("Pause")
 }

@@ -54,7 +54,8 @@ pub fn Crew.set_stake(edit self, survey: Survey, point: Vec2) {
     identical(self, old self)
   }
 
-  stake = point.max(Vec2.zero() + 4).min(places.size - 4)
+  // A stake beyond the bed counts as set on the nearest cell.
+  stake = point.max(Vec2.zero() + 0.5).min(places.size - 0.5)
   for edit face in @faces {
     if edit face.work is :road(way) and way.extend(stake) { return }
   }

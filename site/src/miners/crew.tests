@@ -112,22 +112,25 @@ test "a road follows its stakes through barren rock, and galleries spread where 
   expect places.cells_within(20, far_pocket).count(cell => shift.mine.survey.is_open(cell)) > 300
 }
 
-// Whether one stake gets this cell cut, in barren rock with the weakest roof.
+// Whether one stake gets this cell cut, in barren rock with the weakest roof. That roof may require
+// a cell beside a corner, where there are few supports.
 fn brings_road(stake: Vec2, column: Int, row: Int) -> Bool {
   var shift = Shift(List.filled(grid.cell_count, Rock { salt: 0, span: 4 }))
   shift.crew.set_stake(shift.mine.survey, stake)
   _ = shift.work(200)
-  shift.crew.faces.is_empty() and shift.mine.survey.is_open(row * 480 + column)
+  (reached, cell) = (shift.mine.survey, row * 480 + column)
+  is_by_corner = min(column, 479 - column) + min(row, 299 - row) <= 1
+  shift.crew.faces.is_empty()
+    and (reached.is_open(cell) or (is_by_corner and reached.required[cell]))
 }
 
 test "one stake brings a road to its cell, or to the nearest if it's beyond the bed" {
   set_time_limit(5m)
+  within_cell = each(F32(0), F32(0.5), F32(0.99))
   for column in [-900, -1, 0, 1, 3, 117, 476, 478, 479, 480, 1400] {
     for row in [-900, -1, 0, 1, 3, 211, 296, 298, 299, 300, 1400] {
-      stake = shading.vec2(F32(column), F32(row)) + each(F32(0), F32(0.5), F32(0.99))
-      if not brings_road(stake, column.clamp(0, 479), row.clamp(0, 299)) {
-        panic("no road came to {stake.x}, {stake.y}")
-      }
+      stake = shading.vec2(F32(column), F32(row)) + within_cell
+      expect brings_road(stake, column.clamp(0, 479), row.clamp(0, 299))
     }
   }
 }
@@ -166,5 +169,5 @@ test "a road is carried on over floors and pillars, and ends even in a pillar's 
   expect shift.crew.faces[0].work is :road(way) and way.stakes.size == 20
   shift.crew.set_stake(shift.mine.survey, shading.vec2(240, -900))
   _ = shift.work(100)
-  expect shift.crew.faces.is_empty() and shift.is_open(0, -146)
+  expect shift.crew.faces.is_empty() and shift.is_open(0, -150)
 }
