@@ -66,10 +66,32 @@ test "a drag along a hall digs nothing, and one that leaves it brings a road" {
   wait(10s)
   expect ledger(tab) == before
 
-  expect inspect(twin.mine.survey, places.cell_under(vec2(228, 5))) == :hidden
-  drag(tab, vec2(228.5, 137.5), vec2(228.5, 5.5))
+  expect inspect(twin.mine.survey, places.cell_under(vec2(228, 3))) == :hidden
+  drag(tab, vec2(228.5, 137.5), vec2(228.5, 3.5))
   wait(30s)
-  expect caption_at(tab, 228, 5).starts_with("This roof is")
+  expect caption_at(tab, 228, 3).starts_with("This roof is")
+}
+
+test "a drag's road reaches its end, whatever its length, by a mouse or a finger" {
+  set_time_limit(8m)
+  tab = open_mine(bed: 12)
+  is_finger = each(false, true)
+
+  // Stakes are three cells apart, so these end at each distance from one.
+  ends = List.filled_by(6, k => (20 + k * 12, 280 + k))
+  for (x, y) in ends {
+    (from, to) = (vec2(F32(x), 265) + 0.5, vec2(F32(x), F32(y)) + 0.5)
+    if is_finger {
+      tab.finger_down(css("canvas"), F64(from.x * 2), F64(from.y * 2))
+      tab.finger_move(css("canvas"), F64(to.x * 2), F64(to.y * 2))
+      tab.finger_up()
+    } else {
+      drag(tab, from, to)
+    }
+  }
+
+  wait(40s)
+  expect ends.filter(((x, y)) => not caption_at(tab, x, y).starts_with("This roof is")) == []
 }
 
 test "one click brings a road to a cell at the very edge, and so does a click beyond it" {
