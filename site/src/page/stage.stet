@@ -109,7 +109,13 @@ fn move_pointer(event: PointerEvent) {
 }
 
 fn lift_pointer(event: PointerEvent) {
-  if @pointers.lift(event) and @is_leading { lead_to(event.x, event.y) }
+  held = @pointers.count()
+  is_tap = @pointers.lift(event)
+  if not @is_leading or @pointers.count() == held { return }
+  lead_to(event.x, event.y)
+
+  // A drag may end between two of its evenly spaced stakes.
+  if not is_tap { set_stake(@sight.point_under(event.x, event.y)) }
 }
 
 // Sets evenly spaced stakes as far as a position in the canvas.
