@@ -59,6 +59,9 @@ pub fn figure(tab: BrowserTab, position: Int) -> Int {
   text.replace(",", "").replace(" t", "").to_int() else panic("that isn't a number")
 }
 
+// The look and the pace.
+pub fn chosen(tab: BrowserTab) -> List<Text> { tab.texts(css("[aria-pressed=true]")) }
+
 pub fn color_of(tab: BrowserTab, point: Vec2, zoom: F32 = 1) -> TestColor {
   pixel = (places.middle.mix(point, zoom) * 2).to_f64()
   tab.color_at(css("canvas"), pixel.x, pixel.y)
