@@ -5,8 +5,8 @@ import ./places
 import ./rules/grid
 import ./rules/survey { Survey }
 import ./visiting {
-  caption_at, color_of, draw, figure, finish_mine, is_amber, is_blue, is_dark, is_rose, is_white,
-  open_first_screen, open_mine, patches, point_at, work_and_pause,
+  Input, caption_at, color_of, draw, figure, finish_mine, give, is_amber, is_blue, is_dark, is_rose,
+  is_white, open_first_screen, open_mine, patches, point_at, work_and_pause,
 }
 import ./world { Refusal, World }
 
@@ -440,29 +440,15 @@ test "a worked-out mine shows its plan, and then gives way to the next bed" {
   expect tab.is_visible("Bed no. 2") and tab.is_visible("Rich salt")
 }
 
-type Input = move | wheel | move_off | press | lift | touch | untouch | key | key_in_label
-
 test "a worked-out mine stays while it gets any kind of input, or it's paused" {
   set_time_limit(8m)
   tab = open_mine()
   finish_mine(tab)
   wait(30s)
 
-  // The waits before and after any one input are together long enough to lose the mine. The presses
-  // are on the title, since a road would put the miners back to work.
+  // The waits before and after any one input are together long enough to lose the mine.
   for input in Input.all {
-    match input {
-      :move => tab.hover(css("canvas"))
-      :wheel => tab.scroll_by(css("canvas"), 0, -100)
-      :move_off => tab.hover(css("h1"))
-      :press => tab.pointer_down()
-      :lift => tab.pointer_up()
-      :touch => tab.finger_down(css("h1"), 20, 10)
-      :untouch => tab.finger_up()
-      :key => tab.press("?")
-      :key_in_label => tab.press("tab")
-    }
-
+    give(tab, input)
     wait(30s)
     if not tab.is_visible("Bed no. 1") { panic("the mine was lost after this input: {input.name}") }
   }

@@ -1,6 +1,6 @@
 // What the exhibit does when its visitor walks away.
 import test_tabs { BrowserTab, becomes_true, css, wait }
-import ./visiting { chosen, figure, finish_mine, open_first_screen, open_mine }
+import ./visiting { Input, chosen, figure, finish_mine, give, open_first_screen, open_mine }
 import ./world { World }
 
 with test_tabs
@@ -46,6 +46,23 @@ test "a turn of the wheel starts the two minutes again" {
   wait(115s)
   expect is_frozen(tab)
   wait(10s)
+  expect chosen(tab) == ["Halls", "Work"]
+}
+
+test "any kind of input starts the two minutes again" {
+  set_time_limit(8m)
+  tab = open_mine()
+  tab.click("Pause")
+  wait(62s)
+  for input in Input.all {
+    give(tab, input)
+    wait(62s)
+    if chosen(tab) != ["Halls", "Pause"] { panic("this input wasn't noticed: {input.name}") }
+  }
+
+  wait(57s)
+  expect chosen(tab) == ["Halls", "Pause"]
+  wait(2s)
   expect chosen(tab) == ["Halls", "Work"]
 }
 

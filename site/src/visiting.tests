@@ -103,3 +103,20 @@ pub fn caption_at(tab: BrowserTab, x: Int, y: Int) -> Text {
   wait(500ms)
   tab.texts(css(".hint"))[0]
 }
+
+pub type Input = move | wheel | move_off | press | lift | touch | untouch | key | key_in_label
+
+// Give these in order. The presses are on the title, since a road would put the miners to work.
+pub fn give(tab: BrowserTab, input: Input) {
+  match input {
+    :move => tab.hover(css("canvas"))
+    :wheel => tab.scroll_by(css("canvas"), 0, -100)
+    :move_off => tab.hover(css("h1"))
+    :press => tab.pointer_down()
+    :lift => tab.pointer_up()
+    :touch => tab.finger_down(css("h1"), 20, 10)
+    :untouch => tab.finger_up()
+    :key => tab.press("?")
+    :key_in_label => tab.press("tab")
+  }
+}
