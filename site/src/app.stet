@@ -8,6 +8,7 @@ import ./page/controls { Controls }
 import ./page/ending { Ending }
 import ./page/ledger { Ledger }
 import ./page/legend { Legend }
+import ./page/presence { Presence }
 import ./page/stage { Stage, ZoomButtons }
 import ./picture/picture { Fade }
 import ./picture/scene { Scene }
@@ -35,6 +36,10 @@ claim before World.run(world, _) {
     or any stage.held_lantern returned held { identical(held, world.lantern) }
 }
 
+// Only one function makes ready for the next visitor, and its claims say when.
+claim never uses controls.make_ready except [make_ready_if_left]
+claim never uses stage.make_ready except [make_ready_if_left]
+
 // A hidden tab gets no frames, so the time that one frame can make up is limited.
 const longest_frame = 0.5
 
@@ -47,6 +52,7 @@ const invitation =
 const farewell = "The mine is worked out. Can you find a pocket of salt that the miners missed?"
 
 var was_touched = false
+var visitor = Presence()
 var caption: Text = invitation
 var has_gpu: Bool? = none
 var figures: Figures? = none
@@ -65,11 +71,14 @@ task find_gpu {
 }
 
 // Handlers for these on <main> would capture the pointer, and take its drags from the canvas. A key
-// that's pressed inside the label is only heard as it's let go.
+// that's pressed inside the label is only heard as it's let go, and a screen reader may only click.
 task notice_visitor {
   loop {
-    await Window.wait_for(["pointermove", "pointerdown", "pointerup", "wheel", "keydown", "keyup"])
+    await Window.wait_for([
+      "pointermove", "pointerdown", "pointerup", "wheel", "keydown", "keyup", "click",
+    ])
     @was_touched = true
+    @visitor.notice(Clock.monotonic())
   }
 }
 
@@ -86,6 +95,7 @@ task play {
     seconds = min((now - last_frame) / 1000.0, longest_frame)
     last_frame = now
     time += seconds
+    make_ready_if_left(edit ending, Clock.monotonic())
 
     // The world keeps nothing on the GPU, so it can simply wait for a lost one to come back.
     if @has_gpu != true { continue }
@@ -96,6 +106,23 @@ task play {
     graphics.resize_to_display(canvas)
     picture.draw(canvas, world, scene_on(canvas, time, seconds), fade)
   }
+}
+
+fn make_ready_if_left(edit ending: Ending, now: MonotonicTime) {
+  spec has_left = (old @visitor).last_sign is some(sign) and now - sign >= 2m
+
+  claim (controls.make_ready called) == has_left
+  claim (stage.make_ready called) == has_left
+
+  // It isn't given the world, and these are the ways to lose a mine or its stakes without one.
+  claim never uses controls.open_next_bed
+  claim never uses stage.take_stakes
+  claim never uses stage.reset
+
+  if not @visitor.has_just_left(now) { return }
+  controls.make_ready()
+  stage.make_ready()
+  ending.make_ready()
 }
 
 fn work(edit world: World, seconds: F64) {

@@ -1,6 +1,8 @@
 // What the exhibit does when its visitor walks away.
 import test_tabs { BrowserTab, becomes_true, css, wait }
-import ./visiting { Input, chosen, figure, finish_mine, give, open_first_screen, open_mine }
+import ./visiting {
+  Input, caption_at, chosen, figure, finish_mine, give, open_first_screen, open_mine,
+}
 import ./world { World }
 
 with test_tabs
@@ -64,6 +66,17 @@ test "any kind of input starts the two minutes again" {
   expect chosen(tab) == ["Halls", "Pause"]
   wait(2s)
   expect chosen(tab) == ["Halls", "Work"]
+}
+
+test "a road that was staked out during a pause is driven once its visitor has left" {
+  set_time_limit(8m)
+  tab = open_mine(bed: 12)
+  tab.click("Pause")
+  expect caption_at(tab, 10, 150).starts_with("No miner has seen")
+  tab.pointer_down()
+  tab.pointer_up()
+  wait(150s)
+  expect caption_at(tab, 10, 150).starts_with("This roof is")
 }
 
 test "a worked-out mine that was left paused shows its plan, and then waits its 45 seconds" {

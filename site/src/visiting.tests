@@ -104,7 +104,17 @@ pub fn caption_at(tab: BrowserTab, x: Int, y: Int) -> Text {
   tab.texts(css(".hint"))[0]
 }
 
-pub type Input = move | wheel | move_off | press | lift | touch | untouch | key | key_in_label
+pub type Input =
+  | move
+  | wheel
+  | move_off
+  | press
+  | lift
+  | touch
+  | untouch
+  | key
+  | key_in_label
+  | bare_click
 
 // Give these in order. The presses are on the title, since a road would put the miners to work.
 pub fn give(tab: BrowserTab, input: Input) {
@@ -118,5 +128,6 @@ pub fn give(tab: BrowserTab, input: Input) {
     :untouch => tab.finger_up()
     :key => tab.press("?")
     :key_in_label => tab.press("tab")
+    :bare_click => tab.fire_event(css("dialog h2"), "click")
   }
 }

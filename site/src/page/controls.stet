@@ -56,6 +56,12 @@ pub fn open_next_bed() {
   (@pace, @look) = (:steady, :halls)
 }
 
+pub fn make_ready() {
+  claim @bed == old @bed
+
+  (@pace, @look, @shows_about) = (:steady, :halls, false)
+}
+
 pub fn show(choice: Look) { @look = choice }
 
 pub view Controls() {

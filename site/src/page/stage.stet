@@ -29,6 +29,14 @@ pub fn reset() {
   measure()
 }
 
+// Call this when the visitor has gone. A pointer that was left down would hold the view still.
+pub fn make_ready() {
+  claim identical(@new_stakes, old @new_stakes)
+
+  (@hover, @pointers) = (none, Pointers())
+  @sight.follow_again()
+}
+
 // Call this on each frame, with how far the mine has spread.
 pub fn follow(spread: Vec2, seconds: F64) {
   measure()

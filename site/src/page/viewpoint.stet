@@ -29,6 +29,11 @@ pub fn Viewpoint.move(edit self, motion: Motion) {
   @is_following = false
 }
 
+// It goes back to the shaft, and pulls back from there as far as the mine needs.
+pub fn Viewpoint.follow_again(edit self) {
+  (@zoom, @is_following) = (Zoom(scale: @zoom.scale), true)
+}
+
 // `spread` is how far the mine reaches from the middle of the bed, across and down.
 pub fn Viewpoint.keep_in_sight(edit self, spread: Vec2, seconds: F64) {
   if not @is_following { return }
