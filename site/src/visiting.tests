@@ -113,7 +113,8 @@ pub type Input =
   | touch
   | untouch
   | key
-  | key_in_label
+  | key_down_in_label
+  | key_up_in_label
   | bare_click
 
 // Give these in order. The presses are on the title, since a road would put the miners to work.
@@ -127,7 +128,8 @@ pub fn give(tab: BrowserTab, input: Input) {
     :touch => tab.finger_down(css("h1"), 20, 10)
     :untouch => tab.finger_up()
     :key => tab.press("?")
-    :key_in_label => tab.press("tab")
+    :key_down_in_label => tab.key_down("tab")
+    :key_up_in_label => tab.key_up("tab")
     :bare_click => tab.fire_event(css("dialog h2"), "click")
   }
 }
