@@ -70,16 +70,20 @@ task find_gpu {
   }
 }
 
-// Handlers for these on <main> would capture the pointer, and take its drags from the canvas. A key
-// that's pressed inside the label is only heard as it's let go, and a screen reader may only click.
-task notice_visitor {
+// Handlers for these on <main> would capture the pointer, and take its drags from the canvas. A
+// screen reader may only click, and the label keeps its key presses from the window.
+task watch_window {
   loop {
     await Window.wait_for([
       "pointermove", "pointerdown", "pointerup", "wheel", "keydown", "keyup", "click",
     ])
-    @was_touched = true
-    @visitor.notice(Clock.monotonic())
+    notice_visitor()
   }
+}
+
+fn notice_visitor() {
+  @was_touched = true
+  @visitor.notice(Clock.monotonic())
 }
 
 task play {
@@ -171,7 +175,7 @@ view Page() {
     if @figures is some(figures) {
       <footer>
         <Ledger figures={figures}/>
-        <Controls/>
+        <Controls on.key_in_label={notice_visitor()}/>
       </footer>
     }
   </main>

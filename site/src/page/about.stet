@@ -1,8 +1,13 @@
 // The museum's label for the exhibit.
 import widgets/dialog
 
-pub view About(children: view(), on.close) {
-  <dialog.Dialog class="about" aria-label="Why old mine plans look like lace" on.close={on.close()}>
+pub view About(children: view(), on.close, on.key) {
+  <dialog.Dialog
+    class="about"
+    aria-label="Why old mine plans look like lace"
+    on.close={on.close()}
+    on.keydown={on.key()}
+  >
     <h2>"Why old mine plans look like lace"</h2>
     <p>
       "Miners can't see into rock. So they drive narrow galleries along the folds and across them, "

@@ -64,7 +64,7 @@ pub fn make_ready() {
 
 pub fn show(choice: Look) { @look = choice }
 
-pub view Controls() {
+pub view Controls(on.key_in_label) {
   <div class="controls">
     <div class="segmented" role="group" aria-label="Look">
       for choice in Look.all {
@@ -80,7 +80,7 @@ pub view Controls() {
     <button class="primary" on.click={@shows_about = true}>"Why lace?"</button>
   </div>
   if @shows_about {
-    <About on.close={@shows_about = false}>
+    <About on.close={@shows_about = false} on.key={on.key_in_label()}>
       <shortcuts.Sheet commands={commands}/>
       <StageKeys/>
     </About>
