@@ -12,4 +12,12 @@ limits site
   // A world has its geology in it, so the code that makes the visitor's stakes may not have one.
   only site/src/app, site/src/page/ledger, site/src/picture/, site/src/world may use site/src/world.stet
 
+  // Hidden rock may be drawn and totaled. But the code that does so can't reach the view or the pace,
+  // and the frame loop, which sets those, gets nothing back from it.
+  only site/src/picture/ may use site/src/world.World.hidden_geology
+  only site/src/page/ledger may use site/src/world.Figures.tonnes_in_ground
+  only site/src/picture/, site/src/world may use site/src/picture/ except site/src/picture/picture.draw, site/src/picture/picture.Fade.move_toward
+  only site/src/app, site/src/page/controls may use site/src/page/stage.stet
+  only site/src/app may use site/src/page/controls.stet
+
 ui site/

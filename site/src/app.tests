@@ -43,7 +43,7 @@ test "the ledger shows the mine's figures, and a total that doesn't change" {
     "Cuts refused {twin.mine.survey.required.count(is_required => is_required).with_commas()}",
     "Salt hauled {twin.mine.hauled.with_commas()} t",
     "+ in the ground {(total - twin.mine.hauled).with_commas()} t",
-    "= always {twin.geology.bed().sum(rock => rock.salt).with_commas()} t",
+    "= always {twin.hidden_geology().bed().sum(rock => rock.salt).with_commas()} t",
   ]
 }
 
@@ -133,7 +133,7 @@ test "the lantern shows hidden rose salt, until the pointer leaves" {
   set_time_limit(8m)
   tab = open_mine()
   twin = work_and_pause(tab, 5s)
-  bed = twin.geology.bed()
+  bed = twin.hidden_geology().bed()
   seam = patches(4, cell => bed[cell].salt == 25 and twin.mine.survey.seen[cell] is none)[5]
   point_at(tab, seam + 3)
   draw(tab)
@@ -154,7 +154,7 @@ test "without the lantern, hidden salt has the same tint as hidden marl, in ever
   set_time_limit(8m)
   tab = open_mine()
   twin = work_and_pause(tab, 5s)
-  (bed, seen) = (twin.geology.bed(), twin.mine.survey.seen)
+  (bed, seen) = (twin.hidden_geology().bed(), twin.mine.survey.seen)
   salt = patches(8, cell => bed[cell].salt == 25 and seen[cell] is none)
   marl = patches(8, cell => bed[cell].salt <= 1 and seen[cell] is none)
   for look in ["Halls", "Roof", "Plan"] {
@@ -214,7 +214,7 @@ test "a click on barren ground brings a gray road" {
   set_time_limit(8m)
   tab = open_mine()
   barren = vec2(12, 200)
-  expect World(1).geology.richness(barren) < 0.05
+  expect World(1).hidden_geology().richness(barren) < 0.05
   point_at(tab, barren)
   tab.pointer_down()
   tab.pointer_up()

@@ -23,7 +23,7 @@ test "over each floor of a mine, the lantern measures to the nearest support, an
   var working = World(7)
   working.run(120)
   expect working.finding() is none and working.figures().refused > 100
-  for cell, rock in working.geology.bed() {
+  for cell, rock in working.hidden_geology().bed() {
     if not working.mine.survey.is_open(cell) { continue }
     squared = squared_distance_to_support(
       cell,

@@ -30,7 +30,7 @@ pub fn Refusal.radius(self) -> F32 { @span * (1 - (1 - @age / refusal_seconds).p
 // `spread` is how far the mine reaches from its shaft, across and down. `unspent` is time that has
 // passed, but wasn't enough for a step.
 pub type World {
-  pub readonly geology: Geology,
+  geology: Geology,
   pub readonly mine: Mine,
   pub readonly crew: Crew,
   pub readonly haulage: Haulage,
@@ -140,6 +140,9 @@ fn first_refusal(survey: Survey, cell: Cell) -> Refusal? {
   Refusal { at: places.center_of(cell), span: F32(try survey.seen[cell]?.span) }
 }
 
+// package.stet lets only the picture ask for this.
+pub fn World.hidden_geology(self) -> Geology { @geology }
+
 pub fn World.is_worked_out(self) -> Bool { @crew.faces.is_empty() }
 
 // What's under the lantern, if it's lit and over the bed.
@@ -156,13 +159,16 @@ pub fn World.finding(self) -> Finding? {
   inspect(@mine.survey, places.cell_under(@lantern.at))
 }
 
-pub data Figures { faces: Int, refused: Int, hauled: Int, in_ground: Int }
+pub type Figures { pub faces: Int, pub refused: Int, pub hauled: Int, in_ground: Int }
+
+// This counts hidden rock, so package.stet lets only the ledger ask for it.
+pub fn Figures.tonnes_in_ground(self) -> Int { @in_ground }
 
 pub fn World.figures(self) -> Figures {
   Figures {
     faces: @crew.faces.size,
     refused: @refused,
     hauled: @mine.hauled,
-    in_ground: @mine.in_ground,
+    in_ground: @mine.tonnes_in_ground(),
   }
 }

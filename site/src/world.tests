@@ -73,7 +73,7 @@ test "a visit goes just the same if the geology and all of the unexposed rock ar
   seen = world.mine.survey.seen
   twin =
     visited(Geology(99), List.filled_by(grid.cell_count, cell => seen[cell] else unlike(bed[cell])))
-  expect world.figures().refused > 50 and twin.mine.in_ground != world.mine.in_ground
+  expect world.figures().refused > 50 and twin.figures().in_ground != world.figures().in_ground
   expect twin.mine.survey == world.mine.survey and twin.crew.faces == world.crew.faces
 }
 

@@ -33,7 +33,7 @@ pub fn draw(canvas: HTMLCanvasElement, world: World, scene: Scene, fade: Fade) {
   var frame = Frame.new(canvas)
   ground = Ground {
     textures: world.chart.render(edit frame, scene.seconds),
-    geology: world.geology,
+    geology: world.hidden_geology(),
     scene,
   }
 

@@ -14,7 +14,7 @@ pub type Mine {
   pub readonly shaft: Cell,
   pub readonly survey: Survey,
   pub readonly hauled: Int,
-  pub readonly in_ground: Int,
+  in_ground: Int,
 }
   // No roof is farther from support than the bed's own rock allows in that place.
   claim every cell: Cell {
@@ -58,6 +58,9 @@ pub fn Mine.new(take bed: Bed, shaft: Cell) -> Mine {
   in_ground = bed.sum(rock => rock.salt)
   Mine { bed, shaft, survey, hauled: 0, in_ground }
 }
+
+// This counts hidden rock, so it isn't a field that anyone with a World could read.
+pub fn Mine.tonnes_in_ground(self) -> Int { @in_ground }
 
 // What came of asking for a cut. It's `missed` if there was no wall there to work.
 pub type Outcome = cut(Tonnes) | refused | missed
