@@ -24,7 +24,7 @@ claim never uses Crew.set_stake except [World.set_stake]
 // Every road begins with a stake, so the claims about stakes cover them all.
 claim never uses Road.toward except [Crew.set_stake]
 
-// The page can read the geology too. But the miners get only the visitor's own stakes and lantern.
+// The miners get only the visitor's own stakes and lantern.
 claim before World.set_stake(_, point) {
   any stage.take_stakes returned stakes {
     any stake in stakes { identical(stake, point) }
@@ -34,6 +34,11 @@ claim before World.set_stake(_, point) {
 claim before World.run(world, _) {
   not world.lantern.is_lit
     or any stage.held_lantern returned held { identical(held, world.lantern) }
+}
+
+// The view follows just the mine's own spread, which owes nothing to hidden rock.
+claim before stage.follow(spread, _) {
+  any World.run(world, _) returned _ { identical(spread, world.spread) }
 }
 
 // Only one function makes ready for the next visitor, and its claims say when.

@@ -91,9 +91,19 @@ pub fn World.run(edit self, seconds: F64) {
 fn World.step(edit self, seconds: F32) {
   cuts = @crew.choose_cuts(@mine.survey, @lantern, seconds)
   @make_cuts(cuts)
+  @spread = spread_over(@spread, cuts)
   @crew.begin_halls(@mine.survey)
   @haulage.step(seconds)
   age_refusals(edit @refusals, seconds)
+}
+
+fn spread_over(spread: Vec2, cuts: [Cell]) -> Vec2 {
+  var wider = spread
+  for cell in cuts {
+    wider = wider.max((places.center_of(cell) - places.middle).abs())
+  }
+
+  wider
 }
 
 fn age_refusals(edit refusals: List<Refusal>, seconds: F32) {
@@ -130,7 +140,6 @@ fn World.make_cuts(edit self, cuts: [Cell]) {
     }
 
     @chart.update_around(@mine.survey, cell)
-    @spread = @spread.max((places.center_of(cell) - places.middle).abs())
   }
 }
 

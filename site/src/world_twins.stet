@@ -7,7 +7,7 @@ pub type Act = hold(Lantern) | stake(Vec2) | wait(seconds: F64)
 
 // Take any visit to any bed. Change the geology, and all the rock that was still unexposed at its
 // end. Then the same visit leaves the same mine, with every face in the same place and headed the
-// same way.
+// same way. It also leaves the same spread, which the view follows, and ends at the same time.
 pub proof fn hidden_rock_changes_nothing(
   folds: Geology,
   bed: Bed,
@@ -20,7 +20,10 @@ pub proof fn hidden_rock_changes_nothing(
   claim if world.after_visit(visit) is some(one)
       and twin.after_visit(visit) is some(other)
       and one.mine.survey.is_true_of(other_bed) {
-    identical(one.mine.survey, other.mine.survey) and identical(one.crew, other.crew)
+    identical(one.mine.survey, other.mine.survey)
+      and identical(one.crew, other.crew)
+      and identical(one.spread, other.spread)
+      and one.is_worked_out() == other.is_worked_out()
   }
 
   if world.after_visit(visit) is not none and twin.after_visit(visit) is not none {
@@ -60,7 +63,9 @@ spec fn are_twins(one: World, other: World) -> Bool {
   identical(one.lantern, other.lantern)
     and identical(one.unspent, other.unspent)
     and if one.mine.survey.is_true_of(other.mine.hidden_bed()) {
-      identical(one.mine.survey, other.mine.survey) and identical(one.crew, other.crew)
+      identical(one.mine.survey, other.mine.survey)
+        and identical(one.crew, other.crew)
+        and identical(one.spread, other.spread)
     }
 }
 
