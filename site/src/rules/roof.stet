@@ -167,7 +167,7 @@ spec fn is_nearest_without(bays: [Bay?], support: Cell, cell: Cell, rock: Cell) 
   }
 }
 
-proof fn within_square(cell: Cell, support: Cell, span: Span) {
+pub proof fn within_square(cell: Cell, support: Cell, span: Span) {
   require distance_squared(cell, support) <= span * span
 
   claim are_near(cell, support, span)
