@@ -20,4 +20,8 @@ limits site
   only site/src/app, site/src/page/controls may use site/src/page/stage.stet
   only site/src/app may use site/src/page/controls.stet
 
+  // Neither the miners nor the code that makes their stakes can work out a trial.
+  only site/src/app may use site/src/trial.stet
+  only site/src/trial may use site/src/pillars.stet, site/src/rules/fall.stet
+
 ui site/

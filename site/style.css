@@ -14,11 +14,12 @@
 
 html, body { height: 100%; overflow: hidden; background: var(--night); }
 
-/* No panel lies over the picture, and its size doesn't depend on the caption or the legend. */
+/* No panel lies over the picture, and its size doesn't depend on the caption, the trial or the legend. */
 main {
   display: grid;
   grid-template:
     "header header stage" minmax(0, 1fr)
+    "trial  trial  stage" auto
     "legend zoom   stage" auto
     "footer footer footer" auto
     / 9.5rem 7.5rem minmax(0, 1fr);
@@ -68,6 +69,10 @@ main > footer {
 .rose { color: var(--rose); }
 .amber { color: var(--amber); }
 
+.trial { grid-area: trial; display: grid; gap: 0.5rem; margin: 0 0.8rem; padding: 0.6rem 0; border-block: 1px solid var(--rule); }
+.trial p { min-height: 3lh; margin: 0; }
+.trial div { display: flex; gap: 0.5rem; }
+
 .zoomable-buttons { grid-area: zoom; position: static; place-self: end; margin: 0 0.8rem 0.6rem 0; }
 
 .legend { grid-area: legend; margin: 0; padding: 0.6rem 0 0.6rem 0.8rem; font-size: 0.78rem; list-style: none; }
@@ -81,12 +86,42 @@ main > footer {
 .about p { color: var(--salt); }
 .about > button { margin-top: 1rem; }
 
+/* In a short window, the trial is a band under the picture. */
+@media (max-height: 560px) {
+  main {
+    grid-template:
+      "header header stage" auto
+      "legend zoom   stage" minmax(0, 1fr)
+      "legend zoom   trial" auto
+      "footer footer footer" auto
+      / 9.5rem 7.5rem minmax(0, 1fr);
+  }
+
+  .legend { align-self: end; }
+}
+
+/* As a band, it has room for its longest words, so they never move the picture. */
+@media (max-height: 560px), (max-aspect-ratio: 6/5) {
+  .trial { grid-template-columns: minmax(0, 1fr) auto; align-items: center; margin: 0; padding: 0.3rem 0.8rem; border-top: 0; }
+  .trial p { height: 2lh; min-height: 0; align-content: center; line-height: 1.25; }
+}
+
+@media (max-height: 560px) and (max-width: 840px) and (min-height: 401px), (max-height: 400px) and (max-width: 720px), (max-width: 600px) {
+  .trial p { height: 3lh; }
+}
+
+@media (max-width: 420px) {
+  .trial p { height: 4lh; }
+  .trial div { flex-direction: column; gap: 0.25rem; }
+}
+
 /* With no room at the side, the words go above and below, in bands of a fixed height. */
 @media (max-aspect-ratio: 6/5) {
   main {
     grid-template:
       "header header" auto
       "stage  stage" 1fr
+      "trial  trial" auto
       "legend zoom" auto
       "footer footer" auto
       / minmax(0, 1fr) auto;

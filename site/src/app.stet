@@ -6,13 +6,16 @@ import ./miners/crew { Crew }
 import ./miners/road { Road }
 import ./page/controls { Controls }
 import ./page/ending { Ending }
+import ./page/lag { Lag }
 import ./page/ledger { Ledger }
 import ./page/legend { Legend }
 import ./page/presence { Presence }
 import ./page/stage { Stage, ZoomButtons }
+import ./page/wishes { TrialPanel }
 import ./picture/picture { Fade }
 import ./picture/scene { Scene }
 import ./rules/mine { Mine }
+import ./trial { Trial }
 import ./world { Figures, World }
 
 // These are the only ways in that world_twins.stet covers, so any other has to be added there too.
@@ -59,6 +62,7 @@ const farewell = "The mine is worked out. Can you find a pocket of salt that the
 var was_touched = false
 var visitor = Presence()
 var caption: Text = invitation
+var trial_words = Trial().words()
 var has_gpu: Bool? = none
 var figures: Figures? = none
 
@@ -96,8 +100,11 @@ task play {
   restart on controls.bed
 
   var world = World(u32(controls.bed)), ending = Ending(), fade = Fade {}, time = 0.0
+  var trial = Trial(), lag = Lag()
   world.run(head_start)
   stage.reset()
+  wishes.reset()
+  @trial_words = trial.words()
   var last_frame = await Window.next_frame()
   loop {
     now = await Window.next_frame()
@@ -108,7 +115,12 @@ task play {
 
     // The world keeps nothing on the GPU, so it can simply wait for a lost one to come back.
     if @has_gpu != true { continue }
+
+    // A wish is about the mine as the visitor saw it, so it's granted before the miners go on.
+    for wish in wishes.take_waiting() { trial = trial.after(world.mine.survey, wish) }
     work(edit world, seconds)
+    if lag.is_due(world.cuts_tried, seconds) { trial = trial.caught_up(world.mine.survey) }
+    describe(world, trial)
     wind_down(edit ending, world, seconds)
     stage.follow(world.spread, seconds * max(controls.pace.speed, 1.0))
     fade.move_toward(controls.look, F32(seconds))
@@ -122,6 +134,7 @@ fn make_ready_if_left(edit ending: Ending, now: MonotonicTime) {
 
   claim (controls.make_ready called) == has_left
   claim (stage.make_ready called) == has_left
+  claim (wishes.reset called) == has_left
 
   // It isn't given the world, and these are the ways to lose a mine or its stakes without one.
   claim never uses controls.open_next_bed
@@ -131,6 +144,7 @@ fn make_ready_if_left(edit ending: Ending, now: MonotonicTime) {
   if not @visitor.has_just_left(now) { return }
   controls.make_ready()
   stage.make_ready()
+  wishes.reset()
   ending.make_ready()
 }
 
@@ -138,7 +152,11 @@ fn work(edit world: World, seconds: F64) {
   world.lantern = stage.held_lantern()
   for stake in stage.take_stakes() { world.set_stake(stake) }
   world.run(seconds * controls.pace.speed)
+}
+
+fn describe(world: World, trial: Trial) {
   @figures = world.figures()
+  @trial_words = trial.words()
   @caption = match world.finding() {
     none | some(:hidden) if world.is_worked_out() => farewell
     some(finding) => finding.caption()
@@ -176,6 +194,7 @@ view Page() {
       <p class="bed">"Bed no. {controls.bed}"</p>
       <p class="hint">{@caption}</p>
     </header>
+    <TrialPanel words={@trial_words}/>
     if @has_gpu == false { <p class="notice">"This page needs WebGPU."</p> }
     if @figures is some(figures) {
       <footer>

@@ -5,14 +5,14 @@ import ./places
 import ./rules/grid { Cell }
 import ./rules/survey { Survey }
 import ./visiting {
-  draw, finish_mine, is_dark, is_rose, is_white, open_first_screen, open_mine, patches,
+  draw, finish_mine, is_dark, is_rose, is_white, open_first_screen, open_mine, patches, trial_words,
   work_and_pause,
 }
 import ./world { World }
 
 with test_tabs
 
-const panels = css("main > header, .legend, .zoomable-buttons, main > footer")
+const panels = css("main > header, .trial, .legend, .zoomable-buttons, main > footer")
 
 test "nothing hides the finished plan of bed 7" {
   set_time_limit(8m)
@@ -55,6 +55,26 @@ test "in a window of any shape, the whole bed is clear, and stays put as the wor
   for (width, height) in windows {
     resize(tab, width, height)
     expect_clear_and_still(tab, survey, width, height, over_rock: "No miner has seen")
+  }
+}
+
+test "the longest words of a trial fit any window, and don't move the picture or the buttons" {
+  set_time_limit(16m)
+  tab = open_mine(bed: 12)
+  finish_mine(tab)
+  for (width, height) in [
+    (320, 568), (800, 390), (1280, 800), (390, 800), (421, 800), (568, 320), (600, 480), (601, 900),
+    (721, 400), (721, 401), (721, 561), (841, 560), (2560, 1440),
+  ] {
+    resize(tab, width, height)
+    window = BoundingBox { x: 0, y: 0, width: F64(width), height: F64(height) }
+    (bed, buttons) = (bed_box(tab), tab.bounding_boxes(css(".trial button")))
+    for (button, words) in [("Take all", "Without 347 pillars"), ("Put back", "What if")] {
+      tab.click(button)
+      expect trial_words(tab).starts_with(words)
+      expect_clear(tab, window, bed)
+      expect buttons.size == 2 and tab.bounding_boxes(css(".trial button")) == buttons
+    }
   }
 }
 
@@ -141,7 +161,7 @@ fn expect_clear_and_still(
 fn expect_clear(tab: BrowserTab, window: BoundingBox, bed: BoundingBox) {
   expect bed_box(tab) == bed
   parts = tab.bounding_boxes(panels) + [bed]
-  expect parts.size == 5 and tab.is_visible("Halls in the Salt")
+  expect parts.size == 6 and tab.is_visible("Halls in the Salt")
   for k, part in parts {
     expect encloses(window, part)
     for other in parts[..k] { expect not part.overlaps(other) }
@@ -149,6 +169,8 @@ fn expect_clear(tab: BrowserTab, window: BoundingBox, bed: BoundingBox) {
 
   header = tab.bounding_box(css("main > header"))
   for words in tab.bounding_boxes(css("main > header > *")) { expect encloses(header, words) }
+  trial = tab.bounding_box(css(".trial"))
+  for part in tab.bounding_boxes(css(".trial span, .trial button")) { expect encloses(trial, part) }
   expect not tab.overflows_horizontally(css("html, main, main > *"))
 }
 

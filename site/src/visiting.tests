@@ -104,6 +104,18 @@ pub fn caption_at(tab: BrowserTab, x: Int, y: Int) -> Text {
   tab.texts(css(".hint"))[0]
 }
 
+pub fn click(tab: BrowserTab, x: Int, y: Int) {
+  point_at(tab, vec2(F32(x), F32(y)) + 0.5)
+  tab.pointer_down()
+  tab.pointer_up()
+}
+
+// The trial's words, on the next frame.
+pub fn trial_words(tab: BrowserTab) -> Text {
+  wait(500ms)
+  tab.texts(css(".trial p"))[0]
+}
+
 pub type Input =
   | move
   | wheel

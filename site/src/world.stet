@@ -27,8 +27,8 @@ pub data Refusal { at: Vec2, span: F32, age: F32 = 0 }
 
 pub fn Refusal.radius(self) -> F32 { @span * (1 - (1 - @age / refusal_seconds).powi(3)) }
 
-// `spread` is how far the mine reaches from its shaft, across and down. `unspent` is time that has
-// passed, but wasn't enough for a step.
+// `spread` is how far the mine reaches from its shaft, across and down. The survey only changes
+// when `cuts_tried` does. `unspent` is time that has passed, but wasn't enough for a step.
 pub type World {
   geology: Geology,
   pub readonly mine: Mine,
@@ -36,6 +36,7 @@ pub type World {
   pub readonly haulage: Haulage,
   pub readonly chart: Chart,
   pub readonly spread: Vec2 = Vec2.zero(),
+  pub readonly cuts_tried: Int = 0,
   pub lantern: Lantern = Lantern {},
   pub readonly refusals: List<Refusal> = [],
   refused: Int = 0,
@@ -92,6 +93,7 @@ fn World.step(edit self, seconds: F32) {
   cuts = @crew.choose_cuts(@mine.survey, @lantern, seconds)
   @make_cuts(cuts)
   @spread = spread_over(@spread, cuts)
+  @cuts_tried += cuts.size
   @crew.begin_halls(@mine.survey)
   @haulage.step(seconds)
   age_refusals(edit @refusals, seconds)

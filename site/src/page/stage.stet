@@ -6,7 +6,9 @@ import extra/zoomable/buttons
 import widgets/shortcuts { Command, Listener }
 import ../miners/lantern { Lantern }
 import ../miners/road { stake_spacing }
+import ../places
 import ./viewpoint { Viewpoint, closest }
+import ./wishes
 
 pub var canvas: HTMLCanvasElement? = none
 pub var sight = Viewpoint()
@@ -49,7 +51,7 @@ fn measure() {
   }
 }
 
-type Action = nudge(across: F64, down: F64) | stake | put_out
+type Action = nudge(across: F64, down: F64) | stake | toggle_pillar | put_out
 
 const commands = [
   Command { id: Action.nudge(0, -1), label: "Move the lantern up", keys: "w" },
@@ -57,6 +59,11 @@ const commands = [
   Command { id: Action.nudge(0, 1), label: "Move the lantern down", keys: "s" },
   Command { id: Action.nudge(1, 0), label: "Move the lantern right", keys: "d" },
   Command { id: Action.stake, label: "Stake out a road to the lantern", keys: "r" },
+  Command {
+    id: Action.toggle_pillar,
+    label: "Take the pillar under the lantern, or put it back",
+    keys: "t",
+  },
   Command { id: Action.put_out, label: "Put the lantern out", keys: "escape" },
 ]
 
@@ -71,6 +78,7 @@ pub fn press_key(event: KeyEvent) {
   match @listener.press(event, commands) else return {
     :nudge(across, down) => nudge_lantern(across, down)
     :stake => if @hover is some((x, y)) and not event.repeat { set_stake(@sight.point_under(x, y)) }
+    :toggle_pillar => if @hover is some((x, y)) and not event.repeat { toggle_pillar(x, y) }
     :put_out => @hover = none
   }
 }
@@ -122,8 +130,18 @@ fn lift_pointer(event: PointerEvent) {
   if not @is_leading or @pointers.count() == held { return }
   lead_to(event.x, event.y)
 
-  // A drag may end between two of its evenly spaced stakes.
-  if not is_tap { set_stake(@sight.point_under(event.x, event.y)) }
+  if is_tap {
+    toggle_pillar(event.x, event.y)
+  } else {
+    // A drag may end between two of its evenly spaced stakes.
+    set_stake(@sight.point_under(event.x, event.y))
+  }
+}
+
+// Unlike a stake, this does nothing beyond the bed.
+fn toggle_pillar(x: F64, y: F64) {
+  point = @sight.point_under(x, y)
+  if places.is_on_grid(point) { wishes.add(:toggle(places.cell_under(point))) }
 }
 
 // Sets evenly spaced stakes as far as a position in the canvas.

@@ -1,0 +1,165 @@
+// How a visitor makes a trial, and what the page says of it.
+import shading { vec2 }
+import test_tabs { BrowserTab, css, wait }
+import ./trial { Trial }
+import ./visiting { click, figure, finish_mine, open_mine, point_at, trial_words }
+
+import ./world { World }
+
+with test_tabs
+
+const no_trial = "What if a pillar were taken away? Click one to find out."
+
+// These are of the pillars at 240, 137 and 232, 137 in bed 12.
+const tall = "Without 1 pillar, you'd win at least 300 t of salt, and 224 m² of roof would fall."
+const small = "Without 1 pillar, you'd win at least 200 t of salt, and 148 m² of roof would fall."
+const both = "Without 2 pillars, you'd win at least 500 t of salt, and 448 m² of roof would fall."
+
+fn finish_bed_12() -> BrowserTab {
+  tab = open_mine(bed: 12)
+  finish_mine(tab)
+  expect trial_words(tab) == no_trial
+  tab
+}
+
+fn expect_untouched_ledger(tab: BrowserTab) {
+  expect (figure(tab, 0), figure(tab, 1), figure(tab, 2)) == (0, 2_868, 996_203)
+}
+
+test "a click, a tap and T each take a pillar or put it back, and the mine is untouched" {
+  set_time_limit(8m)
+  tab = finish_bed_12()
+  click(tab, 240, 137)
+  expect trial_words(tab) == tall
+  click(tab, 239, 135)
+  expect trial_words(tab) == no_trial
+
+  tab.finger_down(css("canvas"), 465, 275)
+  tab.finger_up()
+  expect trial_words(tab) == small
+  point_at(tab, vec2(240.5, 137.5))
+  tab.key_down("t")
+  tab.key_repeat("t")
+  tab.key_up("t")
+  expect trial_words(tab) == both
+
+  // T needs a lit lantern.
+  tab.press("escape")
+  tab.press("t")
+  tab.hover(css("h1"))
+  expect trial_words(tab) == both
+
+  tab.click("Put back")
+  click(tab, 259, 28)
+  expect trial_words(tab)
+    == "Without 1 pillar, you'd win at least 173 t of salt, and 52 m² of roof would fall."
+  click(tab, 259, 28)
+  click(tab, 410, 128)
+  expect trial_words(tab)
+    == "Without 1 pillar, you'd win at least 13 t of salt, and 8 m² of roof would fall."
+
+  tab.click("Take all")
+  expect trial_words(tab)
+    == "Without 347 pillars, you'd win at least 68,481 t of salt, and 64,856 m² of roof would fall."
+  click(tab, 240, 137)
+  expect trial_words(tab)
+    == "Without 346 pillars, you'd win at least 68,181 t of salt, and 64,412 m² of roof would fall."
+  expect_untouched_ledger(tab)
+}
+
+test "a click on a floor takes the pillar near it, and a drag, R, the right button and a pinch don't" {
+  set_time_limit(8m)
+  tab = finish_bed_12()
+  click(tab, 240, 130)
+  expect trial_words(tab) == no_trial
+  click(tab, 240, 131)
+  expect trial_words(tab) == tall
+  tab.click("Put back")
+  click(tab, 236, 137)
+  expect trial_words(tab) == small
+
+  // The second drag begins on the pillar, and comes back to it.
+  for from in [vec2(240.5, 150.5), vec2(240.5, 137.5)] {
+    point_at(tab, from)
+    tab.pointer_down()
+    for to in [vec2(240.5, 150.5), vec2(240.5, 137.5)] { point_at(tab, to) }
+    tab.pointer_up()
+    expect trial_words(tab) == small
+  }
+
+  tab.press("r")
+  expect trial_words(tab) == small
+
+  tab.finger_down(css("canvas"), 481, 275)
+  tab.finger_down(css("canvas"), 473, 293, finger: 2)
+  for finger in [2, 1] { tab.finger_up(finger) }
+  expect trial_words(tab) == small
+
+  // This clicks the middle of the canvas, where the main button does choose a pillar.
+  tab.right_click(css("canvas"))
+  expect trial_words(tab) == small
+  tab.click(css("canvas"))
+  expect trial_words(tab).starts_with("Without 2 pillars")
+  expect_untouched_ledger(tab)
+}
+
+test "a trial is emptied for the next visitor, and by a new bed" {
+  set_time_limit(8m)
+  tab = finish_bed_12()
+  tab.click("Pause")
+  click(tab, 240, 137)
+  wait(114.5s)
+  expect trial_words(tab) == tall
+  wait(9.5s)
+  expect trial_words(tab) == no_trial
+  expect_untouched_ledger(tab)
+
+  tab.press("0")
+  click(tab, 240, 137)
+  expect trial_words(tab) == tall
+  tab.click("New bed")
+  expect trial_words(tab) == no_trial and tab.is_visible("Bed no. 13")
+
+  // With no GPU there's no frame, so this wish is still waiting when the bed changes.
+  tab.lose_gpu(1s)
+  for button in ["Take all", "New bed"] { tab.click(button) }
+  wait(5s)
+  expect trial_words(tab) == no_trial and tab.is_visible("Bed no. 14")
+  tab.click("Take all")
+  expect trial_words(tab).starts_with("Without")
+}
+
+test "two taken cells grow into one pillar, while the miners work just as they would have" {
+  set_time_limit(8m)
+  tab = open_mine(bed: 12)
+  tab.click("Pause")
+  for x in [255, 257] { click(tab, x, 124) }
+  expect trial_words(tab).starts_with("Without 2 pillars, you'd win at least 44 t of salt")
+  tab.hover(css("h1"))
+  finish_mine(tab)
+  expect trial_words(tab)
+    == "Without 1 pillar, you'd win at least 258 t of salt, and 236 m² of roof would fall."
+  expect_untouched_ledger(tab)
+}
+
+test "with every pillar taken, the words are never a second behind a mine at work" {
+  set_time_limit(8m)
+  tab = open_mine(bed: 12)
+  tab.click("Pause")
+  tab.click("Take all")
+  var twin = World(12), said = Set.of([trial_words(tab)])
+  while twin.mine.hauled < figure(tab, 2) { twin.run(0.02) }
+  trial = Trial().after(twin.mine.survey, :take_all)
+  tab.set_frame_rate(10)
+  for _ in 0..5 {
+    tab.click("Hurry")
+    wait(700ms)
+    tab.click("Pause")
+    (words, hauled, refused) = (trial_words(tab), figure(tab, 2), figure(tab, 1))
+    while twin.mine.hauled < hauled or twin.figures().refused < refused { twin.run(0.02) }
+    expect words == trial.caught_up(twin.mine.survey).words()
+    said.add(words)
+  }
+
+  expect said.size > 2
+}
