@@ -14,6 +14,7 @@ import ./page/stage { Stage, ZoomButtons }
 import ./page/wishes { TrialPanel }
 import ./picture/picture { Fade }
 import ./picture/scene { Scene }
+import ./places
 import ./rules/mine { Mine }
 import ./trial { Trial }
 import ./world { Figures, World }
@@ -159,7 +160,7 @@ fn describe(world: World, trial: Trial) {
   @trial_words = trial.words()
   @caption = match world.finding() {
     none | some(:hidden) if world.is_worked_out() => farewell
-    some(finding) => finding.caption()
+    some(finding) => trial.caption(finding, places.cell_under(world.lantern.at))
     none => invitation
   }
 }

@@ -305,7 +305,7 @@ test "pointing at a hall shows its roof's span and support, in the picture and i
   expect is_blue(color_of(tab, at)) and is_blue(color_of(tab, at.mix(support, 0.4)))
 }
 
-const must_stay = "This pillar has to stay. Without it, some roof would be too far from support."
+const must_stay = "This pillar has to stay. Click to see what would fall without it."
 
 test "the inside of a large pillar says that it has to stay, while the mine works and after" {
   set_time_limit(8m)
@@ -420,6 +420,7 @@ test "the exhibit explains itself, and its keys work" {
   tab = open_mine()
   tab.click("Why lace?")
   expect tab.has_text(css("dialog"), "But a roof can only span so far.")
+  expect tab.has_text(css("dialog"), "Click one, or press T")
   tab.click("Back to the mine")
   expect tab.count(css("dialog")) == 0
 

@@ -97,7 +97,7 @@ pub fn Finding.caption(self) -> Text {
   match self {
     :hidden => "No miner has seen this rock. Click, and they'll drive a road to it."
     :wall(salt) => "This wall is {salt * 100 / pure_salt}% salt."
-    :pillar => "This pillar has to stay. Without it, some roof would be too far from support."
+    :pillar => "This pillar has to stay. Click to see what would fall without it."
     :roof(at, support, span) => {
       meters = F64((at - support).length()) * F64(cell_meters)
       "This roof is {meters.to_fixed(1)} m from support. Its rock allows {span * cell_meters} m."

@@ -85,7 +85,12 @@ test "the label tells of the keys for the lantern and the view" {
   tab = open_mine()
   tab.press("?")
   tab.click("Keys")
-  for words in ["Move the lantern up", "Stake out a road to the lantern", "The arrow keys"] {
+  for words in [
+    "Move the lantern up",
+    "Stake out a road to the lantern",
+    "Take the pillar under the lantern",
+    "The arrow keys",
+  ] {
     expect tab.has_text(css("dialog"), words)
   }
 }

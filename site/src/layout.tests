@@ -73,6 +73,15 @@ test "the longest words of a trial fit any window, and don't move the picture or
       tab.click(button)
       expect trial_words(tab).starts_with(words)
       expect_clear(tab, window, bed)
+      if button == "Take all" {
+        // This lights the lantern over the shaft, for the longest caption too.
+        for key in ["d", "a"] { tab.press(key) }
+        wait(500ms)
+        expect tab.has_text(css(".hint"), "In your trial, it would fall.")
+        expect_clear(tab, window, bed)
+        tab.press("escape")
+      }
+
       expect buttons.size == 2 and tab.bounding_boxes(css(".trial button")) == buttons
     }
   }

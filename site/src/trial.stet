@@ -1,5 +1,6 @@
 // Pillars that the visitor has taken away in imagination, and what would come of it. This code is
 // given only the survey, and can only read it.
+import ./inspection { Finding }
 import ./pillars { aim, are_one_pillar, is_pillar_cell, pillar_at }
 import ./rules/fall { falling_roof, would_fall }
 import ./rules/grid { Cell, cell_count, cell_meters }
@@ -129,4 +130,13 @@ pub fn Trial.words(self) -> Text {
   area = @falling.size * cell_meters * cell_meters
   "Without {@handles.size.with_noun("pillar", "pillars")}, you'd win at least "
     + "{@tonnes.with_commas()} t of salt, and {area.with_commas()} m² of roof would fall."
+}
+
+// The caption for what the lantern has found in a cell of the real mine.
+pub fn Trial.caption(self, finding: Finding, cell: Cell) -> Text {
+  match finding {
+    :pillar if @taken.has(cell) => "This pillar is only imagined away. Click to put it back."
+    :roof(_, _, _) if @falling.has(cell) => "{finding.caption()} In your trial, it would fall."
+    else => finding.caption()
+  }
 }

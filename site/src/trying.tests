@@ -2,7 +2,7 @@
 import shading { vec2 }
 import test_tabs { BrowserTab, css, wait }
 import ./trial { Trial }
-import ./visiting { click, figure, finish_mine, open_mine, point_at, trial_words }
+import ./visiting { caption_at, click, figure, finish_mine, open_mine, point_at, trial_words }
 
 import ./world { World }
 
@@ -101,6 +101,26 @@ test "a click on a floor takes the pillar near it, and a drag, R, the right butt
   tab.click(css("canvas"))
   expect trial_words(tab).starts_with("Without 2 pillars")
   expect_untouched_ledger(tab)
+}
+
+test "the captions tell of the trial, and still measure the real mine" {
+  set_time_limit(8m)
+  tab = finish_bed_12()
+  stays = "This pillar has to stay. Click to see what would fall without it."
+  measured = "This roof is 4.0 m from support. Its rock allows 10 m."
+  holding = caption_at(tab, 236, 137)
+  expect caption_at(tab, 240, 137) == stays and caption_at(tab, 238, 137) == measured
+
+  click(tab, 240, 137)
+  for (x, y) in [(240, 137), (239, 135)] {
+    expect caption_at(tab, x, y) == "This pillar is only imagined away. Click to put it back."
+  }
+
+  expect caption_at(tab, 238, 137) == "{measured} In your trial, it would fall."
+  expect caption_at(tab, 236, 137) == holding and caption_at(tab, 232, 137) == stays
+
+  tab.click("Put back")
+  expect caption_at(tab, 240, 137) == stays and caption_at(tab, 238, 137) == measured
 }
 
 test "a trial is emptied for the next visitor, and by a new bed" {

@@ -29,6 +29,11 @@ pub view About(children: view(), on.close, on.key) {
       "Click or drag to stake out a road. Scroll or pinch to look closer, and move about with two "
       "fingers or the right button."
     </p>
+    <p>
+      "Does a pillar really have to stay? Click one, or press T with the lantern on it, to take it "
+      "away in imagination. You'll see the salt that you'd win, and the roof that would fall. The "
+      "real mine is never harmed."
+    </p>
     <details><summary>"Keys"</summary>children()</details>
     <button class="primary" on.click={on.close()}>"Back to the mine"</button>
   </dialog.Dialog>
