@@ -16,7 +16,7 @@ limits site
   // and the frame loop, which sets those, gets nothing back from it.
   only site/src/picture/ may use site/src/world.World.hidden_geology
   only site/src/page/ledger may use site/src/world.Figures.tonnes_in_ground
-  only site/src/picture/, site/src/world may use site/src/picture/ except site/src/picture/picture.draw, site/src/picture/picture.Fade.move_toward
+  only site/src/picture/, site/src/world may use site/src/picture/ except site/src/picture/picture.draw, site/src/picture/picture.Fade.move_toward, site/src/picture/cave_in.CaveIn.new, site/src/picture/cave_in.CaveIn.follow
   only site/src/app, site/src/page/controls may use site/src/page/stage.stet
   only site/src/app may use site/src/page/controls.stet
 

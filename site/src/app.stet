@@ -12,6 +12,7 @@ import ./page/legend { Legend }
 import ./page/presence { Presence }
 import ./page/stage { Stage, ZoomButtons }
 import ./page/wishes { TrialPanel }
+import ./picture/cave_in { CaveIn }
 import ./picture/picture { Fade }
 import ./picture/scene { Scene }
 import ./places
@@ -101,7 +102,7 @@ task play {
   restart on controls.bed
 
   var world = World(u32(controls.bed)), ending = Ending(), fade = Fade {}, time = 0.0
-  var trial = Trial(), lag = Lag()
+  var trial = Trial(), lag = Lag(), cave_in = CaveIn()
   world.run(head_start)
   stage.reset()
   wishes.reset()
@@ -118,15 +119,18 @@ task play {
     if @has_gpu != true { continue }
 
     // A wish is about the mine as the visitor saw it, so it's granted before the miners go on.
-    for wish in wishes.take_waiting() { trial = trial.after(world.mine.survey, wish) }
+    asked = wishes.take_waiting()
+    for wish in asked { trial = trial.after(world.mine.survey, wish) }
     work(edit world, seconds)
-    if lag.is_due(world.cuts_tried, seconds) { trial = trial.caught_up(world.mine.survey) }
+    is_behind = lag.is_due(world.cuts_tried, seconds)
+    if is_behind { trial = trial.caught_up(world.mine.survey) }
+    if is_behind or not asked.is_empty() { cave_in.follow(trial, F32(time)) }
     describe(world, trial)
     wind_down(edit ending, world, seconds)
     stage.follow(world.spread, seconds * max(controls.pace.speed, 1.0))
     fade.move_toward(controls.look, F32(seconds))
     graphics.resize_to_display(canvas)
-    picture.draw(canvas, world, scene_on(canvas, time, seconds), fade)
+    picture.draw(canvas, world, cave_in, scene_on(canvas, time, seconds), fade)
   }
 }
 

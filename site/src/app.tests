@@ -5,8 +5,8 @@ import ./places
 import ./rules/grid
 import ./rules/survey { Survey }
 import ./visiting {
-  Input, caption_at, color_of, draw, figure, finish_mine, give, is_amber, is_blue, is_dark, is_rose,
-  is_white, open_first_screen, open_mine, patches, point_at, work_and_pause,
+  Input, caption_at, color_of, draw, figure, finish_mine, give, is_amber, is_blue, is_dark,
+  is_green, is_rose, is_white, open_first_screen, open_mine, patches, point_at, work_and_pause,
 }
 import ./world { Refusal, World }
 
@@ -355,7 +355,7 @@ test "the roof's look shows strain, and the plan is white on rose" {
   twin = work_and_pause(tab, 90s)
   survey = twin.mine.survey
   expect tab.texts(css(".legend li"))
-    == ["Rich salt", "Lean salt", "Barren marl", "Required pillar", "Working face"]
+    == ["Rich salt", "Lean salt", "Barren marl", "Required pillar", "Working face", "Would cave in"]
 
   tab.click("Roof")
   draw(tab)
@@ -390,6 +390,7 @@ test "each key in the legend has the kind of color that the picture is tested fo
   tab = open_mine()
   expect is_rose(key_color(tab, "Rich salt")) and is_white(key_color(tab, "Lean salt"))
   expect is_amber(key_color(tab, "Required pillar")) and is_blue(key_color(tab, "Working face"))
+  expect is_green(key_color(tab, "Would cave in"))
   marl = key_color(tab, "Barren marl")
   expect 85 < marl.r < marl.b < 170
 

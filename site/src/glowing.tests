@@ -5,7 +5,7 @@ import test_tabs { BrowserTab, TestColor }
 import ./inspection { inspect }
 import ./places
 import ./rules/grid { Cell }
-import ./visiting { color_of, draw, open_mine, work_and_pause }
+import ./visiting { color_of, draw, is_uncovered, open_mine, work_and_pause }
 import ./world { World }
 
 with test_tabs
@@ -67,14 +67,6 @@ test "in every look, each cell that's said to be a pillar glows, and the floor b
 
     expect floors.filter(cell => glows(color_of(tab, places.center_of(cell), zoom))) == []
   }
-}
-
-// Whether a cell is clear of the lamps, the carts, the rings and the wheel.
-fn is_uncovered(world: World, cell: Cell) -> Bool {
-  world.crew.faces.all(face => places.distance(cell, face.lamp) > 4)
-    and world.haulage.carts.all(cart => places.distance(cell, cart.at) > 1.5)
-    and world.refusals.all(refusal => places.distance(cell, refusal.at) > refusal.span + 1)
-    and places.distance(cell, places.middle) > 5
 }
 
 // The middle of a support that has this cell on its rim. It's none in a sliver, and deep in rock.

@@ -80,6 +80,14 @@ pub fn patches(reach: u8, is_wanted: fn(Cell) -> Bool) -> List<Vec2> {
   List.filled_by(6, k => found[(2 * k + 1) * found.size / 12])
 }
 
+// Whether a cell is clear of the lamps, the carts, the rings and the wheel.
+pub fn is_uncovered(world: World, cell: Cell) -> Bool {
+  world.crew.faces.all(face => places.distance(cell, face.lamp) > 4)
+    and world.haulage.carts.all(cart => places.distance(cell, cart.at) > 1.5)
+    and world.refusals.all(refusal => places.distance(cell, refusal.at) > refusal.span + 1)
+    and places.distance(cell, places.middle) > 5
+}
+
 pub fn is_dark(color: TestColor) -> Bool { color.r < 60 and color.g < 50 and color.b < 70 }
 
 pub fn is_white(color: TestColor) -> Bool { color.r > 190 and color.g > 170 and color.b > 170 }
@@ -93,6 +101,9 @@ pub fn is_amber(color: TestColor) -> Bool {
 }
 
 pub fn is_blue(color: TestColor) -> Bool { color.b > 200 and color.b > color.r + 15 }
+
+// This has the dark of a cave-in's cracks too.
+pub fn is_green(color: TestColor) -> Bool { color.g > color.r + 25 and color.g > color.b + 25 }
 
 pub fn point_at(tab: BrowserTab, point: Vec2) {
   tab.point_at(css("canvas"), F64(point.x * 2), F64(point.y * 2))

@@ -21,6 +21,7 @@ pub view Legend(look: Look) {
     }
     <Key color="#ffc260" label="Required pillar"/>
     <Key color="#61dcf9" label="Working face"/>
+    <Key color="#73bf50" label="Would cave in"/>
   </ul>
 }
 

@@ -113,16 +113,21 @@ pub fn Reading.depth_in_rock(self) -> F32 { (0.56 - @open) * 2 }
 // tried and marked so far, so it doesn't take much.
 pub fn Reading.pillar(self) -> F32 { smoothstep(0.12, 0.5, @required / max(1 - @open, 0.05)) }
 
+// A taken pillar's floor is as plain as can be: of lean salt, and at half of its limit.
+const imagined_floor = rgba(1, 0, 0.48, 0.5)
+
 // `near` is blurred just enough to round off the cells' corners, and `wide` over a whole hall.
 pub data Textures { near: Texture, wide: Texture }
 
-pub fn Chart.render(self, edit frame: Frame, seconds: F32) -> Textures {
+// `marks` is red where a trial has taken a cell, which is then drawn as floor.
+pub fn Chart.render(self, edit frame: Frame, marks: Texture, seconds: F32) -> Textures {
   // Each cell fades to its new state, so that walls melt back and don't jump.
   (words, fade) = (gpu.Buffer.of(@words), 1 - exp(seconds * -7))
   cells = frame.render_to_persistent_texture(0, grid.width, grid.height, (edit pass, before) => {
     pass.fill_with_alpha(:replace, pixel => {
       (x, y) = (pixel.column(), pixel.row())
-      before.load(x, y).mix(Rgba.from_bytes(words.items()[y * grid.width + x]), fade)
+      real = Rgba.from_bytes(words.items()[y * grid.width + x])
+      before.load(x, y).mix(real.mix(imagined_floor, marks.load(x, y).r), fade)
     })
   })
 

@@ -7,7 +7,7 @@ const crystal_size = 1.1
 const glint_spacing = 3.4
 
 // Four random numbers belong to each square of a lattice, starting from this seed.
-fn seed_of(square: Vec2) -> Int {
+pub fn seed_of(square: Vec2) -> Int {
   (square.x * 4 + square.y * 4096).to_int_clamped(-9_999_999, 9_999_999)
 }
 

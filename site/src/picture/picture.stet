@@ -6,6 +6,7 @@ import ../geology { Geology }
 import ../places
 import ../world { World }
 import ./carts
+import ./cave_in { CaveIn }
 import ./chart { Textures }
 import ./gauges
 import ./halls
@@ -29,10 +30,11 @@ pub fn Fade.move_toward(edit self, look: Look, seconds: F32) {
   @progress = min(@progress + seconds * 2, 1)
 }
 
-pub fn draw(canvas: HTMLCanvasElement, world: World, scene: Scene, fade: Fade) {
+pub fn draw(canvas: HTMLCanvasElement, world: World, cave_in: CaveIn, scene: Scene, fade: Fade) {
   var frame = Frame.new(canvas)
+  marks = cave_in.render(edit frame, scene.time)
   ground = Ground {
-    textures: world.chart.render(edit frame, scene.seconds),
+    textures: world.chart.render(edit frame, marks, scene.seconds),
     geology: world.hidden_geology(),
     scene,
   }
@@ -41,6 +43,7 @@ pub fn draw(canvas: HTMLCanvasElement, world: World, scene: Scene, fade: Fade) {
     pass.camera = scene.camera
     if fade.progress < 1 { ground.draw(edit pass, fade.from, alpha: 1) }
     ground.draw(edit pass, fade.to, alpha: fade.progress)
+    cave_in.draw(edit pass, marks, scene)
     gauges.draw_refusals(edit pass, world.refusals, scene)
     carts.draw(edit pass, world.haulage.carts, places.center_of(world.mine.shaft), scene)
     stakes.draw(edit pass, world.crew.faces, scene)

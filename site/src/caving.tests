@@ -1,0 +1,137 @@
+// How the picture shows a trial.
+import shading { Vec2, vec2 }
+import test_tabs { BrowserTab, TestColor, css, wait }
+import ./places
+import ./rules/grid
+import ./trial { Trial }
+import ./visiting {
+  click, color_of, draw, finish_mine, is_amber, is_green, is_uncovered, is_white, open_mine,
+  point_at, work_and_pause,
+}
+import ./world { World }
+
+with test_tabs
+
+fn color_in(tab: BrowserTab, x: Int, y: Int) -> TestColor {
+  color_of(tab, vec2(F32(x), F32(y)) + 0.5)
+}
+
+// Takes the lantern and its ring out of the picture, and gives a fall its second.
+fn watch(tab: BrowserTab) {
+  tab.hover(css("h1"))
+  wait(500ms)
+  draw(tab)
+  tab.set_gpu_drawing(false)
+}
+
+fn row_of_colors(tab: BrowserTab) -> List<TestColor> {
+  List.filled_by(12, k => color_in(tab, 234 + k, 137))
+}
+
+test "in each look, a taken pillar goes out and its roof caves in, until it's put back" {
+  set_time_limit(16m)
+  tab = open_mine(bed: 12)
+  finish_mine(tab)
+  tab.click("Pause")
+  for look in ["Halls", "Roof", "Plan"] {
+    tab.click(look)
+    for _ in 0..2 { watch(tab) }
+    before = row_of_colors(tab)
+    expect is_amber(color_in(tab, 240, 137)) and not before.any(is_green)
+
+    click(tab, 240, 137)
+    watch(tab)
+    expect is_green(color_in(tab, 238, 137)) and is_green(color_in(tab, 240, 137))
+    expect not is_green(color_in(tab, 236, 137)) and not is_green(color_in(tab, 243, 137))
+    expect not row_of_colors(tab).any(is_amber) and is_amber(color_in(tab, 232, 137))
+
+    click(tab, 239, 135)
+    for _ in 0..2 { watch(tab) }
+    after = row_of_colors(tab)
+    expect is_amber(color_in(tab, 240, 137)) and not after.any(is_green)
+
+    // The halls glitter, so they're never quite the same twice.
+    expect look == "Halls" or after == before
+  }
+
+  for x in [232, 240] { click(tab, x, 137) }
+  watch(tab)
+  expect is_green(color_in(tab, 236, 137))
+
+  // The smallest fall is two cells, so it's given a ring.
+  tab.click("Put back")
+  expect green_rays(tab, vec2(409, 132.5)) == 0
+  click(tab, 410, 128)
+  watch(tab)
+  expect is_green(color_in(tab, 408, 132)) and is_green(color_in(tab, 409, 132))
+  expect green_rays(tab, vec2(409, 132.5)) == 8
+}
+
+// How many of eight rays from a point meet green, from 8 to 16 pixels out.
+fn green_rays(tab: BrowserTab, from: Vec2) -> Int {
+  List
+    .filled_by(8, k => shading.direction(F32(k) * 0.785))
+    .count(
+      way => List
+        .filled_by(8, k => from + way * (4 + F32(k) / 2))
+        .any(at => is_green(color_of(tab, at)))
+    )
+}
+
+const zoom = 4.0
+
+test "in each look, just the cells that would fall are rubble, and each taken pillar has an outline" {
+  set_time_limit(16m)
+  tab = open_mine(bed: 12)
+  twin = work_and_pause(tab, 30s, bed: 12)
+  trial = Trial().after(twin.mine.survey, :take_all)
+  for button in ["Take all", "Zoom in", "Zoom in"] { tab.click(button) }
+  in_sight = places.cells_within(24, places.middle).filter(cell => is_clear(twin, trial, cell))
+  expect in_sight.count(cell => trial.falling.has(cell)) > 500
+  expect in_sight.count(cell => twin.mine.survey.is_open(cell) and not trial.falling.has(cell))
+    > 200
+  for look in ["Halls", "Roof", "Plan"] {
+    tab.click(look)
+    watch(tab)
+    for cell in in_sight {
+      color = color_of(tab, places.center_of(cell), zoom)
+      expect (cell, is_green(color)) == (cell, trial.falling.has(cell)) and not is_amber(color)
+    }
+
+    for rim in [
+      vec2(239.05, 137.5), vec2(241.95, 137.5), vec2(240.5, 135.05), vec2(240.5, 139.95),
+    ] {
+      expect is_white(color_of(tab, rim, zoom))
+    }
+  }
+}
+
+// Whether a cell is clear of what's drawn over a cave-in, such as the ring round a very small one.
+fn is_clear(world: World, trial: Trial, cell: grid.Cell) -> Bool {
+  is_uncovered(world, cell)
+    and trial.falling.all(
+      other => grid.distance_squared(cell, other) > 9
+        or grid.around(other, 1).count(near => trial.falling.has(near)) > 1
+    )
+}
+
+test "a roof cracks and then comes down, within a second, while the mine is paused" {
+  set_time_limit(8m)
+  tab = open_mine(bed: 12)
+  for button in ["Pause", "Zoom in", "Zoom in"] { tab.click(button) }
+  roof = List.filled_by(40, k => vec2(238.5, 135 + F32(k) / 8))
+  tab.set_frame_rate(10)
+  point_at(tab, places.middle.mix(vec2(240.5, 137.5), zoom))
+  for key in ["t", "escape"] { tab.press(key) }
+
+  var fallen = List<Int>()
+  for _ in 0..3 {
+    wait(200ms)
+    tab.set_gpu_drawing(true)
+    wait(if fallen.is_empty() { 200ms } else { 100ms })
+    tab.set_gpu_drawing(false)
+    fallen.push(roof.count(at => is_green(color_of(tab, at, zoom))))
+  }
+
+  expect 0 < fallen[0] < 20 and fallen[2] == 40
+}
