@@ -180,7 +180,15 @@ fn wind_down(edit ending: Ending, world: World, seconds: F64) {
 fn scene_on(canvas: HTMLCanvasElement, time: F64, seconds: F64) -> Scene {
   camera = stage.sight.camera()
   pixel = camera.size.y / F32(canvas.height)
-  Scene { camera, pixel, time: F32(time), seconds: F32(seconds), lantern: stage.held_lantern() }
+  css_pixel = camera.size.y / F32(stage.sight.height)
+  Scene {
+    camera,
+    pixel,
+    css_pixel,
+    time: F32(time),
+    seconds: F32(seconds),
+    lantern: stage.held_lantern(),
+  }
 }
 
 view Page() {

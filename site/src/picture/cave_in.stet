@@ -3,7 +3,7 @@
 import gpu
 import graphics { Frame, RenderPass, Texture }
 import shading {
-  Quad, Rgb, Rgba, Vec2, floor, mix, noise, random, rgb, rgba, saturate, sin, smoothstep,
+  Quad, Rgb, Rgba, Vec2, direction, floor, mix, noise, random, rgb, rgba, saturate, sin, smoothstep,
   transparent, vec2,
 }
 import ../places
@@ -102,11 +102,15 @@ pub fn CaveIn.render(self, edit frame: Frame, time: F32) -> Texture {
 pub fn CaveIn.draw(self, edit pass: RenderPass, marks: Texture, scene: Scene) {
   if @marks.is_empty() { return }
   pass.fill_with_alpha(:premultiplied, pixel => color_at(pixel.position_2d(), marks, scene))
+
+  // Rings are sized for the screen, so that they show at any scale. Many bold ones would hide the
+  // mine, so the more heaps there are, the finer they're drawn.
+  unit = scene.css_pixel * (4 / F32(@heaps.size + 1)).sqrt().clamp(0.25, 1)
   pass.draw_quads(
     gpu.Buffer.of(@heaps.filter(heap => heap.is_new(scene) or heap.is_tiny(scene))),
     :premultiplied,
-    heap => Quad.square(heap.middle, heap.radius + scene.pixel * (wave_pixels + 6)),
-    (pixel, heap) => heap.rings_at(pixel.position_2d(), scene),
+    heap => Quad.square(heap.middle, heap.radius + unit * (wave_reach + 6)),
+    (pixel, heap) => heap.rings_at(pixel.position_2d(), unit, scene),
   )
 }
 
@@ -144,9 +148,11 @@ fn covers(share: F32, scene: Scene) -> F32 {
 }
 
 fn is_near_edge(at: Vec2, marks: Texture, scene: Scene, pixels: F32) -> F32 {
+  // However far off the view is, an outline leaves its pillar's heart showing.
+  reach = min(pixels * scene.pixel, 0.8)
   var least: F32 = 1
   for k in 0..8 {
-    least = min(least, read(marks, at + shading.direction(F32(k) * 0.785) * pixels * scene.pixel).r)
+    least = min(least, read(marks, at + direction(F32(k) * 0.785) * reach).r)
   }
 
   1 - covers(least, scene)
@@ -191,22 +197,23 @@ fn slab_at(at: Vec2) -> Slab {
   Slab { to_edge: (next - nearest) / 2 * slab_size, turn, light }
 }
 
-// How far a ring spreads beyond its heap. It's in pixels, so that it shows at any scale.
-const wave_pixels: F32 = 34
+// How far a ring spreads beyond its heap, in its own units.
+const wave_reach: F32 = 34
 
 fn Heap.is_new(self, scene: Scene) -> Bool { scene.time - @since < spread_seconds + fall_seconds }
 
-fn Heap.is_tiny(self, scene: Scene) -> Bool { @area < scene.pixel * scene.pixel * 100 }
+fn Heap.is_tiny(self, scene: Scene) -> Bool { @area < scene.css_pixel.powi(2) * 80 }
 
 // A new heap sends out a ring. One that's too small to notice keeps another, which pulses.
-fn Heap.rings_at(self, at: Vec2, scene: Scene) -> Rgba {
+fn Heap.rings_at(self, at: Vec2, unit: F32, scene: Scene) -> Rgba {
   outside = (at - @middle).length() - @radius
   age = saturate((scene.time - @since) / (spread_seconds + fall_seconds))
-  wave = ring(outside - scene.pixel * wave_pixels * (1 - (1 - age).powi(2)), scene)
-  halo = ring(outside - scene.pixel * (10 + sin(scene.time * 4) * 2), scene)
+  wave = ring(outside - unit * wave_reach * (1 - (1 - age).powi(2)), unit, scene)
+  halo = ring(outside - unit * (10 + sin(scene.time * 4) * 2), unit, scene)
   wave * smoothstep(1, 0.5, age) + halo * (if @is_tiny(scene) { age.powi(2) } else { 0 })
 }
 
-fn ring(distance: F32, scene: Scene) -> Rgba {
-  over(over(transparent, ink, scene.line(distance, 5)), lime, scene.line(distance, 3))
+fn ring(distance: F32, unit: F32, scene: Scene) -> Rgba {
+  edge = over(transparent, ink, scene.line(distance, 5 * unit / scene.pixel))
+  over(edge, lime, scene.line(distance, 3 * unit / scene.pixel))
 }

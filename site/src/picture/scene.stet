@@ -2,9 +2,16 @@
 import shading { Camera2d, Vec2, modulo, saturate, smoothstep }
 import ../miners/lantern { Lantern }
 
-// `pixel` is the width of one of the screen's pixels, in cells. `seconds` have passed since the
-// last frame, whether or not the mine is paused.
-pub data Scene { camera: Camera2d, pixel: F32, time: F32, seconds: F32, lantern: Lantern }
+// `pixel` is the width of one of the screen's pixels, in cells, and `css_pixel` is that of one of
+// the page's. `seconds` have passed since the last frame, whether or not the mine is paused.
+pub data Scene {
+  camera: Camera2d,
+  pixel: F32,
+  css_pixel: F32,
+  time: F32,
+  seconds: F32,
+  lantern: Lantern,
+}
 
 // How much of a pixel a line covers, if it's `distance` cells away and `pixels` wide.
 pub fn Scene.line(self, distance: F32, pixels: F32) -> F32 {
