@@ -82,6 +82,10 @@ pub fn World.set_stake(edit self, point: Vec2) {
 
 // The steps are all the same length, so a bed is mined the same way on any screen and at any pace.
 pub fn World.run(edit self, seconds: F64) {
+  // A trial catches up only when this count has grown, so it must miss no change.
+  claim @cuts_tried >= old @cuts_tried
+  claim if @cuts_tried == old @cuts_tried { @mine.survey.is_same_as(old @mine.survey) }
+
   @unspent += seconds
   while @unspent >= step_seconds {
     @step(F32(step_seconds))

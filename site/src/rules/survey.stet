@@ -31,6 +31,10 @@ pub spec fn Survey.is_same_at(self, other: Survey, cell: Cell) -> Bool {
     and @roof.bays[cell] == other.roof.bays[cell]
 }
 
+pub spec fn Survey.is_same_as(self, other: Survey) -> Bool {
+  every cell: Cell { @is_same_at(other, cell) }
+}
+
 // Whether a bed has just the rock that was seen, wherever any was.
 pub spec fn Survey.is_true_of(self, bed: [Rock]) -> Bool {
   every cell: Cell { @seen[cell] is none or @seen[cell] == bed.get(cell) }
