@@ -90,6 +90,11 @@ test "a click on a floor takes the pillar near it, and a drag, R, the right butt
   tab.press("r")
   expect trial_words(tab) == small
 
+  tab.key_down("shift")
+  click(tab, 240, 137)
+  tab.key_up("shift")
+  expect trial_words(tab) == small
+
   tab.finger_down(css("canvas"), 481, 275)
   tab.finger_down(css("canvas"), 473, 293, finger: 2)
   for finger in [2, 1] { tab.finger_up(finger) }
