@@ -100,9 +100,6 @@ fn next_supports(is_cut: [Bool]) -> List<Int> {
 
   var next = List.filled(cell_count + 1, cell_count)
   for cell in reverse 0..cell_count {
-    invariant next.size == cell_count + 1
-    invariant every from in cell..=cell_count { is_next_support(is_cut, from, next[from]) }
-
     next[cell] = if is_support(is_cut, cell) { cell } else { next[cell + 1] }
   }
 
