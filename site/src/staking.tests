@@ -42,7 +42,7 @@ test "a click on a floor, a tap on a pillar's wall and R over its inside dig not
 
   point_at(tab, inside)
   tab.press("r")
-  expect_caption(tab, "This pillar has to stay")
+  expect_caption(tab, "This pillar is only imagined away")
 
   wait(10s)
   expect ledger(tab) == before and figure(tab, 0) == 0
