@@ -6,6 +6,7 @@ import ../inspection { inspect }
 import ../places
 import ../rules/grid { Cell }
 import ../rules/survey { Survey, pure_salt }
+import ./chamber { Chamber }
 import ./gallery { Gallery }
 import ./hall { Hall }
 import ./lanes { Lanes }
@@ -13,7 +14,7 @@ import ./lantern { Lantern }
 import ./road { Road }
 import ./walls
 
-pub type Work = gallery(Gallery) | hall(Hall) | road(Road)
+pub type Work = gallery(Gallery) | hall(Hall) | road(Road) | chamber(Chamber)
 
 // `at` is where the face last cut, and its `lamp` follows. It cuts again each time that its
 // `effort` reaches 1, and some gangs have more `vigor` than others.
@@ -27,9 +28,11 @@ pub data Face {
 }
 
 // `tunnel_cuts` are the latest cuts that may have broken through from one tunnel to another.
+// `pressed` is where the visitor's button or finger last went down, if that was on rock.
 pub type Crew {
   pub readonly faces: List<Face> = [],
   tunnel_cuts: List<Cell> = [],
+  pressed: Vec2? = none,
   lanes: Lanes,
   rng: Rng,
 }
@@ -54,14 +57,47 @@ pub fn Crew.set_stake(edit self, survey: Survey, point: Vec2) {
     identical(self, old self)
   }
 
-  // A stake beyond the bed counts as set on the nearest cell.
-  stake = point.max(Vec2.zero() + 0.5).min(places.size - 0.5)
+  stake = onto_bed(point)
   for edit face in @faces {
     if edit face.work is :road(way) and way.extend(stake) { return }
   }
 
-  if inspect(survey, places.cell_under(point)) is :roof(_, _, _) | :pillar { return }
+  if not is_rock(survey, point) { return }
   if Road.toward(survey, stake) is some(way) { @add_face(:road(way), way.tip) }
+}
+
+// A stake beyond the bed counts as set on the nearest cell.
+fn onto_bed(point: Vec2) -> Vec2 { point.max(Vec2.zero() + 0.5).min(places.size - 0.5) }
+
+fn is_rock(survey: Survey, point: Vec2) -> Bool {
+  inspect(survey, places.cell_under(point)) is :hidden | :wall(_)
+}
+
+// A press isn't known to be a click until it ends, and by then its cell may have been cut. So the
+// rock is judged now.
+pub fn Crew.press(edit self, survey: Survey, point: Vec2) {
+  @pressed = if is_rock(survey, point) { point } else { none }
+}
+
+// Call this if the last press turns out to be a click, once its stake has been set.
+pub fn Crew.click(edit self) {
+  if @pressed.take() is some(point) { @plan_chamber(point) }
+}
+
+// A key is a click as soon as it's down. It leaves alone any press that's still being held.
+pub fn Crew.strike(edit self, survey: Survey, point: Vec2) {
+  @set_stake(survey, point)
+  if is_rock(survey, point) { @plan_chamber(point) }
+}
+
+// A chamber waits for the road to its stake. If none is on its way, it's begun at once.
+fn Crew.plan_chamber(edit self, point: Vec2) {
+  room = Chamber { center: places.cell_under(point) }
+  for edit face in reverse @faces {
+    if edit face.work is :road(way) and way.plan_chamber(onto_bed(point), room) { return }
+  }
+
+  @begin_chamber(room)
 }
 
 pub spec fn Crew.has_road(self) -> Bool { @faces.any(face => face.work is :road(_)) }
@@ -71,7 +107,7 @@ pub fn Crew.choose_cuts(edit self, survey: Survey, lantern: Lantern, seconds: F3
   // No face ever asks for a cut in rock that hasn't been seen.
   claim every cell in result { survey.is_workable(cell) }
 
-  var cuts = List<Cell>(), branches = List<Gallery>()
+  var cuts = List<Cell>(), branches = List<Gallery>(), reached = List<Chamber>()
 
   // While there are few faces, the miners who are left over help in the halls.
   spare_hands = (200 / F32(@faces.size + 1)).clamp(1, 4)
@@ -81,12 +117,13 @@ pub fn Crew.choose_cuts(edit self, survey: Survey, lantern: Lantern, seconds: F3
     choice = match edit face.work {
       :gallery(tunnel) => tunnel.next_cut(survey, lantern, edit @lanes, edit branches)
       :hall(room) => room.next_cut(survey, face.at)
-      :road(way) => way.next_cut(survey, edit branches)
+      :road(way) => way.next_cut(survey, edit branches, edit reached)
+      :chamber(room) => room.next_cut(survey)
     }
 
     if choice is some(cell) {
       cuts.push(cell)
-      if face.work is not :hall(_) { @tunnel_cuts.push(cell) }
+      if face.work is :gallery(_) | :road(_) { @tunnel_cuts.push(cell) }
       face.at = places.center_of(cell)
     } else {
       face.is_done = true
@@ -95,6 +132,7 @@ pub fn Crew.choose_cuts(edit self, survey: Survey, lantern: Lantern, seconds: F3
 
   @faces.retain(face => not face.is_done)
   @begin_galleries(survey, branches)
+  for room in reached { @begin_chamber(room) }
   cuts
 }
 
@@ -123,14 +161,14 @@ fn Face.toil(edit self, cuts_a_second: F32, seconds: F32) -> Bool {
 }
 
 // Salt is softer than marl, so the mine races ahead along its richest seams. A large block
-// gets a large gang, so that it doesn't hold up the hall around it. A road cuts at every step,
-// since the visitor is waiting for it.
+// gets a large gang, so that it doesn't hold up the hall around it. A road or a chamber cuts at
+// every step, since the visitor is waiting for it.
 fn Face.cuts_a_second(self, survey: Survey, spare_hands: F32) -> F32 {
   richness = F32(walls.rock_at(survey, @at)?.salt else 0) / F32(pure_salt)
   match @work {
     :gallery(_) => @vigor * (0.95 + richness * richness * 1.4)
     :hall(room) => @vigor * spare_hands * max(0.6, F32(room.block.size) / 90)
-    :road(_) => 31
+    :road(_) | :chamber(_) => 31
   }
 }
 
@@ -139,6 +177,10 @@ fn Crew.begin_galleries(edit self, survey: Survey, proposed: [Gallery]) {
     var tunnel = proposal
     if tunnel.begin(survey, edit @lanes, edit @rng) { @add_face(:gallery(tunnel), tunnel.tip) }
   }
+}
+
+fn Crew.begin_chamber(edit self, room: Chamber) {
+  @add_face(:chamber(room), places.center_of(room.center))
 }
 
 fn Crew.add_face(edit self, take work: Work, at: Vec2) {

@@ -1,5 +1,6 @@
 import ../rules/grid
 import ../rules/mine { Bed, Mine }
+import ../rules/roof
 import ../rules/survey { Rock }
 
 const shaft = places.cell_under(places.middle)
@@ -170,4 +171,114 @@ test "a road is carried on over floors and pillars, and ends even in a pillar's 
   shift.crew.set_stake(shift.mine.survey, shading.vec2(240, -900))
   _ = shift.work(100)
   expect shift.crew.faces.is_empty() and shift.is_open(0, -150)
+}
+
+fn barren(span: roof.Span) -> Shift {
+  var shift = Shift(List.filled(grid.cell_count, Rock { salt: 0, span }))
+  while not shift.crew.faces.is_empty() { _ = shift.work(1) }
+  shift
+}
+
+fn Shift.click(edit self, point: Vec2) {
+  @crew.press(@mine.survey, point)
+  @crew.set_stake(@mine.survey, point)
+  @crew.click()
+}
+
+fn cell_of(x: Int, y: Int) -> Cell { y * 480 + x }
+
+fn circle_about(x: Int, y: Int) -> List<Cell> {
+  grid.around(cell_of(x, y), 9)
+    .filter(cell => (cell % 480 - x).pow(2) + (cell / 480 - y).pow(2) <= 36)
+}
+
+test "a click clears just what its stake's road would, and the circle about its cell" {
+  set_time_limit(5m)
+  (point, x, y, size) = each(
+    (shading.vec2(270.99, 170), 270, 170, 113),
+    (shading.vec2(241.5, 160.5), 241, 160, 113),
+    (shading.vec2(110.5, -900), 110, 0, 63),
+    (shading.vec2(480, 30.2), 479, 30, 63),
+    (shading.vec2(-4, 1400), 0, 299, 35),
+  )
+
+  var clicked = barren(10), staked = barren(10), struck = barren(10)
+  clicked.click(point)
+  staked.crew.set_stake(staked.mine.survey, point)
+  struck.crew.strike(struck.mine.survey, point)
+  _ = (clicked.work(150), staked.work(150), struck.work(150))
+  circle = Set.of(circle_about(x, y))
+  expect circle.size == size and clicked.crew.faces.is_empty()
+  for cell in 0..grid.cell_count {
+    expect clicked.mine.survey.is_open(cell)
+      == (staked.mine.survey.is_open(cell) or circle.has(cell))
+  }
+
+  expect struck.mine.survey == clicked.mine.survey
+}
+
+test "under a weak roof, a chamber keeps pillars, and leaves no wall untried" {
+  set_time_limit(5m)
+  var shift = barren(each(4, 5, 6, 7))
+  shift.click(shading.vec2(270.5, 170.5))
+  _ = shift.work(60)
+  found = circle_about(270, 170).map(cell => inspect(shift.mine.survey, cell))
+  expect shift.crew.faces.is_empty() and found.has(:pillar)
+
+  // A pillar that stands out from the rim may have unseen rock behind it.
+  expect not found.any(finding => finding is :wall(_))
+  expect found.count(finding => finding is :roof(_, _, _)) > 70
+}
+
+test "a chamber is begun when the road reaches its own stake, and not the road's last" {
+  var shift = barren(10)
+  shift.click(shading.vec2(270.5, 150.5))
+  for k in 1..=60 {
+    shift.crew.set_stake(shift.mine.survey, shading.vec2(270.5 + F32(k) * 3, 150.5))
+  }
+
+  expect shift.crew.faces.size == 1
+  _ = shift.work(30)
+  expect circle_about(270, 150).all(cell => shift.mine.survey.is_open(cell))
+  expect shift.crew.faces.size == 1 and not shift.is_open(210, 0)
+}
+
+test "a click goes by what its cell was when it was pressed" {
+  var shift = barren(10)
+  point = shading.vec2(270.5, 150.5)
+  shift.crew.press(shift.mine.survey, point)
+  shift.crew.set_stake(shift.mine.survey, point)
+
+  // Meanwhile the road arrives, and R is pressed over the floor that it has left.
+  _ = shift.work(30)
+  shift.crew.strike(shift.mine.survey, point)
+  expect shift.crew.faces.is_empty() and shift.is_open(30, 0) and not shift.is_open(36, 0)
+
+  shift.crew.click()
+  _ = shift.work(15)
+  expect circle_about(270, 150).all(cell => shift.mine.survey.is_open(cell))
+}
+
+test "a click or R asks for no chamber on a floor or a pillar, even where it carries on a road" {
+  set_time_limit(5m)
+  var shift = finished_hall()
+  finding = each("This roof", "This pill")
+  point = places.center_of(
+    grid.around(shaft, 10)
+        .first_where(cell => inspect(shift.mine.survey, cell).caption().starts_with(finding))
+      else panic("the hall has no such place")
+  )
+  shift.click(point)
+  shift.crew.strike(shift.mine.survey, point)
+  expect shift.crew.faces.is_empty()
+
+  for k in reverse 1..20 {
+    shift.crew.set_stake(shift.mine.survey, point + shading.vec2(F32(k) * 3, 0))
+  }
+
+  shift.click(point)
+  shift.crew.strike(shift.mine.survey, point)
+  expect shift.crew.faces is [Face { work: :road(way), .. }]
+    and way.stakes.size == 21
+    and way.stakes.all(stake => stake.chamber is none)
 }

@@ -4,6 +4,7 @@ import shading { Vec2 }
 import ../places
 import ../rules/grid { Cell }
 import ../rules/survey { Survey }
+import ./chamber { Chamber }
 import ./gallery { Gallery }
 import ./walls
 
@@ -15,13 +16,16 @@ const stride: F32 = 0.5
 // A stake may be out of reach, as one in the heart of a pillar is.
 const most_detours = 8
 
+// A click's stake has a chamber, which is begun when the road arrives.
+pub data Stake { at: Vec2, chamber: Chamber? = none }
+
 // `stakes` are those that it has yet to reach. `detours` counts the times that it's been blocked on
 // the way to the first.
-pub data Road { tip: Vec2, stakes: List<Vec2>, to_junction: F32 = 0, detours: Int = 0 }
+pub data Road { tip: Vec2, stakes: List<Stake>, to_junction: F32 = 0, detours: Int = 0 }
 
 // A road sets out from the nearest wall. It's none if there's no wall that may be cut.
 pub fn Road.toward(survey: Survey, stake: Vec2) -> Road? {
-  Road { tip: try nearest_wall(survey, stake), stakes: [stake] }
+  Road { tip: try nearest_wall(survey, stake), stakes: [Stake { at: stake }] }
 }
 
 fn nearest_wall(survey: Survey, point: Vec2) -> Vec2? {
@@ -38,18 +42,33 @@ fn nearest_wall(survey: Survey, point: Vec2) -> Vec2? {
 // Adds a stake to the end of the road, or returns false if it's too far from there to belong.
 pub fn Road.extend(edit self, stake: Vec2) -> Bool {
   last = @stakes.last() else return false
-  if (stake - last).length() > stake_spacing * 2 { return false }
-  @stakes.push(stake)
+  if (stake - last.at).length() > stake_spacing * 2 { return false }
+  @stakes.push(Stake { at: stake })
   true
 }
 
-// Chooses the next cell to cut, or none once the last stake has been reached.
-pub fn Road.next_cut(edit self, survey: Survey, edit branches: List<Gallery>) -> Cell? {
+// Gives a chamber to the latest stake at this very point that has none. Returns false if there's
+// no such stake ahead.
+pub fn Road.plan_chamber(edit self, stake: Vec2, room: Chamber) -> Bool {
+  position =
+    @stakes.find_last_where(own => own.at == stake and own.chamber is none) else return false
+  @stakes[position].chamber = room
+  true
+}
+
+// Chooses the next cell to cut, or none once the last stake has been reached. The chambers that it
+// arrives at on the way are added to `reached`.
+pub fn Road.next_cut(
+  edit self,
+  survey: Survey,
+  edit branches: List<Gallery>,
+  edit reached: List<Chamber>,
+) -> Cell? {
   loop {
     if walls.nearest_workable(survey, @tip, half_width) is some(cell) { return cell }
-    stake = try @stakes.first()
+    stake = try @stakes.first()?.at
     if (stake - @tip).length() < 1 or @detours >= most_detours {
-      _ = @stakes.remove(0)
+      if @stakes.remove(0).chamber is some(room) { reached.push(room) }
       @detours = 0
     } else if survey.is_open(places.cell_under(@tip)) {
       @propose_branches(survey, edit branches)

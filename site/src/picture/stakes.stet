@@ -21,8 +21,8 @@ pub fn draw(edit pass: RenderPass, faces: [Face], scene: Scene) {
 fn cords_of(face: Face) -> List<Cord> {
   :road(road) = face.work else return []
   List.filled_by(road.stakes.size, k => Cord {
-    from: if k == 0 { road.tip } else { road.stakes[k - 1] },
-    to: road.stakes[k],
+    from: if k == 0 { road.tip } else { road.stakes[k - 1].at },
+    to: road.stakes[k].at,
     is_last: k == road.stakes.size - 1,
   })
 }

@@ -1,0 +1,28 @@
+// A round room that a visitor has asked for. Its gang tries every cell in the circle, salt or marl,
+// so what's left is just what the roof requires.
+import ../rules/grid { Cell, cell_meters, distance_squared }
+import ../rules/survey { Survey }
+
+const radius = 6
+
+pub data Chamber { center: Cell }
+
+// Whether a cell is within 12 m, center to center.
+pub spec fn Chamber.covers(self, cell: Cell) -> Bool {
+  distance_squared(cell, @center) * cell_meters * cell_meters <= 12 * 12
+}
+
+// Whether it has no wall left that the miners may try.
+pub spec fn Chamber.is_done(self, survey: Survey) -> Bool {
+  every cell: Cell { not (@covers(cell) and survey.is_workable(cell)) }
+}
+
+// Chooses the wall that's nearest the middle, so that the room opens out from there.
+pub fn Chamber.next_cut(self, survey: Survey) -> Cell? {
+  claim (result is none) == @is_done(survey)
+  claim if result is some(cell) { @covers(cell) and survey.is_workable(cell) }
+
+  grid.around(@center, radius)
+    .filter(cell => distance_squared(cell, @center) <= radius * radius and survey.is_workable(cell))
+    .min_by(cell => distance_squared(cell, @center))
+}
