@@ -24,15 +24,16 @@ import ./world { Figures, World }
 claim never uses Mine.advance except [World.run]
 claim never uses Crew.choose_cuts except [World.run]
 claim never uses Crew.begin_halls except [World.run]
-claim never uses Crew.set_stake except [World.set_stake]
+claim never uses Crew.obey except [World.obey]
+claim never uses Crew.set_stake except [World.obey]
 
 // Every road begins with a stake, so the claims about stakes cover them all.
 claim never uses Road.toward except [Crew.set_stake]
 
-// The miners get only the visitor's own stakes and lantern.
-claim before World.set_stake(_, point) {
-  any stage.take_stakes returned stakes {
-    any stake in stakes { identical(stake, point) }
+// The miners get only the visitor's own orders and lantern.
+claim before World.obey(_, order) {
+  any stage.take_orders returned orders {
+    any given in orders { identical(given, order) }
   }
 }
 
@@ -141,9 +142,9 @@ fn make_ready_if_left(edit ending: Ending, now: MonotonicTime) {
   claim (stage.make_ready called) == has_left
   claim (wishes.reset called) == has_left
 
-  // It isn't given the world, and these are the ways to lose a mine or its stakes without one.
+  // It isn't given the world, and these are the ways to lose a mine or its orders without one.
   claim never uses controls.open_next_bed
-  claim never uses stage.take_stakes
+  claim never uses stage.take_orders
   claim never uses stage.reset
 
   if not @visitor.has_just_left(now) { return }
@@ -155,7 +156,7 @@ fn make_ready_if_left(edit ending: Ending, now: MonotonicTime) {
 
 fn work(edit world: World, seconds: F64) {
   world.lantern = stage.held_lantern()
-  for stake in stage.take_stakes() { world.set_stake(stake) }
+  for order in stage.take_orders() { world.obey(order) }
   world.run(seconds * controls.pace.speed)
 }
 

@@ -422,6 +422,7 @@ test "the exhibit explains itself, and its keys work" {
   tab.click("Why lace?")
   expect tab.has_text(css("dialog"), "But a roof can only span so far.")
   expect tab.has_text(css("dialog"), "Click one, or press T")
+  expect tab.has_text(css("dialog"), "your road ends in a round chamber")
   tab.click("Back to the mine")
   expect tab.count(css("dialog")) == 0
 

@@ -6,6 +6,7 @@ import ./haulage { Haulage }
 import ./inspection { Finding, inspect }
 import ./miners/crew { Crew }
 import ./miners/lantern { Lantern }
+import ./miners/order { Order }
 import ./picture/chart { Chart }
 import ./places
 import ./rules/grid { Cell }
@@ -71,13 +72,14 @@ fn World.sunk_in(folds: Geology, take bed: Bed) -> World {
   }
 }
 
-pub fn World.set_stake(edit self, point: Vec2) {
+pub fn World.obey(edit self, order: Order) {
   // A visitor who only taps a floor or a pillar sets nobody to work.
-  claim if @mine.survey.is_floor_or_pillar(places.cell_under(point)) {
+  claim if order is :stake(point) | :press(point) | :strike(point)
+      and @mine.survey.is_floor_or_pillar(places.cell_under(point)) {
     @crew.faces.size == old @crew.faces.size
   }
 
-  @crew.set_stake(@mine.survey, point)
+  @crew.obey(@mine.survey, order)
 }
 
 // The steps are all the same length, so a bed is mined the same way on any screen and at any pace.

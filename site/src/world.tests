@@ -29,11 +29,15 @@ test "however a visitor scribbles, the roof is held, the salt adds up and every 
   for stroke in 0..400 {
     pen += shading.direction(F32(rng.float() * 6.3)) * (if stroke % 20 == 0 { 60 } else { 3 })
     world.lantern = Lantern { at: pen, is_lit: true }
-    world.set_stake(pen)
+    world.obey(:stake(pen))
     world.run(0.2)
   }
 
   world.run(600)
+  expect_sound_end(world)
+}
+
+fn expect_sound_end(world: World) {
   bed = world.geology.bed()
   var dug = 0
   for cell in 0..grid.cell_count {
@@ -45,15 +49,16 @@ test "however a visitor scribbles, the roof is held, the salt adds up and every 
   expect world.mine.hauled == dug and world.is_worked_out() and world.haulage.carts.is_empty()
 }
 
-// It shines the lantern, stakes out roads to a far pocket and into the hidden bed, and waits until
-// there are halls.
+// It shines the lantern, stakes out roads to a far pocket and into the hidden bed, asks for a
+// chamber, and waits until there are halls.
 const busy_visit: List<Act> = [
   :wait(20),
   :hold(Lantern { at: places.middle - 20, is_lit: true }),
-  :stake(shading.vec2(450, 24)),
+  :give(:stake(shading.vec2(450, 24))),
   :wait(40),
   :hold(Lantern {}),
-  :stake(shading.vec2(150, 200)),
+  :give(:stake(shading.vec2(150, 200))),
+  :give(:strike(shading.vec2(300, 220))),
   :wait(20),
 ]
 
@@ -149,4 +154,61 @@ test "at each stage of a mine, the chart has the inside of just those pillars th
   }
 
   expect world.chart.insides.size > 300
+}
+
+fn World.click(edit self, point: Vec2) {
+  for order in [Order.press(point), :stake(point), :click] { @obey(order) }
+}
+
+fn circle_about(x: Int, y: Int) -> List<Cell> {
+  grid.around(y * 480 + x, 9)
+    .filter(cell => (cell % 480 - x).pow(2) + (cell / 480 - y).pow(2) <= 36)
+}
+
+test "in bed 12, a chamber opens out from its middle, within five seconds of its road" {
+  set_time_limit(5m)
+  (point, x, y, size) =
+    each((shading.vec2(120.5, 20.5), 120, 20, 113), (shading.vec2(110.5, -9), 110, 0, 63))
+
+  var world = World(12), steps = 0, reach = 0
+  world.run(600)
+  expect world.mine.hauled == 996_203
+  world.click(point)
+  (center, circle) = (y * 480 + x, circle_about(x, y))
+  while not world.mine.survey.is_open(center) { world.run(step_seconds) }
+  expect circle.size == size and circle.count(cell => world.mine.survey.is_open(cell)) < 25
+
+  while not world.is_worked_out() {
+    if world.crew.faces is [crew.Face { work: :chamber(_), .. }] {
+      for cut in world.next_cuts(F32(step_seconds)) {
+        expect grid.distance_squared(cut, center) >= reach
+        reach = grid.distance_squared(cut, center)
+      }
+    }
+
+    world.run(step_seconds)
+    steps += 1
+  }
+
+  expect reach == 36 and 30 < steps <= 5 * 30
+  expect circle.all(cell => world.mine.survey.is_open(cell))
+}
+
+test "wherever visitors click, the roof is held, the salt adds up and the mine comes to an end" {
+  set_time_limit(10m)
+  bed_number = each(u32(4), u32(630))
+  var world = World(bed_number), rng = random.new(bed_number), pen = places.middle
+  for count in 0..300 {
+    // The clicks come in clusters, some beyond the bed, so that chambers are dug into each other.
+    pen += shading.direction(F32(rng.float() * 6.3)) * F32(rng.below(8))
+    if count % 5 == 0 {
+      pen = shading.vec2(F32(rng.between(-20, 500)), F32(rng.between(-20, 320)))
+    }
+
+    world.click(pen)
+    world.run(rng.float() * 2)
+  }
+
+  world.run(600)
+  expect_sound_end(world)
 }

@@ -3,7 +3,7 @@
 part of world
 
 // All that a visitor can do to a world.
-pub type Act = hold(Lantern) | stake(Vec2) | wait(seconds: F64)
+pub type Act = hold(Lantern) | give(Order) | wait(seconds: F64)
 
 // Take any visit to any bed. Change the geology, and all the rock that was still unexposed at its
 // end. Then the same visit leaves the same mine, with every face in the same place and headed the
@@ -38,7 +38,7 @@ pub fn World.after_visit(self, visit: [Act]) -> World? {
   for act in visit {
     match act {
       :hold(lantern) => world.lantern = lantern
-      :stake(point) => world.set_stake(point)
+      :give(order) => world.obey(order)
       :wait(seconds) => world.run(seconds)
     }
   }

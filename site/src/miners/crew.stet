@@ -11,6 +11,7 @@ import ./gallery { Gallery }
 import ./hall { Hall }
 import ./lanes { Lanes }
 import ./lantern { Lantern }
+import ./order { Order }
 import ./road { Road }
 import ./walls
 
@@ -46,6 +47,15 @@ pub fn Crew.new(survey: Survey, shaft: Cell, take rng: Rng) -> Crew {
   crew
 }
 
+pub fn Crew.obey(edit self, survey: Survey, order: Order) {
+  match order {
+    :stake(point) => @set_stake(survey, point)
+    :press(point) => @press(survey, point)
+    :click => @click()
+    :strike(point) => @strike(survey, point)
+  }
+}
+
 // A stake carries on the road that ends beside it, if there is one, and otherwise begins a new
 // road, unless it's on a floor or a pillar.
 pub fn Crew.set_stake(edit self, survey: Survey, point: Vec2) {
@@ -75,17 +85,17 @@ fn is_rock(survey: Survey, point: Vec2) -> Bool {
 
 // A press isn't known to be a click until it ends, and by then its cell may have been cut. So the
 // rock is judged now.
-pub fn Crew.press(edit self, survey: Survey, point: Vec2) {
+fn Crew.press(edit self, survey: Survey, point: Vec2) {
   @pressed = if is_rock(survey, point) { point } else { none }
 }
 
 // Call this if the last press turns out to be a click, once its stake has been set.
-pub fn Crew.click(edit self) {
+fn Crew.click(edit self) {
   if @pressed.take() is some(point) { @plan_chamber(point) }
 }
 
 // A key is a click as soon as it's down. It leaves alone any press that's still being held.
-pub fn Crew.strike(edit self, survey: Survey, point: Vec2) {
+fn Crew.strike(edit self, survey: Survey, point: Vec2) {
   @set_stake(survey, point)
   if is_rock(survey, point) { @plan_chamber(point) }
 }

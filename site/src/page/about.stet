@@ -30,6 +30,11 @@ pub view About(children: view(), on.close, on.key) {
       "fingers or the right button."
     </p>
     <p>
+      "Click the rock, or press R with the lantern on it, and your road ends in a round chamber, "
+      "24\u{a0}m across. The miners dig no others, so that's your mark on the plan. Under a weak "
+      "roof, even a chamber keeps some pillars."
+    </p>
+    <p>
       "Does a pillar really have to stay? Click one, or press T with the lantern on it, to take it "
       "away in imagination. You'll see the salt that you'd win, and the roof that would fall. The "
       "real mine is never harmed."

@@ -5,6 +5,7 @@ import extra/gestures { Motion, Pointers }
 import extra/zoomable/buttons
 import widgets/shortcuts { Command, Listener }
 import ../miners/lantern { Lantern }
+import ../miners/order { Order }
 import ../miners/road { stake_spacing }
 import ../places
 import ./viewpoint { Viewpoint, closest }
@@ -22,18 +23,19 @@ var is_keyed = false
 
 // One finger or the main button leads a road. Any other drag moves the view.
 var is_leading = false
+var pressed_at = Vec2.zero()
 var last_stake: Vec2? = none
-var new_stakes: List<Vec2> = []
+var orders: List<Order> = []
 
-// Call this for each new bed. Stakes and drags that were meant for the last one are dropped.
+// Call this for each new bed. Orders and drags that were meant for the last one are dropped.
 pub fn reset() {
-  (@sight, @pointers, @new_stakes) = (Viewpoint(), Pointers(), [])
+  (@sight, @pointers, @orders) = (Viewpoint(), Pointers(), [])
   measure()
 }
 
 // Call this when the visitor has gone. A pointer that was left down would hold the view still.
 pub fn make_ready() {
-  claim identical(@new_stakes, old @new_stakes)
+  claim identical(@orders, old @orders)
 
   (@hover, @pointers) = (none, Pointers())
   @sight.follow_again()
@@ -77,7 +79,7 @@ pub fn press_key(event: KeyEvent) {
 
   match @listener.press(event, commands) else return {
     :nudge(across, down) => nudge_lantern(across, down)
-    :stake => if @hover is some((x, y)) and not event.repeat { set_stake(@sight.point_under(x, y)) }
+    :stake => if @hover is some((x, y)) and not event.repeat { strike(@sight.point_under(x, y)) }
     :toggle_pillar => if @hover is some((x, y)) and not event.repeat { toggle_pillar(x, y) }
     :put_out => @hover = none
   }
@@ -97,7 +99,7 @@ pub fn held_lantern() -> Lantern {
   Lantern { at: @sight.point_under(x, y), is_lit: true }
 }
 
-pub fn take_stakes() -> List<Vec2> { replace(edit @new_stakes, []) }
+pub fn take_orders() -> List<Order> { replace(edit @orders, []) }
 
 fn hold_lantern(event: PointerEvent) { (@hover, @is_keyed) = ((event.x, event.y), false) }
 
@@ -108,9 +110,12 @@ fn press_pointer(event: PointerEvent) {
   hold_lantern(event)
   @last_stake = none
   @is_leading = @pointers.count() == 1 and event.button == 0 and not event.shift
+  if not @is_leading { return }
+  @pressed_at = @sight.point_under(event.x, event.y)
+  @orders.push(:press(@pressed_at))
 
   // A finger may be the start of a pinch, so it sets no stake until it moves or lifts.
-  if @is_leading and not event.touch { lead_to(event.x, event.y) }
+  if not event.touch { set_stake(@pressed_at) }
 }
 
 fn move_pointer(event: PointerEvent) {
@@ -128,11 +133,15 @@ fn lift_pointer(event: PointerEvent) {
   held = @pointers.count()
   is_tap = @pointers.lift(event)
   if not @is_leading or @pointers.count() == held { return }
-  lead_to(event.x, event.y)
 
   if is_tap {
+    // A click may slip a little, but its road has to end in its chamber.
+    if event.touch { set_stake(@pressed_at) }
+    @orders.push(:click)
     toggle_pillar(event.x, event.y)
   } else {
+    lead_to(event.x, event.y)
+
     // A drag may end between two of its evenly spaced stakes.
     set_stake(@sight.point_under(event.x, event.y))
   }
@@ -154,7 +163,12 @@ fn lead_to(x: F64, y: F64) {
 }
 
 fn set_stake(at: Vec2) {
-  @new_stakes.push(at)
+  @orders.push(:stake(at))
+  @last_stake = at
+}
+
+fn strike(at: Vec2) {
+  @orders.push(:strike(at))
   @last_stake = at
 }
 

@@ -1,0 +1,191 @@
+// Which of the visitor's gestures bring a chamber, and how it's shown.
+import shading { Vec2, vec2 }
+import test_tabs { BrowserTab, becomes_true, css, wait }
+import ./visiting {
+  caption_at, click, color_of, draw, figure, finish_mine, is_dark, is_rose, open_mine, point_at,
+}
+
+with test_tabs
+
+fn finish_bed_12() -> BrowserTab {
+  tab = open_mine(bed: 12)
+  finish_mine(tab)
+  tab.click("Work")
+  expect figure(tab, 2) == 996_203
+  tab
+}
+
+fn wait_for_miners(tab: BrowserTab) {
+  wait(500ms)
+  expect becomes_true(14s, () => figure(tab, 0) == 0)
+}
+
+type Ground = floor | wall | unseen
+
+fn expect_ground(tab: BrowserTab, ground: Ground, cells: [(Int, Int)]) {
+  words = match ground {
+    :floor => "This roof is"
+    :wall => "This wall is"
+    :unseen => "The mine is worked out"
+  }
+
+  expect cells.filter(((x, y)) => not caption_at(tab, x, y).starts_with(words)) == []
+}
+
+test "a click on unseen rock brings a chamber, which is round in every look" {
+  set_time_limit(12m)
+  tab = finish_bed_12()
+  click(tab, 120, 20)
+  wait_for_miners(tab)
+  expect_ground(tab, :floor, [(126, 20), (120, 14), (124, 24)])
+  expect_ground(tab, :wall, [(127, 20), (120, 13), (125, 24)])
+
+  // The road comes in from below, and may be on one of these rays.
+  rays = List.filled_by(16, k => shading.direction(F32(k) * 0.3927))
+  tab.hover(css("h1"))
+  wait(5s)
+  for look in ["Halls", "Roof", "Plan"] {
+    tab.click(look)
+    draw(tab)
+    tab.set_gpu_drawing(false)
+    expect rays.count(way => is_rock(tab, vec2(120.5, 20.5) + way * 5, look)) == 0
+    expect rays.count(way => is_rock(tab, vec2(120.5, 20.5) + way * 7.5, look)) >= 14
+  }
+}
+
+fn is_rock(tab: BrowserTab, point: Vec2, look: Str) -> Bool {
+  color = color_of(tab, point)
+  if look == "Plan" { is_rose(color) and color.r < 180 } else { is_dark(color) }
+}
+
+type Gesture = tap | key | slipping_tap | slipping_click
+
+test "a tap and R bring a chamber too, about the cell where they went down" {
+  set_time_limit(12m)
+  tab = finish_bed_12()
+  match each(Gesture.all) {
+    :tap => {
+      tab.finger_down(css("canvas"), 25, 501)
+      tab.finger_up()
+    }
+    :key => {
+      point_at(tab, vec2(12.5, 250.5))
+      tab.press("r")
+    }
+    :slipping_tap => {
+      tab.finger_down(css("canvas"), 25, 501)
+      tab.finger_move(css("canvas"), 19, 501)
+      tab.finger_up()
+    }
+    :slipping_click => {
+      point_at(tab, vec2(12.5, 250.5))
+      tab.pointer_down()
+      point_at(tab, vec2(11.5, 250.5))
+      tab.pointer_up()
+    }
+  }
+
+  wait_for_miners(tab)
+  expect_ground(tab, :floor, [(6, 250), (12, 256)])
+  expect_ground(tab, :wall, [(5, 250), (12, 257)])
+}
+
+test "a click on a wall brings a chamber, though the wall is cut before the button is lifted" {
+  set_time_limit(12m)
+  tab = finish_bed_12()
+  expect_ground(tab, :wall, [(26, 209)])
+  tab.set_frame_rate(20)
+  wait(500ms)
+  tab.pointer_down()
+  wait(each(200ms, 3s))
+  expect tab.has_text(css(".hint"), "This roof is")
+  tab.pointer_up()
+  wait_for_miners(tab)
+  expect_ground(tab, :floor, [(20, 209), (26, 203)])
+  expect_ground(tab, :wall, [(19, 209)])
+}
+
+test "two clicks in a pause wait for Work, and each has its own chamber" {
+  set_time_limit(12m)
+  tab = finish_bed_12()
+  tab.click("Pause")
+  for x in [120, 124] { click(tab, x, 20) }
+  wait(10s)
+  expect (figure(tab, 0), figure(tab, 2)) == (1, 996_203)
+  expect caption_at(tab, 120, 20).starts_with("No miner has seen")
+
+  tab.click("Work")
+  wait_for_miners(tab)
+  expect_ground(tab, :floor, [(120, 14), (124, 14), (130, 20)])
+  expect_ground(tab, :wall, [(122, 14), (131, 20)])
+}
+
+test "a click beyond the bed brings half a chamber" {
+  set_time_limit(12m)
+  tab = finish_bed_12()
+
+  // The window is made taller, to show some rock above the bed.
+  window = tab.bounding_box(css("main"))
+  (width, height) = (window.width.to_int_clamped(), window.height.round().to_int_clamped())
+  tab.resize(width, height + 100)
+  click(tab, 110, 25 - 10)
+  tab.resize(width, height)
+  wait_for_miners(tab)
+  expect_ground(tab, :floor, [(104, 0), (116, 0), (110, 6)])
+  expect_ground(tab, :wall, [(117, 0)])
+}
+
+test "a drag brings no chamber at either end, and nor does a pinch" {
+  set_time_limit(12m)
+  tab = finish_bed_12()
+  point_at(tab, vec2(100.5, 20.5))
+  tab.pointer_down()
+  point_at(tab, vec2(120.5, 20.5))
+  tab.pointer_up()
+
+  tab.finger_down(css("canvas"), 25, 501)
+  tab.finger_down(css("canvas"), 125, 501, finger: 2)
+  for finger in [2, 1] { tab.finger_up(finger) }
+
+  wait_for_miners(tab)
+  expect_ground(tab, :floor, [(120, 20)])
+  expect_ground(tab, :unseen, [(126, 20), (120, 14), (100, 14), (12, 250)])
+}
+
+test "a click on a floor or a pillar digs nothing, even after a press on rock that came to nothing" {
+  set_time_limit(12m)
+  tab = finish_bed_12()
+  tab.finger_down(css("canvas"), 53, 419)
+  tab.finger_down(css("canvas"), 125, 501, finger: 2)
+  for finger in [2, 1] { tab.finger_up(finger) }
+
+  // The last of these is a floor with walls in reach of a chamber.
+  expect_ground(tab, :floor, [(27, 209)])
+  for (x, y) in [(240, 130), (240, 137), (232, 137), (27, 209)] { click(tab, x, y) }
+  wait(10s)
+  expect (figure(tab, 0), figure(tab, 2)) == (0, 996_203)
+}
+
+test "an unfinished chamber is kept for the next visitor" {
+  set_time_limit(12m)
+  tab = finish_bed_12()
+  click(tab, 26, 209)
+  wait(1s)
+  tab.click("Pause")
+  expect caption_at(tab, 20, 209).starts_with("No miner has seen")
+  wait(110s)
+  expect figure(tab, 0) == 1
+  wait(20s)
+  expect_ground(tab, :floor, [(20, 209), (26, 203)])
+}
+
+test "a new bed drops an unfinished chamber" {
+  set_time_limit(12m)
+  tab = open_mine(bed: 12)
+  tab.click("Pause")
+  click(tab, 12, 250)
+  tab.click("New bed")
+  wait(40s)
+  tab.press("0")
+  expect tab.is_visible("Bed no. 13") and caption_at(tab, 12, 250).starts_with("No miner has seen")
+}
