@@ -68,6 +68,7 @@ main > footer {
 .ledger .rose { min-width: 10ch; }
 .rose { color: var(--rose); }
 .amber { color: var(--amber); }
+.measure { white-space: nowrap; }
 
 .trial { grid-area: trial; display: grid; gap: 0.5rem; margin: 0 0.8rem; padding: 0.6rem 0; border-block: 1px solid var(--rule); }
 .trial p { min-height: 3lh; margin: 0; }

@@ -10,6 +10,7 @@ import ./page/lag { Lag }
 import ./page/ledger { Ledger }
 import ./page/legend { Legend }
 import ./page/presence { Presence }
+import ./page/sentence { Sentence }
 import ./page/stage { Stage, ZoomButtons }
 import ./page/wishes { TrialPanel }
 import ./picture/cave_in { CaveIn }
@@ -206,7 +207,7 @@ view Page() {
     <header>
       <h1>"Halls in the Salt"</h1>
       <p class="bed">"Bed no. {controls.bed}"</p>
-      <p class="hint">{@caption}</p>
+      <p class="hint"><Sentence text={@caption}/></p>
     </header>
     <TrialPanel words={@trial_words}/>
     if @has_gpu == false { <p class="notice">"This page needs WebGPU."</p> }

@@ -5,8 +5,8 @@ import ./places
 import ./rules/grid { Cell }
 import ./rules/survey { Survey }
 import ./visiting {
-  draw, finish_mine, is_dark, is_rose, is_white, open_first_screen, open_mine, patches, trial_words,
-  work_and_pause,
+  click, draw, finish_mine, is_dark, is_rose, is_white, open_first_screen, open_mine, patches,
+  trial_words, work_and_pause,
 }
 import ./world { World }
 
@@ -84,6 +84,24 @@ test "the longest words of a trial fit any window, and don't move the picture or
 
       expect buttons.size == 2 and tab.bounding_boxes(css(".trial button")) == buttons
     }
+  }
+}
+
+test "no line of a trial's words ends between a number and its unit" {
+  set_time_limit(16m)
+  tab = open_mine(bed: 12)
+  finish_mine(tab)
+  tab.click("Pause")
+  for x in [240, 232] { click(tab, x, 137) }
+  expect trial_words(tab).starts_with("Without 2 pillars")
+  measures = css(".trial .measure")
+  expect tab.texts(measures) == ["2 pillars,", "500 t", "448 m²"]
+
+  // The narrow windows are close enough together for a line to end at each of the words.
+  narrow = List.filled_by(20, k => (320 + k * 5, 568))
+  for (width, height) in narrow + [(800, 390), (1280, 800)] {
+    resize(tab, width, height)
+    expect tab.bounding_boxes(measures).all(box => box.height < 24)
   }
 }
 

@@ -1,5 +1,6 @@
 // What the visitor has asked of the trial since the last frame, and the trial's words and buttons.
 import ../trial { Wish }
+import ./sentence { Sentence }
 
 var waiting: List<Wish> = []
 
@@ -16,7 +17,7 @@ pub fn reset() {
 
 pub view TrialPanel(words: Str) {
   <section class="trial" aria-label="Trial">
-    <p><span>{words}</span></p>
+    <p><span><Sentence text={words}/></span></p>
     <div>
       <button class="small" on.click={add(:take_all)}>"Take all"</button>
       <button class="small" on.click={add(:put_back)}>"Put back"</button>
