@@ -78,7 +78,7 @@ main > footer {
 
 .legend { grid-area: legend; margin: 0; padding: 0.6rem 0 0.6rem 0.8rem; font-size: 0.78rem; list-style: none; }
 .legend li { margin: 0; }
-.legend span { display: inline-block; width: 0.65em; height: 0.65em; margin-right: 0.6em; border-radius: 50%; }
+.legend span { display: inline-block; width: 0.65em; height: 0.65em; margin-right: 0.6em; border-radius: 50%; outline: 1.5px solid; }
 
 .controls { display: flex; flex-wrap: wrap; gap: 0.5rem; }
 

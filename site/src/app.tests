@@ -5,8 +5,8 @@ import ./places
 import ./rules/grid
 import ./rules/survey { Survey }
 import ./visiting {
-  Input, caption_at, color_of, draw, figure, finish_mine, give, is_amber, is_blue, is_dark,
-  is_green, is_rose, is_white, open_first_screen, open_mine, patches, point_at, work_and_pause,
+  Input, caption_at, color_of, draw, figure, finish_mine, give, is_amber, is_blue, is_dark, is_red,
+  is_rose, is_rubble, is_white, open_first_screen, open_mine, patches, point_at, work_and_pause,
 }
 import ./world { Refusal, World }
 
@@ -390,7 +390,8 @@ test "each key in the legend has the kind of color that the picture is tested fo
   tab = open_mine()
   expect is_rose(key_color(tab, "Rich salt")) and is_white(key_color(tab, "Lean salt"))
   expect is_amber(key_color(tab, "Required pillar")) and is_blue(key_color(tab, "Working face"))
-  expect is_green(key_color(tab, "Would cave in"))
+  expect is_rubble(key_color(tab, "Would cave in"))
+  expect is_red(key_color(tab, "Would cave in", is_edge: true))
   marl = key_color(tab, "Barren marl")
   expect 85 < marl.r < marl.b < 170
 
@@ -403,7 +404,7 @@ test "each key in the legend has the kind of color that the picture is tested fo
   expect is_white(key_color(tab, "Cut away")) and is_rose(key_color(tab, "Left standing"))
 }
 
-fn key_color(tab: test_tabs.BrowserTab, label: Str) -> test_tabs.TestColor {
+fn key_color(tab: test_tabs.BrowserTab, label: Str, is_edge: Bool = false) -> test_tabs.TestColor {
   position = tab.texts(css(".legend li")).find(label) else panic("the legend has no such key")
   style = tab.attribute(css(".legend li:nth-child({position + 1}) span"), "style")
     else panic("the key has no color")
@@ -413,7 +414,8 @@ fn key_color(tab: test_tabs.BrowserTab, label: Str) -> test_tabs.TestColor {
     .split(',')
     .list()
     .filter_map(part => part.trim().to_int())
-  test_tabs.TestColor { r: numbers[0], g: numbers[1], b: numbers[2] }
+  first = if is_edge { 3 } else { 0 }
+  test_tabs.TestColor { r: numbers[first], g: numbers[first + 1], b: numbers[first + 2] }
 }
 
 test "the exhibit explains itself, and its keys work" {

@@ -5,8 +5,8 @@ import ./places
 import ./rules/grid
 import ./trial { Trial }
 import ./visiting {
-  click, color_of, draw, finish_mine, is_amber, is_green, is_uncovered, is_white, open_mine,
-  point_at, work_and_pause,
+  click, color_of, draw, finish_mine, is_amber, is_red, is_rubble, is_uncovered, is_white,
+  open_mine, point_at, work_and_pause,
 }
 import ./world { World }
 
@@ -37,18 +37,18 @@ test "in each look, a taken pillar goes out and its roof caves in, until it's pu
     tab.click(look)
     for _ in 0..2 { watch(tab) }
     before = row_of_colors(tab)
-    expect is_amber(color_in(tab, 240, 137)) and not before.any(is_green)
+    expect is_amber(color_in(tab, 240, 137)) and not before.any(is_rubble)
 
     click(tab, 240, 137)
     watch(tab)
-    expect is_green(color_in(tab, 238, 137)) and is_green(color_in(tab, 240, 137))
-    expect not is_green(color_in(tab, 236, 137)) and not is_green(color_in(tab, 243, 137))
+    expect is_rubble(color_in(tab, 238, 137)) and is_rubble(color_in(tab, 240, 137))
+    expect not is_rubble(color_in(tab, 236, 137)) and not is_rubble(color_in(tab, 243, 137))
     expect not row_of_colors(tab).any(is_amber) and is_amber(color_in(tab, 232, 137))
 
     click(tab, 239, 135)
     for _ in 0..2 { watch(tab) }
     after = row_of_colors(tab)
-    expect is_amber(color_in(tab, 240, 137)) and not after.any(is_green)
+    expect is_amber(color_in(tab, 240, 137)) and not after.any(is_rubble)
 
     // The halls glitter, so they're never quite the same twice.
     expect look == "Halls" or after == before
@@ -56,25 +56,25 @@ test "in each look, a taken pillar goes out and its roof caves in, until it's pu
 
   for x in [232, 240] { click(tab, x, 137) }
   watch(tab)
-  expect is_green(color_in(tab, 236, 137))
+  expect is_rubble(color_in(tab, 236, 137))
 
   // The smallest fall is two cells, so it's given a ring.
   tab.click("Put back")
-  expect green_rays(tab, vec2(409, 132.5)) == 0
+  expect red_rays(tab, vec2(409, 132.5)) == 0
   click(tab, 410, 128)
   watch(tab)
-  expect is_green(color_in(tab, 408, 132)) and is_green(color_in(tab, 409, 132))
-  expect green_rays(tab, vec2(409, 132.5)) == 8
+  expect is_rubble(color_in(tab, 408, 132)) and is_rubble(color_in(tab, 409, 132))
+  expect red_rays(tab, vec2(409, 132.5)) == 8
 }
 
-// How many of eight rays from a point meet green, from 8 to 16 pixels out.
-fn green_rays(tab: BrowserTab, from: Vec2) -> Int {
+// How many of eight rays from a point meet red, from 8 to 16 pixels out.
+fn red_rays(tab: BrowserTab, from: Vec2) -> Int {
   List
     .filled_by(8, k => shading.direction(F32(k) * 0.785))
     .count(
       way => List
         .filled_by(8, k => from + way * (4 + F32(k) / 2))
-        .any(at => is_green(color_of(tab, at)))
+        .any(at => is_red(color_of(tab, at)))
     )
 }
 
@@ -90,12 +90,17 @@ test "in each look, just the cells that would fall are rubble, and each taken pi
   expect in_sight.count(cell => trial.falling.has(cell)) > 500
   expect in_sight.count(cell => twin.mine.survey.is_open(cell) and not trial.falling.has(cell))
     > 200
+  floors = in_sight.filter(cell => trial.falling.has(cell) and not trial.taken.has(cell))
+  deep = floors.filter(cell => grid.around(cell, 1).all(near => trial.falling.has(near)))[..12]
+  edges = floors
+    .filter(cell => not trial.falling.has(cell - 1))
+    .map(cell => places.center_of(cell) - vec2(0.35, 0))[..12]
   for look in ["Halls", "Roof", "Plan"] {
     tab.click(look)
     watch(tab)
     for cell in in_sight {
       color = color_of(tab, places.center_of(cell), zoom)
-      expect (cell, is_green(color)) == (cell, trial.falling.has(cell)) and not is_amber(color)
+      expect (cell, is_rubble(color)) == (cell, trial.falling.has(cell)) and not is_amber(color)
     }
 
     for rim in [
@@ -103,6 +108,10 @@ test "in each look, just the cells that would fall are rubble, and each taken pi
     ] {
       expect is_white(color_of(tab, rim, zoom))
     }
+
+    // It's brown within, and has a red line just inside its edge.
+    expect deep.all(cell => color_of(tab, places.center_of(cell), zoom).r < 180)
+    expect edges.count(at => is_red(color_of(tab, at, zoom))) >= 8
   }
 }
 
@@ -130,7 +139,7 @@ test "a roof cracks and then comes down, within a second, while the mine is paus
     tab.set_gpu_drawing(true)
     wait(if fallen.is_empty() { 200ms } else { 100ms })
     tab.set_gpu_drawing(false)
-    fallen.push(roof.count(at => is_green(color_of(tab, at, zoom))))
+    fallen.push(roof.count(at => is_rubble(color_of(tab, at, zoom))))
   }
 
   expect 0 < fallen[0] < 20 and fallen[2] == 40

@@ -102,8 +102,12 @@ pub fn is_amber(color: TestColor) -> Bool {
 
 pub fn is_blue(color: TestColor) -> Bool { color.b > 200 and color.b > color.r + 15 }
 
-// This has the dark of a cave-in's cracks too.
-pub fn is_green(color: TestColor) -> Bool { color.g > color.r + 25 and color.g > color.b + 25 }
+// A cave-in's brown stones, its dark cracks and its red edge. Rose has more blue than green in it.
+pub fn is_rubble(color: TestColor) -> Bool {
+  color.r > color.g + 15 and color.b <= color.g < 135
+}
+
+pub fn is_red(color: TestColor) -> Bool { color.r > 200 and color.b <= color.g < 100 }
 
 pub fn point_at(tab: BrowserTab, point: Vec2) {
   tab.point_at(css("canvas"), F64(point.x * 2), F64(point.y * 2))

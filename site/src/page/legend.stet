@@ -21,10 +21,10 @@ pub view Legend(look: Look) {
     }
     <Key color="#ffc260" label="Required pillar"/>
     <Key color="#61dcf9" label="Working face"/>
-    <Key color="#73bf50" label="Would cave in"/>
+    <Key color="#7c5f50" edge="#ff380d" label="Would cave in"/>
   </ul>
 }
 
-view Key(color: Literal, label: Str) {
-  <li><span style.background-color={color}></span>{label}</li>
+view Key(color: Literal, label: Str, edge: Literal = "transparent") {
+  <li><span style.background-color={color} style.outline-color={edge}></span>{label}</li>
 }

@@ -12,11 +12,11 @@ import ../trial { Trial }
 import ./crystals
 import ./scene { Scene }
 
-// Nothing else in any look is green.
-const rubble = rgb(0.17, 0.52, 0.08)
-const crack = rgb(0.004, 0.06, 0.008)
-const dust = rgb(0.9, 0.95, 0.8)
-const lime = rgb(0.3, 1, 0.05)
+// Nothing else in any look is brown, or has this red, which is far from both rose and amber.
+const rubble = rgb(0.2, 0.115, 0.08)
+const crack = rgb(0.05, 0.006, 0.002)
+const dust = rgb(0.75, 0.68, 0.6)
+const danger = rgb(1, 0.04, 0.004)
 const ink = rgb(0.005, 0.01, 0.04)
 const chalk = rgb(0.9, 0.92, 1)
 const slate = rgb(0.2, 0.2, 0.28)
@@ -129,16 +129,23 @@ fn color_at(at: Vec2, marks: Texture, scene: Scene) -> Rgba {
   veiled = over(transparent, slate, is_taken * 0.5)
 
   // The rim is ragged, but never by enough to reach the middle of a cell.
-  is_falling = covers(mark.g + (noise(at * 1.7) - 0.5) * 0.3, scene)
-  roof = roof_at(at, mark.b / max(mark.g, 0.002), scene)
-  fallen = over(veiled, roof.rgb(), roof.a * is_falling)
+  ragged = (noise(at * 1.7) - 0.5) * 0.3
+  (is_falling, progress) = (covers(mark.g + ragged, scene), mark.b / max(mark.g, 0.002))
+  roof = roof_at(at, progress, scene)
+  heap = over(veiled, roof.rgb(), roof.a * is_falling)
+
+  // A red line runs round it, from the first cracks on.
+  (outer, inner) =
+    (least_near(at, marks, scene, pixels: 2.4), least_near(at, marks, scene, pixels: 1.4))
+  is_rim = is_falling * (1 - covers(outer.y + ragged, scene))
+  fallen = over(heap, danger, is_rim * smoothstep(0, 0.3, progress))
 
   // The outline is just inside the pillar, with a dark edge so that it shows on a white floor. From
   // far off there's no room for that edge, so it's gray there instead.
   is_far = smoothstep(0.25, 0.4, scene.pixel)
-  edged = over(fallen, ink, is_taken * is_near_edge(at, marks, scene, pixels: 2.4) * (1 - is_far))
+  edged = over(fallen, ink, is_taken * (1 - covers(outer.x, scene)) * (1 - is_far))
   line = chalk.mix(slate, is_far * (1 - is_falling))
-  over(edged, line, is_taken * is_near_edge(at, marks, scene, pixels: 1.4))
+  over(edged, line, is_taken * (1 - covers(inner.x, scene)))
 }
 
 // How much of a pixel a shape covers, from the share of the cells about it that are in the shape.
@@ -147,15 +154,16 @@ fn covers(share: F32, scene: Scene) -> F32 {
   smoothstep(0.45 - blur, 0.45 + blur, share)
 }
 
-fn is_near_edge(at: Vec2, marks: Texture, scene: Scene, pixels: F32) -> F32 {
+// The least shares of taken cells and of falling ones, this far from a point in any direction.
+fn least_near(at: Vec2, marks: Texture, scene: Scene, pixels: F32) -> Vec2 {
   // However far off the view is, an outline leaves its pillar's heart showing.
   reach = min(pixels * scene.pixel, 0.8)
-  var least: F32 = 1
+  var least = vec2(1, 1)
   for k in 0..8 {
-    least = min(least, read(marks, at + direction(F32(k) * 0.785) * reach).r)
+    least = least.min(read(marks, at + direction(F32(k) * 0.785) * reach).rg())
   }
 
-  1 - covers(least, scene)
+  least
 }
 
 // Cracks run through the roof and widen. Then each slab drops in its turn, and raises dust.
@@ -215,5 +223,5 @@ fn Heap.rings_at(self, at: Vec2, unit: F32, scene: Scene) -> Rgba {
 
 fn ring(distance: F32, unit: F32, scene: Scene) -> Rgba {
   edge = over(transparent, ink, scene.line(distance, 5 * unit / scene.pixel))
-  over(edge, lime, scene.line(distance, 3 * unit / scene.pixel))
+  over(edge, danger, scene.line(distance, 3 * unit / scene.pixel))
 }
