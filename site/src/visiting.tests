@@ -103,9 +103,7 @@ pub fn is_amber(color: TestColor) -> Bool {
 pub fn is_blue(color: TestColor) -> Bool { color.b > 200 and color.b > color.r + 15 }
 
 // A cave-in's brown stones, its dark cracks and its red edge. Rose has more blue than green in it.
-pub fn is_rubble(color: TestColor) -> Bool {
-  color.r > color.g + 15 and color.b <= color.g < 135
-}
+pub fn is_rubble(color: TestColor) -> Bool { color.r > color.g + 15 and color.b <= color.g < 135 }
 
 pub fn is_red(color: TestColor) -> Bool { color.r > 200 and color.b <= color.g < 100 }
 

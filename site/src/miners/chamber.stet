@@ -1,6 +1,7 @@
 // A round room that a visitor has asked for. Its gang tries every cell in the circle, salt or marl,
 // so what's left is just what the roof requires.
 import ../rules/grid { Cell, cell_meters, distance_squared }
+import ../rules/roof
 import ../rules/survey { Survey }
 
 const radius = 6
@@ -21,6 +22,12 @@ pub spec fn Chamber.is_done(self, survey: Survey) -> Bool {
 pub fn Chamber.next_cut(self, survey: Survey) -> Cell? {
   claim (result is none) == @is_done(survey)
   claim if result is some(cell) { @covers(cell) and survey.is_workable(cell) }
+
+  prove every cell: Cell {
+    if @covers(cell) { grid.are_near(@center, cell, radius) }
+  } by {
+    if @covers(cell) { roof.within_square(cell, @center, radius) }
+  }
 
   grid.around(@center, radius)
     .filter(cell => distance_squared(cell, @center) <= radius * radius and survey.is_workable(cell))

@@ -37,6 +37,7 @@ pub type Crew {
   lanes: Lanes,
   rng: Rng,
 }
+  claim every face in @faces { not face.is_done }
 
 pub fn Crew.new(survey: Survey, shaft: Cell, take rng: Rng) -> Crew {
   var crew = Crew { lanes: Lanes(), rng }
@@ -48,6 +49,30 @@ pub fn Crew.new(survey: Survey, shaft: Cell, take rng: Rng) -> Crew {
 }
 
 pub fn Crew.obey(edit self, survey: Survey, order: Order) {
+  spec asked = match order {
+    :click => old @pressed
+    :strike(point) if not survey.is_floor_or_pillar(places.cell_under(point)) => some(point)
+    else => none
+  }
+
+  // Only a click on rock brings a chamber, and that's about its own cell. No order loses one.
+  claim every room: Chamber {
+    @has_chamber(room)
+      == ((old self).has_chamber(room)
+        or (asked is some(point) and room.center == places.cell_under(point)))
+  }
+
+  // A click goes by the last press, and by the survey as it was then.
+  claim match order {
+    :press(point) if not survey.is_floor_or_pillar(places.cell_under(point)) =>
+      identical(@pressed, some(point))
+    :press(_) | :click => @pressed is none
+    else => identical(@pressed, old @pressed)
+  }
+
+  // A click that began on a floor or a pillar changes nothing at all.
+  claim if order is :click and old @pressed is none { identical(self, old self) }
+
   match order {
     :stake(point) => @set_stake(survey, point)
     :press(point) => @press(survey, point)
@@ -60,6 +85,9 @@ pub fn Crew.obey(edit self, survey: Survey, order: Order) {
 // road, unless it's on a floor or a pillar.
 pub fn Crew.set_stake(edit self, survey: Survey, point: Vec2) {
   spec cell = places.cell_under(point)
+
+  claim every room: Chamber { @has_chamber(room) == (old self).has_chamber(room) }
+  claim identical(@pressed, old @pressed)
 
   // A stake on a floor or a pillar begins no road. With none under way, it changes nothing at all.
   claim if survey.is_floor_or_pillar(cell) { @faces.size == old @faces.size }
@@ -80,6 +108,8 @@ pub fn Crew.set_stake(edit self, survey: Survey, point: Vec2) {
 fn onto_bed(point: Vec2) -> Vec2 { point.max(Vec2.zero() + 0.5).min(places.size - 0.5) }
 
 fn is_rock(survey: Survey, point: Vec2) -> Bool {
+  claim result == not survey.is_floor_or_pillar(places.cell_under(point))
+
   inspect(survey, places.cell_under(point)) is :hidden | :wall(_)
 }
 
@@ -102,26 +132,71 @@ fn Crew.strike(edit self, survey: Survey, point: Vec2) {
 
 // A chamber waits for the road to its stake. If none is on its way, it's begun at once.
 fn Crew.plan_chamber(edit self, point: Vec2) {
+  claim every other: Chamber {
+    @has_chamber(other)
+      == ((old self).has_chamber(other) or other.center == places.cell_under(point))
+  }
+
+  claim identical(@pressed, old @pressed)
+
   room = Chamber { center: places.cell_under(point) }
   for edit face in reverse @faces {
     if edit face.work is :road(way) and way.plan_chamber(onto_bed(point), room) { return }
   }
 
-  @begin_chamber(room)
+  @begin_chambers([room])
 }
 
 pub spec fn Crew.has_road(self) -> Bool { @faces.any(face => face.work is :road(_)) }
+
+// Whether a chamber is being cleared, or is waiting for its road.
+spec fn Crew.has_chamber(self, room: Chamber) -> Bool { @faces.any(face => face.has_chamber(room)) }
+
+spec fn Face.has_chamber(self, room: Chamber) -> Bool {
+  match @work {
+    :chamber(own) => own == room
+    :road(way) => way.leads_to(room)
+    else => false
+  }
+}
 
 // Lets every face work for a moment, and returns the cells that they want to cut, all at once.
 pub fn Crew.choose_cuts(edit self, survey: Survey, lantern: Lantern, seconds: F32) -> List<Cell> {
   // No face ever asks for a cut in rock that hasn't been seen.
   claim every cell in result { survey.is_workable(cell) }
 
+  // The miners begin no chamber of their own, and leave none while it has a wall to try.
+  claim every room: Chamber {
+    if @has_chamber(room) { (old self).has_chamber(room) }
+  }
+
+  claim every room: Chamber {
+    if (old self).has_chamber(room) { @has_chamber(room) or room.is_done(survey) }
+  }
+
+  claim identical(@pressed, old @pressed)
+
   var cuts = List<Cell>(), branches = List<Gallery>(), reached = List<Chamber>()
 
   // While there are few faces, the miners who are left over help in the halls.
   spare_hands = (200 / F32(@faces.size + 1)).clamp(1, 4)
-  for edit face in @faces {
+  for at, edit face in @faces {
+    invariant every cell in cuts { survey.is_workable(cell) }
+    invariant @faces.size == old @faces.size
+    invariant every k in at..@faces.size { identical(@faces[k], (old @faces)[k]) }
+    invariant every room in reached { (old self).has_chamber(room) }
+    invariant every k in 0..at {
+      every room: Chamber {
+        if (old @faces)[k].has_chamber(room) {
+          (@faces[k].has_chamber(room) and not @faces[k].is_done)
+            or reached.has(room)
+            or room.is_done(survey)
+        } else {
+          not @faces[k].has_chamber(room)
+        }
+      }
+    }
+
     eagerness = 1 + lantern.light(face.at) * 3
     if not face.toil(face.cuts_a_second(survey, spare_hands) * eagerness, seconds) { continue }
     choice = match edit face.work {
@@ -142,12 +217,15 @@ pub fn Crew.choose_cuts(edit self, survey: Survey, lantern: Lantern, seconds: F3
 
   @faces.retain(face => not face.is_done)
   @begin_galleries(survey, branches)
-  for room in reached { @begin_chamber(room) }
+  @begin_chambers(reached)
   cuts
 }
 
 // Call this once the cuts have been made. It sends a gang to each rich block that they've cut off.
 pub fn Crew.begin_halls(edit self, survey: Survey) {
+  claim every room: Chamber { @has_chamber(room) == (old self).has_chamber(room) }
+  claim identical(@pressed, old @pressed)
+
   for cut in replace(edit @tunnel_cuts, []) {
     for room in hall.opened_by(survey, cut) {
       if not @faces.any(face => face.is_carving(room)) {
@@ -183,14 +261,23 @@ fn Face.cuts_a_second(self, survey: Survey, spare_hands: F32) -> F32 {
 }
 
 fn Crew.begin_galleries(edit self, survey: Survey, proposed: [Gallery]) {
+  claim every room: Chamber { @has_chamber(room) == (old self).has_chamber(room) }
+  claim identical(@pressed, old @pressed)
+
   for proposal in proposed {
     var tunnel = proposal
     if tunnel.begin(survey, edit @lanes, edit @rng) { @add_face(:gallery(tunnel), tunnel.tip) }
   }
 }
 
-fn Crew.begin_chamber(edit self, room: Chamber) {
-  @add_face(:chamber(room), places.center_of(room.center))
+fn Crew.begin_chambers(edit self, rooms: [Chamber]) {
+  claim every room: Chamber {
+    @has_chamber(room) == ((old self).has_chamber(room) or rooms.has(room))
+  }
+
+  claim identical(@pressed, old @pressed)
+
+  for room in rooms { @add_face(:chamber(room), places.center_of(room.center)) }
 }
 
 fn Crew.add_face(edit self, take work: Work, at: Vec2) {

@@ -23,15 +23,23 @@ pub data Stake { at: Vec2, chamber: Chamber? = none }
 // the way to the first.
 pub data Road { tip: Vec2, stakes: List<Stake>, to_junction: F32 = 0, detours: Int = 0 }
 
+pub spec fn Road.leads_to(self, room: Chamber) -> Bool {
+  @stakes.any(stake => stake.chamber == room)
+}
+
 // A road sets out from the nearest wall. It's none if there's no wall that may be cut.
 pub fn Road.toward(survey: Survey, stake: Vec2) -> Road? {
   Road { tip: try nearest_wall(survey, stake), stakes: [Stake { at: stake }] }
 }
 
 fn nearest_wall(survey: Survey, point: Vec2) -> Vec2? {
-  var nearest: Vec2? = none, least: F32 = 1e9
+  claim if result is none {
+    every cell: Cell { not survey.is_workable(cell) }
+  }
+
+  var nearest: Vec2? = none, least: F32 = 0
   for cell in 0..grid.cell_count {
-    if survey.is_workable(cell) and places.distance(cell, point) < least {
+    if survey.is_workable(cell) and (nearest is none or places.distance(cell, point) < least) {
       (nearest, least) = (places.center_of(cell), places.distance(cell, point))
     }
   }
@@ -50,6 +58,10 @@ pub fn Road.extend(edit self, stake: Vec2) -> Bool {
 // Gives a chamber to the latest stake at this very point that has none. Returns false if there's
 // no such stake ahead.
 pub fn Road.plan_chamber(edit self, stake: Vec2, room: Chamber) -> Bool {
+  claim every other: Chamber {
+    @leads_to(other) == ((old self).leads_to(other) or (result and other == room))
+  }
+
   position =
     @stakes.find_last_where(own => own.at == stake and own.chamber is none) else return false
   @stakes[position].chamber = room
@@ -64,6 +76,18 @@ pub fn Road.next_cut(
   edit branches: List<Gallery>,
   edit reached: List<Chamber>,
 ) -> Cell? {
+  claim every room: Chamber {
+    (@leads_to(room) or reached.has(room)) == ((old self).leads_to(room) or (old reached).has(room))
+  }
+
+  claim every room: Chamber {
+    if @leads_to(room) { (old self).leads_to(room) }
+  }
+
+  claim if result is none {
+    @stakes.is_empty() or every cell: Cell { not survey.is_workable(cell) }
+  }
+
   loop {
     if walls.nearest_workable(survey, @tip, half_width) is some(cell) { return cell }
     stake = try @stakes.first()?.at
