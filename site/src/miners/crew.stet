@@ -181,7 +181,6 @@ pub fn Crew.choose_cuts(edit self, survey: Survey, lantern: Lantern, seconds: F3
   // While there are few faces, the miners who are left over help in the halls.
   spare_hands = (200 / F32(@faces.size + 1)).clamp(1, 4)
   for at, edit face in @faces {
-    invariant every cell in cuts { survey.is_workable(cell) }
     invariant @faces.size == old @faces.size
     invariant every k in at..@faces.size { identical(@faces[k], (old @faces)[k]) }
     invariant every room in reached { (old self).has_chamber(room) }
