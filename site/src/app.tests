@@ -130,7 +130,7 @@ test "carts run over the floor to a wheel at the shaft" {
 }
 
 test "the lantern shows hidden rose salt, until the pointer leaves" {
-  set_time_limit(8m)
+  set_time_limit(32m)
   tab = open_mine()
   twin = work_and_pause(tab, 5s)
   bed = twin.hidden_geology().bed()

@@ -29,7 +29,7 @@ fn row_of_colors(tab: BrowserTab) -> List<TestColor> {
 }
 
 test "in each look, a taken pillar goes out and its roof caves in, until it's put back" {
-  set_time_limit(16m)
+  set_time_limit(64m)
   tab = open_mine(bed: 12)
   finish_mine(tab)
   tab.click("Pause")

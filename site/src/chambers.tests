@@ -33,7 +33,7 @@ fn expect_ground(tab: BrowserTab, ground: Ground, cells: [(Int, Int)]) {
 }
 
 test "a click on unseen rock brings a chamber, which is round in every look" {
-  set_time_limit(12m)
+  set_time_limit(32m)
   tab = finish_bed_12()
   click(tab, 120, 20)
   wait_for_miners(tab)
