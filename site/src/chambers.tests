@@ -1,8 +1,9 @@
 // Which of the visitor's gestures bring a chamber, and how it's shown.
 import shading { Vec2, vec2 }
-import test_tabs { BrowserTab, becomes_true, css, wait }
+import test_tabs { BrowserTab, css, wait }
 import ./visiting {
-  caption_at, click, color_of, draw, figure, finish_mine, is_dark, is_rose, open_mine, point_at,
+  caption_at, click, color_of, draw, expect_ground, figure, finish_mine, is_dark, is_rose,
+  open_mine, point_at, wait_for_miners,
 }
 
 with test_tabs
@@ -13,23 +14,6 @@ fn finish_bed_12() -> BrowserTab {
   tab.click("Work")
   expect figure(tab, 2) == 996_203
   tab
-}
-
-fn wait_for_miners(tab: BrowserTab) {
-  wait(500ms)
-  expect becomes_true(14s, () => figure(tab, 0) == 0)
-}
-
-type Ground = floor | wall | unseen
-
-fn expect_ground(tab: BrowserTab, ground: Ground, cells: [(Int, Int)]) {
-  words = match ground {
-    :floor => "This roof is"
-    :wall => "This wall is"
-    :unseen => "The mine is worked out"
-  }
-
-  expect cells.filter(((x, y)) => not caption_at(tab, x, y).starts_with(words)) == []
 }
 
 test "a click on unseen rock brings a chamber, which is round in every look" {

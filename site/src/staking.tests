@@ -3,7 +3,9 @@ import shading { Vec2, vec2 }
 import test_tabs { BrowserTab, becomes_true, css, wait }
 import ./inspection { inspect }
 import ./places
-import ./visiting { caption_at, figure, finish_mine, open_mine, patches, point_at }
+import ./visiting {
+  caption_at, expect_ground, figure, finish_mine, open_mine, patches, point_at, wait_for_miners,
+}
 import ./world { World }
 
 with test_tabs
@@ -70,6 +72,45 @@ test "a drag along a hall digs nothing, and one that leaves it brings a road" {
   drag(tab, vec2(228.5, 137.5), vec2(228.5, 3.5))
   wait(30s)
   expect caption_at(tab, 228, 3).starts_with("This roof is")
+}
+
+// Drags evenly along row 137 from column 193, moving on each of 30 frames a second.
+fn drag_across_hall(tab: BrowserTab, column: F32, frames: Int) {
+  (from, to) = (vec2(193.5, 137.5), vec2(column + 0.5, 137.5))
+  tab.set_frame_rate(30)
+  wait(500ms)
+  point_at(tab, from)
+  tab.pointer_down()
+  for frame in 1..=frames {
+    wait(1s / 30)
+    point_at(tab, from.mix(to, F32(frame) / F32(frames)))
+  }
+
+  tab.pointer_up()
+  tab.set_frame_rate(2)
+}
+
+test "a drag into a hall digs only along its line, in half a second, in two or in a pause" {
+  set_time_limit(16m)
+  (pace, frames) = each(("Work", 15), ("Work", 60), ("Pause", 15))
+  (tab, _) = finish_bed_12()
+  tab.click(pace)
+  drag_across_hall(tab, 265, frames)
+  tab.click("Work")
+  wait_for_miners(tab)
+  expect_ground(tab, :floor, [(199, 137), (221, 137)])
+  expect_ground(tab, :unseen, [(258, 114)])
+  expect_ground(tab, :wall, [(259, 161)])
+}
+
+test "a quick drag's road takes up again beyond a hall and its pillars" {
+  set_time_limit(12m)
+  (tab, _) = finish_bed_12()
+  drag_across_hall(tab, 310, frames: 15)
+  wait_for_miners(tab)
+  expect_ground(tab, :floor, [(289, 137), (302, 137), (310, 137)])
+  expect_ground(tab, :unseen, [(258, 114)])
+  expect_ground(tab, :wall, [(259, 161)])
 }
 
 test "a drag's road reaches its end, whatever its length, by a mouse or a finger" {

@@ -117,6 +117,23 @@ pub fn caption_at(tab: BrowserTab, x: Int, y: Int) -> Text {
   tab.texts(css(".hint"))[0]
 }
 
+pub fn wait_for_miners(tab: BrowserTab) {
+  wait(500ms)
+  expect becomes_true(14s, () => figure(tab, 0) == 0)
+}
+
+pub type Ground = floor | wall | unseen
+
+pub fn expect_ground(tab: BrowserTab, ground: Ground, cells: [(Int, Int)]) {
+  words = match ground {
+    :floor => "This roof is"
+    :wall => "This wall is"
+    :unseen => "The mine is worked out"
+  }
+
+  expect cells.filter(((x, y)) => not caption_at(tab, x, y).starts_with(words)) == []
+}
+
 pub fn click(tab: BrowserTab, x: Int, y: Int) {
   point_at(tab, vec2(F32(x), F32(y)) + 0.5)
   tab.pointer_down()

@@ -212,3 +212,48 @@ test "wherever visitors click, the roof is held, the salt adds up and the mine c
   world.run(600)
   expect_sound_end(world)
 }
+
+fn worked_out(bed_number: u32) -> World {
+  var world = World(bed_number)
+  world.run(600)
+  world
+}
+
+// The stakes that the page sets for a straight drag.
+fn stakes_along(from: Vec2, to: Vec2) -> List<Vec2> {
+  (count, way) = (((to - from).length() / 3).to_int_clamped(), (to - from).normalize_or_zero())
+  List.filled_by(count + 1, k => from + way * F32(k * 3)) + [to]
+}
+
+// Sets stakes evenly over some seconds, and waits for the miners. Returns where the roads cut.
+fn World.drag(edit self, stakes: [Vec2], seconds: F64) -> List<Vec2> {
+  var cuts = List<Vec2>(), set = 0, time = 0.0
+  while set < stakes.size or not @is_worked_out() {
+    while set < stakes.size and F64(set) * seconds <= time * F64(stakes.size - 1) {
+      @obey(:stake(stakes[set]))
+      set += 1
+    }
+
+    @run(step_seconds)
+    time += step_seconds
+    cuts.extend(@crew.faces.filter(face => face.work is :road(_)).map(face => face.at))
+  }
+
+  cuts
+}
+
+test "in bed 12, a drag along row 137 and into the hall cuts nothing over 10 m from that row" {
+  set_time_limit(5m)
+  var world = worked_out(12)
+  before = copy world.mine.survey
+  _ = world.drag(
+    stakes_along(shading.vec2(193.5, 137.5), shading.vec2(265.5, 137.5)),
+    seconds: each(0.0, 0.5, 2.0, 5.0),
+  )
+  expect world.mine.survey.is_open(137 * 480 + 199) and not before.is_open(137 * 480 + 199)
+  for cell in 0..grid.cell_count {
+    if (grid.row(cell) - 137).abs() > 5 {
+      expect world.mine.survey.is_open(cell) == before.is_open(cell)
+    }
+  }
+}
