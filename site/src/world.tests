@@ -257,3 +257,56 @@ test "in bed 12, a drag along row 137 and into the hall cuts nothing over 10 m f
     }
   }
 }
+
+// A straight drag over the bed, which begins in the workings.
+fn draw_drag(survey: Survey, edit rng: random.Rng) -> (Vec2, Vec2) {
+  loop {
+    from = places.size * shading.vec2(F32(rng.float()), F32(rng.float()))
+    to = from + shading.direction(F32(rng.float() * 6.3)) * F32(rng.between(20, 100))
+    if survey.seen[places.cell_under(from)] is not none and places.is_on_grid(to) {
+      return (from, to)
+    }
+  }
+}
+
+fn has_rock_at(survey: Survey, point: Vec2) -> Bool {
+  inspect(survey, places.cell_under(point)) is :hidden | :wall(_)
+}
+
+test "at any speed, a drag's road cuts within 10 m of its line, and reaches each stake on rock" {
+  set_time_limit(10m)
+  bed_number = each(u32(12), u32(630))
+  var rng = random.new(bed_number)
+  finished = worked_out(bed_number)
+  for count in 0..60 {
+    var world = copy finished
+    (from, to) = draw_drag(world.mine.survey, edit rng)
+    stakes = stakes_along(from, to)
+    for cut in world.drag(stakes, seconds: [0.0, 1.0, 8.0][count % 3]) {
+      expect stakes.any(stake => (cut - stake).length() <= 5)
+    }
+
+    expect not stakes.any(stake => has_rock_at(world.mine.survey, stake))
+  }
+}
+
+test "a drag that goes on over nothing but floors and pillars digs no more for it" {
+  set_time_limit(10m)
+  bed_number = each(u32(12), u32(630))
+  var rng = random.new(bed_number), tried = 0
+  finished = worked_out(bed_number)
+  survey = finished.mine.survey
+  while tried < 30 {
+    (from, to) = draw_drag(survey, edit rng)
+    stakes = stakes_along(from, to)
+    last_rock = stakes.find_last_where(stake => has_rock_at(survey, stake)) else continue
+    short = stakes[..min(last_rock + 2, stakes.size)]
+    rest = List.filled_by(1_000, k => short[short.size - 1].mix(to, F32(k) / 999))
+    if short.size + 3 > stakes.size or rest.any(point => has_rock_at(survey, point)) { continue }
+
+    var stopped = copy finished, carried_on = copy finished
+    _ = (stopped.drag(short, seconds: 0), carried_on.drag(stakes, seconds: 0))
+    expect carried_on.figures() == stopped.figures()
+    tried += 1
+  }
+}

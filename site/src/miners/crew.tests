@@ -173,6 +173,22 @@ test "a road is carried on over floors and pillars, and ends even in a pillar's 
   expect shift.crew.faces.is_empty() and shift.is_open(0, -150)
 }
 
+test "a road that crosses a hall takes up again beyond it, and branches where it finds salt" {
+  far_pocket = places.middle + shading.vec2(70, 0)
+  var bed = pocket(20, Rock { salt: 24, span: 5 })
+  for cell in places.cells_within(20, far_pocket) { bed[cell].salt = 12 }
+  var shift = Shift(bed)
+  _ = shift.work(200)
+  expect shift.crew.faces.is_empty() and not shift.is_open(55, 0)
+  for k in -15..=25 {
+    shift.crew.set_stake(shift.mine.survey, places.center_of(shaft) + shading.vec2(F32(k) * 3, 3))
+  }
+
+  _ = shift.work(150)
+  expect shift.is_open(-45, 3) and shift.is_open(45, 3) and shift.is_open(75, 3)
+  expect places.cells_within(20, far_pocket).count(cell => shift.mine.survey.is_open(cell)) > 300
+}
+
 fn barren(span: roof.Span) -> Shift {
   var shift = Shift(List.filled(grid.cell_count, Rock { salt: 0, span }))
   while not shift.crew.faces.is_empty() { _ = shift.work(1) }
