@@ -104,6 +104,29 @@ test "two clicks in a pause wait for Work, and each has its own chamber" {
   expect_ground(tab, :wall, [(122, 14), (131, 20)])
 }
 
+test "each of ten clicks in a paused young mine gets its chamber" {
+  set_time_limit(12m)
+
+  // With no GPU there's no frame, so bed 12 is paused before its miners' first step.
+  tab = open_mine(bed: 11)
+  tab.lose_gpu(1s)
+  for key in ["n", "p"] { tab.press(key) }
+  wait(5s)
+  tab.press("0")
+  expect tab.is_visible("Bed no. 12") and figure(tab, 2) == 74_027
+
+  clicks = [
+    (420, 262), (430, 287), (412, 299), (422, 299), (402, 278), (389, 254), (358, 269), (354, 250),
+    (376, 230), (389, 279),
+  ]
+  for (x, y) in clicks { click(tab, x, y) }
+  tab.hover(css("h1"))
+  finish_mine(tab)
+  for (x, y) in clicks[..] + [(416, 299), (422, 293), (428, 299)] {
+    expect caption_at(tab, x, y)[..9] is "This roof" | "This pill"
+  }
+}
+
 test "a click beyond the bed brings half a chamber" {
   set_time_limit(12m)
   tab = finish_bed_12()

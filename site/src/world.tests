@@ -194,6 +194,25 @@ test "in bed 12, a chamber opens out from its middle, within five seconds of its
   expect circle.all(cell => world.mine.survey.is_open(cell))
 }
 
+test "in a young bed 12, each of ten clicks at once has its circle cleared, but for pillars" {
+  set_time_limit(5m)
+  var world = World(12)
+  world.run(58)
+  expect world.mine.hauled == 74_027
+  clicks = [
+    (420, 262), (430, 287), (412, 299), (422, 299), (402, 278), (389, 254), (358, 269), (354, 250),
+    (376, 230), (389, 279),
+  ]
+  for (x, y) in clicks { world.click(shading.vec2(F32(x), F32(y)) + 0.5) }
+  world.run(600)
+  expect world.is_worked_out() and circle_about(422, 299).size == 63
+  for (x, y) in clicks {
+    found = circle_about(x, y).map(cell => inspect(world.mine.survey, cell))
+    expect not found.any(finding => finding is :wall(_))
+    expect found.count(finding => finding is :roof(_, _, _)) > found.size * 3 / 4
+  }
+}
+
 test "wherever visitors click, the roof is held, the salt adds up and the mine comes to an end" {
   set_time_limit(10m)
   bed_number = each(u32(4), u32(630))
