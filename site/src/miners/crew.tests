@@ -246,6 +246,35 @@ test "under a weak roof, a chamber keeps pillars, and leaves no wall untried" {
   expect found.count(finding => finding is :roof(_, _, _)) > 70
 }
 
+// Clicks ten times close together, and waits for the miners. Returns the cells that were rock.
+fn Shift.click_in_burst(edit self, edit rng: Rng) -> List<Cell> {
+  var clicked = List<Cell>(), pen = places.middle + shading.direction(F32(rng.float() * 6.3)) * 30
+  for _ in 0..10 {
+    pen += shading.direction(F32(rng.float() * 6.3)) * F32(rng.between(4, 12))
+    if is_rock(@mine.survey, pen) { clicked.push(places.cell_under(pen)) }
+    @click(pen)
+  }
+
+  for _ in 0..600 {
+    if not @crew.faces.is_empty() { _ = @work(1) }
+  }
+
+  expect @crew.faces.is_empty()
+  clicked
+}
+
+test "however a burst of roads hem each other in with pillars, each click gets its chamber" {
+  set_time_limit(10m)
+  fresh = barren(each(4, 6))
+  var rng = random.new(1)
+  for _ in 0..300 {
+    var shift = copy fresh
+    for cell in shift.click_in_burst(edit rng) {
+      expect inspect(shift.mine.survey, cell) is :roof(_, _, _) | :pillar
+    }
+  }
+}
+
 test "a chamber is begun when the road reaches its own stake, and not the road's last" {
   var shift = barren(10)
   shift.click(shading.vec2(270.5, 150.5))

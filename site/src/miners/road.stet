@@ -27,6 +27,18 @@ pub spec fn Road.leads_to(self, room: Chamber) -> Bool {
   @stakes.any(stake => stake.chamber == room)
 }
 
+// Whether it has just the last of these stakes left, and the others are on floors or pillars.
+spec fn Road.has_passed_no_rock(self, stakes: [Stake], survey: Survey) -> Bool {
+  passed = stakes.size - @stakes.size
+  passed >= 0 and every k in 0..stakes.size {
+    if k < passed {
+      survey.is_floor_or_pillar(places.cell_under(stakes[k].at))
+    } else {
+      identical(@stakes[k - passed], stakes[k])
+    }
+  }
+}
+
 // A road sets out from the nearest wall. It's none if there's no wall that may be cut.
 pub fn Road.toward(survey: Survey, stake: Vec2) -> Road? {
   Road { tip: try nearest_wall(survey, stake), stakes: [Stake { at: stake }] }
@@ -84,6 +96,8 @@ pub fn Road.next_cut(
     if @leads_to(room) { (old self).leads_to(room) }
   }
 
+  // It gives up no stake while that's on a wall, or on unseen rock that can still be reached.
+  claim @has_passed_no_rock(old @stakes, survey)
   claim if result is none {
     @stakes.is_empty() or every cell: Cell { not survey.is_workable(cell) }
   }
