@@ -24,6 +24,14 @@ pub fn cells_within(radius: F32, point: Vec2) -> List<Cell> {
   grid.around(cell_under(point), reach).filter(cell => distance(cell, point) <= radius)
 }
 
+// The cells under a straight line, in order. It's tried at every half cell, so some come twice.
+pub fn cells_along(from: Vec2, to: Vec2) -> List<Cell> {
+  claim result.last() == cell_under(to)
+
+  count = ((to - from).length() * 2).ceil().to_int_clamped(0, grid.cell_count)
+  List.filled_by(count, k => cell_under(from.mix(to, F32(k) / F32(count)))) + [cell_under(to)]
+}
+
 // How far a point is inside the grid's nearest edge. It's negative outside.
 pub fn margin(point: Vec2) -> F32 {
   min(min(point.x, size.x - point.x), min(point.y, size.y - point.y))
@@ -42,4 +50,6 @@ test "every cell is the unit square at its column and row" {
 
 expect cell_under(vec2(-5, 1.9)) == 480
 expect cells_within(1, vec2(9.5, 9.5)).size == 5
+expect cells_along(vec2(2.25, 0.5), vec2(0.25, 0.5)) == [2, 1, 1, 0, 0]
+expect cells_along(vec2(2.5, 1.5), vec2(2.5, 1.5)) == [482]
 expect margin(vec2(483, 100)) == -3

@@ -2,7 +2,6 @@
 // of them may be made.
 import random { Rng }
 import shading { Vec2 }
-import ../inspection { inspect }
 import ../places
 import ../rules/grid { Cell }
 import ../rules/survey { Survey, pure_salt }
@@ -13,7 +12,7 @@ import ./lanes { Lanes }
 import ./lantern { Lantern }
 import ./order { Order }
 import ./road { Road }
-import ./walls
+import ./walls { is_rock }
 
 pub type Work = gallery(Gallery) | hall(Hall) | road(Road) | chamber(Chamber)
 
@@ -106,12 +105,6 @@ pub fn Crew.set_stake(edit self, survey: Survey, point: Vec2) {
 
 // A stake beyond the bed counts as set on the nearest cell.
 fn onto_bed(point: Vec2) -> Vec2 { point.max(Vec2.zero() + 0.5).min(places.size - 0.5) }
-
-fn is_rock(survey: Survey, point: Vec2) -> Bool {
-  claim result == not survey.is_floor_or_pillar(places.cell_under(point))
-
-  inspect(survey, places.cell_under(point)) is :hidden | :wall(_)
-}
 
 // A press isn't known to be a click until it ends, and by then its cell may have been cut. So the
 // rock is judged now.

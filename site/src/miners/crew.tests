@@ -1,3 +1,4 @@
+import ../inspection { inspect }
 import ../rules/grid
 import ../rules/mine { Bed, Mine }
 import ../rules/roof

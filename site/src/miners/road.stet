@@ -6,22 +6,18 @@ import ../rules/grid { Cell }
 import ../rules/survey { Survey }
 import ./chamber { Chamber }
 import ./gallery { Gallery }
-import ./walls
+import ./walls { is_rock }
 
 pub const stake_spacing: F32 = 3
 
 const half_width: F32 = 1.7
 const stride: F32 = 0.5
 
-// A stake may be out of reach, as one in the heart of a pillar is.
-const most_detours = 8
-
 // A click's stake has a chamber, which is begun when the road arrives.
 pub data Stake { at: Vec2, chamber: Chamber? = none }
 
-// `stakes` are those that it has yet to reach. `detours` counts the times that it's been blocked on
-// the way to the first.
-pub data Road { tip: Vec2, stakes: List<Stake>, to_junction: F32 = 0, detours: Int = 0 }
+// `stakes` are those that it has yet to reach.
+pub data Road { tip: Vec2, stakes: List<Stake>, to_junction: F32 = 0 }
 
 pub spec fn Road.leads_to(self, room: Chamber) -> Bool {
   @stakes.any(stake => stake.chamber == room)
@@ -98,25 +94,40 @@ pub fn Road.next_cut(
 
   // It gives up no stake while that's on a wall, or on unseen rock that can still be reached.
   claim @has_passed_no_rock(old @stakes, survey)
-  claim if result is none {
-    @stakes.is_empty() or every cell: Cell { not survey.is_workable(cell) }
-  }
+  claim if result is none { @stakes.is_empty() }
 
   loop {
     if walls.nearest_workable(survey, @tip, half_width) is some(cell) { return cell }
     stake = try @stakes.first()?.at
-    if (stake - @tip).length() < 1 or @detours >= most_detours {
-      if @stakes.remove(0).chamber is some(room) { reached.push(room) }
-      @detours = 0
-    } else if survey.is_open(places.cell_under(@tip)) {
+    has_arrived = (stake - @tip).length() < 1
+    if not has_arrived and survey.is_open(places.cell_under(@tip)) {
       @propose_branches(survey, edit branches)
       @tip += (stake - @tip).normalize_or_zero() * stride
+    } else if has_arrived and not is_rock(survey, stake) and @goes_on_into_rock(survey) {
+      @pass_stake(edit reached)
     } else {
-      // A pillar is in the way, so the gang walks round it.
-      @tip = try nearest_wall(survey, stake)
-      @detours += 1
+      @tip = places.center_of(try @walk_to_rock(survey, edit reached))
     }
   }
+}
+
+fn Road.goes_on_into_rock(self, survey: Survey) -> Bool {
+  @stakes.get(1) is some(next) and is_rock(survey, next.at)
+}
+
+// Past a pillar or over a floor, the gang walks from stake to stake until it finds the wall where
+// the road takes up again. It neither cuts nor branches on the way.
+fn Road.walk_to_rock(edit self, survey: Survey, edit reached: List<Chamber>) -> Cell? {
+  loop {
+    stake = try @stakes.first()?.at
+    if walls.next_on_the_way(survey, @tip, stake) is some(wall) { return wall }
+    @pass_stake(edit reached)
+    @tip = stake
+  }
+}
+
+fn Road.pass_stake(edit self, edit reached: List<Chamber>) {
+  if @stakes.remove(0).chamber is some(room) { reached.push(room) }
 }
 
 fn Road.propose_branches(edit self, survey: Survey, edit branches: List<Gallery>) {
