@@ -272,6 +272,10 @@ test "however a burst of roads hem each other in with pillars, each click gets i
     var shift = copy fresh
     for cell in shift.click_in_burst(edit rng) {
       expect inspect(shift.mine.survey, cell) is :roof(_, _, _) | :pillar
+
+      // Another road may lay bare the rock behind a chamber's pillars, after its gang has left.
+      circle = circle_about(grid.column(cell), grid.row(cell))
+      expect not circle.any(near => shift.mine.survey.is_workable(near))
     }
   }
 }
