@@ -18,6 +18,13 @@ pub spec fn Chamber.is_done(self, survey: Survey) -> Bool {
   every cell: Cell { not (@covers(cell) and survey.is_workable(cell)) }
 }
 
+// Whether nothing is left of its circle but floor and pillars.
+pub spec fn Chamber.is_cleared(self, survey: Survey) -> Bool {
+  every cell: Cell {
+    if @covers(cell) { survey.is_floor_or_pillar(cell) }
+  }
+}
+
 // Chooses the wall that's nearest the middle, so that the room opens out from there.
 pub fn Chamber.next_cut(self, survey: Survey) -> Cell? {
   claim (result is none) == @is_done(survey)

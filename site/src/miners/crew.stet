@@ -167,6 +167,11 @@ pub fn Crew.choose_cuts(edit self, survey: Survey, lantern: Lantern, seconds: F3
     if (old self).has_chamber(room) { @has_chamber(room) or room.is_done(survey) }
   }
 
+  // They forget none that has any rock left which may yet be cut, even if that's unseen.
+  claim every room: Chamber {
+    if (old self).has_chamber(room) { @has_chamber(room) or room.is_cleared(survey) }
+  }
+
   claim identical(@pressed, old @pressed)
 
   var cuts = List<Cell>(), branches = List<Gallery>(), reached = List<Chamber>()
