@@ -1,5 +1,6 @@
 // A round room that a visitor has asked for. Its gang tries every cell in the circle, salt or marl,
 // so what's left is just what the roof requires.
+import ../inspection { inspect }
 import ../rules/grid { Cell, cell_meters, distance_squared }
 import ../rules/roof
 import ../rules/survey { Survey }
@@ -25,10 +26,22 @@ pub spec fn Chamber.is_cleared(self, survey: Survey) -> Bool {
   }
 }
 
+pub fn Chamber.has_rock(self, survey: Survey) -> Bool {
+  claim result == not @is_cleared(survey)
+
+  @circle().any(cell => inspect(survey, cell) is :hidden | :wall(_))
+}
+
 // Chooses the wall that's nearest the middle, so that the room opens out from there.
 pub fn Chamber.next_cut(self, survey: Survey) -> Cell? {
   claim (result is none) == @is_done(survey)
   claim if result is some(cell) { @covers(cell) and survey.is_workable(cell) }
+
+  @circle().filter(cell => survey.is_workable(cell)).min_by(cell => distance_squared(cell, @center))
+}
+
+fn Chamber.circle(self) -> List<Cell> {
+  claim every cell: Cell { result.has(cell) == @covers(cell) }
 
   prove every cell: Cell {
     if @covers(cell) { grid.are_near(@center, cell, radius) }
@@ -36,7 +49,5 @@ pub fn Chamber.next_cut(self, survey: Survey) -> Cell? {
     if @covers(cell) { roof.within_square(cell, @center, radius) }
   }
 
-  grid.around(@center, radius)
-    .filter(cell => distance_squared(cell, @center) <= radius * radius and survey.is_workable(cell))
-    .min_by(cell => distance_squared(cell, @center))
+  grid.around(@center, radius).filter(cell => distance_squared(cell, @center) <= radius * radius)
 }

@@ -29,10 +29,12 @@ pub data Face {
 
 // `tunnel_cuts` are the latest cuts that may have broken through from one tunnel to another.
 // `pressed` is where the visitor's button or finger last went down, if that was on rock.
+// `shut_out` are the chambers that have no gang, since pillars hide the rest of their rock.
 pub type Crew {
   pub readonly faces: List<Face> = [],
   tunnel_cuts: List<Cell> = [],
   pressed: Vec2? = none,
+  shut_out: List<Chamber> = [],
   lanes: Lanes,
   rng: Rng,
 }
@@ -142,8 +144,10 @@ fn Crew.plan_chamber(edit self, point: Vec2) {
 
 pub spec fn Crew.has_road(self) -> Bool { @faces.any(face => face.work is :road(_)) }
 
-// Whether a chamber is being cleared, or is waiting for its road.
-spec fn Crew.has_chamber(self, room: Chamber) -> Bool { @faces.any(face => face.has_chamber(room)) }
+// Whether a chamber is being cleared, or is waiting for its road or for another wall.
+spec fn Crew.has_chamber(self, room: Chamber) -> Bool {
+  @faces.any(face => face.has_chamber(room)) or @shut_out.has(room)
+}
 
 spec fn Face.has_chamber(self, room: Chamber) -> Bool {
   match @work {
@@ -163,9 +167,7 @@ pub fn Crew.choose_cuts(edit self, survey: Survey, lantern: Lantern, seconds: F3
     if @has_chamber(room) { (old self).has_chamber(room) }
   }
 
-  claim every room: Chamber {
-    if (old self).has_chamber(room) { @has_chamber(room) or room.is_done(survey) }
-  }
+  claim every room in @shut_out { room.is_done(survey) }
 
   // They forget none that has any rock left which may yet be cut, even if that's unseen.
   claim every room: Chamber {
@@ -180,14 +182,18 @@ pub fn Crew.choose_cuts(edit self, survey: Survey, lantern: Lantern, seconds: F3
   spare_hands = (200 / F32(@faces.size + 1)).clamp(1, 4)
   for at, edit face in @faces {
     invariant @faces.size == old @faces.size
+    invariant every cell in cuts { survey.is_workable(cell) }
     invariant every k in at..@faces.size { identical(@faces[k], (old @faces)[k]) }
     invariant every room in reached { (old self).has_chamber(room) }
+    invariant every room in @shut_out { (old self).has_chamber(room) }
+    invariant every room in old @shut_out { @shut_out.has(room) }
     invariant every k in 0..at {
       every room: Chamber {
         if (old @faces)[k].has_chamber(room) {
           (@faces[k].has_chamber(room) and not @faces[k].is_done)
             or reached.has(room)
-            or room.is_done(survey)
+            or @shut_out.has(room)
+            or room.is_cleared(survey)
         } else {
           not @faces[k].has_chamber(room)
         }
@@ -209,12 +215,14 @@ pub fn Crew.choose_cuts(edit self, survey: Survey, lantern: Lantern, seconds: F3
       face.at = places.center_of(cell)
     } else {
       face.is_done = true
+      if face.work is :chamber(room) and room.has_rock(survey) { @shut_out.push(room) }
     }
   }
 
   @faces.retain(face => not face.is_done)
   @begin_galleries(survey, branches)
   @begin_chambers(reached)
+  @resume_chambers(survey)
   cuts
 }
 
@@ -272,9 +280,20 @@ fn Crew.begin_chambers(edit self, rooms: [Chamber]) {
     @has_chamber(room) == ((old self).has_chamber(room) or rooms.has(room))
   }
 
-  claim identical(@pressed, old @pressed)
+  claim identical(@pressed, old @pressed) and @shut_out == old @shut_out
 
   for room in rooms { @add_face(:chamber(room), places.center_of(room.center)) }
+}
+
+// A road or a gallery may come round behind a chamber's pillars, and lay bare more of its circle.
+fn Crew.resume_chambers(edit self, survey: Survey) {
+  claim every room: Chamber { @has_chamber(room) == (old self).has_chamber(room) }
+  claim every room in @shut_out { room.is_done(survey) }
+  claim identical(@pressed, old @pressed)
+
+  opened = @shut_out.filter(room => room.next_cut(survey) is not none)
+  @shut_out.retain(room => not opened.has(room))
+  @begin_chambers(opened)
 }
 
 fn Crew.add_face(edit self, take work: Work, at: Vec2) {
