@@ -2,7 +2,10 @@
 import shading { vec2 }
 import test_tabs { BrowserTab, css, wait }
 import ./trial { Trial }
-import ./visiting { caption_at, click, figure, finish_mine, open_mine, point_at, trial_words }
+import ./visiting {
+  caption_at, click, expect_ground, figure, finish_mine, open_mine, point_at, trial_words,
+  wait_for_miners,
+}
 
 import ./world { World }
 
@@ -106,6 +109,65 @@ test "a click on a floor takes the pillar near it, and a drag, R, the right butt
   tab.click(css("canvas"))
   expect trial_words(tab).starts_with("Without 2 pillars")
   expect_untouched_ledger(tab)
+}
+
+// Holds the button on a cell for some frames, of which there are 60 a second meanwhile.
+fn hold(tab: BrowserTab, x: Int, y: Int, time: Duration) {
+  tab.set_frame_rate(60)
+  _ = caption_at(tab, x, y)
+  tab.pointer_down()
+  wait(time)
+  tab.pointer_up()
+  tab.set_frame_rate(2)
+}
+
+// Puts a finger down on a cell, and slides it by some pixels before it's lifted.
+fn slip(tab: BrowserTab, x: Int, y: Int, across: F64, down: F64 = 0) {
+  (left, top) = (F64(x * 2 + 1), F64(y * 2 + 1))
+  tab.finger_down(css("canvas"), left, top)
+  tab.finger_move(css("canvas"), left + across, top + down)
+  tab.finger_up()
+}
+
+test "a click on a wall brings a chamber and takes no pillar, though the wall is cut meanwhile" {
+  set_time_limit(16m)
+  (x, y, time) = each((269, 230, 100ms), (247, 162, 100ms), (269, 230, 3s))
+  tab = finish_bed_12()
+  tab.click("Work")
+  expect_ground(tab, :wall, [(x, y)])
+  hold(tab, x, y, time)
+  wait(500ms)
+  expect tab.has_text(css(".hint"), "This roof is") and figure(tab, 0) > 0
+  wait_for_miners(tab)
+  expect_no_wall_about(tab, x, y)
+  expect trial_words(tab) == no_trial
+}
+
+// A road is too narrow to clear all of these, so it takes a chamber.
+fn expect_no_wall_about(tab: BrowserTab, x: Int, y: Int) {
+  for (across, down) in [
+    (0, 0), (3, 0), (-3, 0), (0, 3), (0, -3), (6, 0), (-6, 0), (0, 6), (0, -6),
+  ] {
+    expect caption_at(tab, x + across, y + down)[..9] is "This roof" | "This pill"
+  }
+}
+
+test "a tap that slips goes by the pillar or the wall where the finger went down" {
+  set_time_limit(12m)
+  tab = finish_bed_12()
+  tab.click("Work")
+  for words in [tall, no_trial] {
+    slip(tab, 239, 137, across: -6)
+    expect trial_words(tab) == words
+  }
+
+  expect_untouched_ledger(tab)
+
+  expect_ground(tab, :wall, [(288, 137)])
+  slip(tab, 288, 137, across: -6)
+  wait_for_miners(tab)
+  expect_no_wall_about(tab, 288, 137)
+  expect trial_words(tab) == no_trial
 }
 
 test "the captions tell of the trial, and still measure the real mine" {
