@@ -1,6 +1,9 @@
 // How a visitor makes a trial, and what the page says of it.
+import random
 import shading { vec2 }
 import test_tabs { BrowserTab, css, wait }
+import ./rules/grid { Cell }
+import ./rules/survey { Survey }
 import ./trial { Trial }
 import ./visiting {
   caption_at, click, expect_ground, figure, finish_mine, open_mine, point_at, trial_words,
@@ -168,6 +171,82 @@ test "a tap that slips goes by the pillar or the wall where the finger went down
   wait_for_miners(tab)
   expect_no_wall_about(tab, 288, 137)
   expect trial_words(tab) == no_trial
+}
+
+// Draws a cell that's close enough to a pillar for a slip or a cut to matter.
+fn draw_cell(survey: Survey, edit rng: random.Rng, is_wanted: fn(Cell) -> Bool) -> Cell {
+  loop {
+    cell = rng.below(grid.cell_count)
+    if is_wanted(cell) and grid.around(cell, 3).any(near => survey.required[near]) { return cell }
+  }
+}
+
+test "however a click slips or is held, the trial goes by its first cell, as that was then" {
+  set_time_limit(16m)
+  tab = finish_bed_12()
+  tab.click("Work")
+  var twin = World(12), rng = random.new(1), trial = Trial()
+  twin.run(600)
+  survey = twin.mine.survey
+
+  // These dig nothing, so the twin stays the same as the page's mine.
+  for count in 0..40 {
+    cell = draw_cell(survey, edit rng, near => if count % 2 == 0 {
+      survey.required[near]
+    } else {
+      survey.is_open(near)
+    })
+
+    slip(tab, grid.column(cell), grid.row(cell), F64(rng.between(-4, 4)), F64(rng.between(-4, 4)))
+    trial = trial.after(survey, :toggle(cell))
+    expect trial_words(tab) == trial.words()
+  }
+
+  // Each of these is far enough from the others to be a wall still.
+  tab.click("Put back")
+  var walls = List<Cell>()
+  for count in 0..20 {
+    cell = draw_cell(
+      survey,
+      edit rng,
+      near => survey.is_workable(near) and not walls.any(wall => grid.are_near(wall, near, 30)),
+    )
+    walls.push(cell)
+    (x, y) = (grid.column(cell), grid.row(cell))
+    expect_ground(tab, :wall, [(x, y)])
+    if count % 2 == 0 {
+      slip(tab, x, y, F64(rng.between(-4, 4)), F64(rng.between(-4, 4)))
+    } else {
+      tab.pointer_down()
+      wait(1s)
+      tab.pointer_up()
+    }
+
+    expect trial_words(tab) == no_trial
+  }
+}
+
+test "a press beyond the bed takes nothing, and one on its edge may slip beyond it" {
+  set_time_limit(12m)
+  tab = finish_bed_12()
+
+  // These chambers crowd each other, and leave a pillar in the top row.
+  tab.click("Pause")
+  for (x, y) in [(8, 0), (13, 0), (18, 0), (23, 0), (13, 9)] { click(tab, x, y) }
+  tab.click("Hurry")
+  wait_for_miners(tab)
+  expect caption_at(tab, 17, 0).starts_with("This pillar has to stay")
+
+  // The window is made taller, to show 25 rows of rock above the bed.
+  window = tab.bounding_box(css("main"))
+  tab.resize(window.width.to_int_clamped(), window.height.round().to_int_clamped() + 100)
+  for down in [0.0, 4.0] {
+    slip(tab, 17, 25 - 1, across: 0, down: down)
+    expect trial_words(tab) == no_trial
+  }
+
+  slip(tab, 17, 25, across: 0, down: -4)
+  expect trial_words(tab).starts_with("Without 1 pillar")
 }
 
 test "the captions tell of the trial, and still measure the real mine" {
