@@ -18,7 +18,7 @@ import ./picture/picture { Fade }
 import ./picture/scene { Scene }
 import ./places
 import ./rules/mine { Mine }
-import ./trial { Trial }
+import ./trial { Press, Trial }
 import ./world { Figures, World }
 
 // These are the only ways in that world_twins.stet covers, so any other has to be added there too.
@@ -104,7 +104,7 @@ task play {
   restart on controls.bed
 
   var world = World(u32(controls.bed)), ending = Ending(), fade = Fade {}, time = 0.0
-  var trial = Trial(), lag = Lag(), cave_in = CaveIn()
+  var trial = Trial(), press = Press(), lag = Lag(), cave_in = CaveIn()
   world.run(head_start)
   stage.reset()
   wishes.reset()
@@ -121,7 +121,7 @@ task play {
     if @has_gpu != true { continue }
 
     // A wish is about the mine as the visitor saw it, so it's granted before the miners go on.
-    asked = wishes.take_waiting()
+    asked = wishes.take_waiting().filter_map(request => press.follow(world.mine.survey, request))
     for wish in asked { trial = trial.after(world.mine.survey, wish) }
     work(edit world, seconds)
     is_behind = lag.is_due(world.cuts_tried, seconds)

@@ -1,13 +1,53 @@
 // Pillars that the visitor has taken away in imagination, and what would come of it. This code is
 // given only the survey, and can only read it.
+import shading { Vec2 }
 import ./inspection { Finding }
 import ./pillars { aim, are_one_pillar, is_pillar_cell, pillar_at }
+import ./places
 import ./rules/fall { falling_roof, would_fall }
 import ./rules/grid { Cell, cell_count, cell_meters }
 import ./rules/survey { Survey }
 
 // What a visitor can ask of a trial.
 pub type Wish = toggle(clicked: Cell) | take_all | put_back
+
+// A button or a finger gives a `press` as it goes down, and a `click` if it's lifted with no drag,
+// just as it does to the miners. T and the trial's buttons make a wish at once.
+pub type Request = press(Vec2) | click | wish(Wish)
+
+// A press isn't known to be a click until it ends, and by then it may have slipped, or its cell may
+// have been cut. So its pillar is chosen as it goes down, and `chosen` is a cell of that.
+pub type Press { chosen: Cell? = none }
+
+pub fn Press.new() -> Press { Press {} }
+
+// Returns the wish that a request comes to, if any.
+pub fn Press.follow(edit self, survey: Survey, request: Request) -> Wish? {
+  claim match request {
+    :press(point) => result is none
+      and @chosen
+        == if places.is_on_grid(point) { aim(survey, places.cell_under(point)) } else { none }
+    :click => @chosen is none and match old @chosen {
+      some(cell) => result == Wish.toggle(cell)
+      none => result is none
+    }
+    :wish(wish) => result == wish and @chosen == old @chosen
+  }
+
+  // A press that can bring a chamber chooses no pillar.
+  claim if request is :press(point) and not survey.is_floor_or_pillar(places.cell_under(point)) {
+    @chosen is none
+  }
+
+  match request {
+    :press(point) => {
+      @chosen = if places.is_on_grid(point) { aim(survey, places.cell_under(point)) } else { none }
+      none
+    }
+    :click => Wish.toggle(try @chosen.take())
+    :wish(wish) => wish
+  }
+}
 
 // `handles` has one cell of each taken pillar, by which it's found again as it grows.
 pub type Trial {

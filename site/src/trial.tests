@@ -80,6 +80,23 @@ test "two taken cells that grow into one pillar are counted as one, and put back
   expect early.clicked(world.mine.survey, 257, 124) == Trial()
 }
 
+test "a click chooses from the pillars that there were when it went down" {
+  set_time_limit(5m)
+  (early, late) = (worked(12, 60).mine.survey, worked(12, 600).mine.survey)
+  floor = grid.around(at(240, 150), 40).first_where(
+    cell => early.is_open(cell) and aim(early, cell) is none and aim(late, cell) is not none
+  ) else panic("no pillar comes beside a floor")
+  var press = Press()
+  expect press.follow(early, :press(places.center_of(floor))) is none
+  expect press.follow(late, :click) is none
+
+  // The key and the buttons leave alone a press that's still being held.
+  expect press.follow(early, :press(places.center_of(at(240, 137)))) is none
+  expect press.follow(early, :wish(:put_back)) == Wish.put_back
+  expect press.follow(late, :click) == Wish.toggle(at(240, 137))
+  expect press.follow(late, :click) is none
+}
+
 // A slow model. It numbers the pillars afresh each time, and checks every roof of the mine.
 fn numbered_pillars(survey: Survey) -> Map<Cell, Cell> {
   var numbers = Map<Cell, Cell>(), has_changed = true

@@ -113,6 +113,7 @@ fn press_pointer(event: PointerEvent) {
   if not @is_leading { return }
   @pressed_at = @sight.point_under(event.x, event.y)
   @orders.push(:press(@pressed_at))
+  wishes.add(:press(@pressed_at))
 
   // A finger may be the start of a pinch, so it sets no stake until it moves or lifts.
   if not event.touch { set_stake(@pressed_at) }
@@ -138,7 +139,7 @@ fn lift_pointer(event: PointerEvent) {
     // A click may slip a little, but its road has to end in its chamber.
     if event.touch { set_stake(@pressed_at) }
     @orders.push(:click)
-    toggle_pillar(event.x, event.y)
+    wishes.add(:click)
   } else {
     lead_to(event.x, event.y)
 
@@ -150,7 +151,7 @@ fn lift_pointer(event: PointerEvent) {
 // Unlike a stake, this does nothing beyond the bed.
 fn toggle_pillar(x: F64, y: F64) {
   point = @sight.point_under(x, y)
-  if places.is_on_grid(point) { wishes.add(:toggle(places.cell_under(point))) }
+  if places.is_on_grid(point) { wishes.add(:wish(:toggle(places.cell_under(point)))) }
 }
 
 // Sets evenly spaced stakes as far as a position in the canvas.
