@@ -20,3 +20,37 @@ test "on a phone, the label opens at its answer" {
   tab.tap("Why lace?")
   expect is_at_top(tab)
 }
+
+type Way = tap | click | key
+
+fn open_label(tab: BrowserTab, way: Way) {
+  match way {
+    :tap => tab.tap("Why lace?")
+    :click => tab.click("Why lace?")
+    :key => tab.press("?")
+  }
+}
+
+test "in any window and by any way, the label opens at its top, wherever it was last left" {
+  set_time_limit(16m)
+  tab = open_mine()
+  tab.click("Pause")
+  for (width, height) in [(375, 667), (320, 568), (800, 390), (568, 320), (390, 800), (1280, 800)] {
+    tab.resize(width, height)
+    for way in Way.all {
+      open_label(tab, way)
+      expect is_at_top(tab)
+
+      // With its keys shown, it's too long for any of these windows.
+      tab.click("Keys")
+      tab.scroll_by(css("dialog"), 0, 5_000)
+      expect not is_at_top(tab)
+      tab.click("Back to the mine")
+
+      open_label(tab, way)
+      expect is_at_top(tab)
+      tab.press("escape")
+      expect tab.count(css("dialog")) == 0
+    }
+  }
+}
