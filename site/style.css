@@ -83,7 +83,7 @@ main > footer {
 .controls { display: flex; flex-wrap: wrap; gap: 0.5rem; }
 
 .about { width: 36rem; background: #1c1528; user-select: text; }
-.about h2 { font: italic 400 1.6rem/1.2 var(--font-heading); }
+.about h2 { font: italic 400 1.6rem/1.2 var(--font-heading); outline: none; }
 .about p { color: var(--salt); }
 .about > button { margin-top: 1rem; }
 

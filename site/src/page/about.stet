@@ -8,7 +8,8 @@ pub view About(children: view(), on.close, on.key) {
     on.close={on.close()}
     on.keydown={on.key()}
   >
-    <h2>"Why old mine plans look like lace"</h2>
+    // The browser scrolls to whatever has the focus, and the first control is at the far end.
+    <h2 tabindex="-1" autofocus>"Why old mine plans look like lace"</h2>
     <p>
       "Miners can't see into rock. So they drive narrow galleries along the folds and across them, "
       "and learn from the walls where the salt is good. That makes the " <b>"net"</b> "."
