@@ -2,7 +2,6 @@
 // so what's left is just what the roof requires.
 import ../inspection { inspect }
 import ../rules/grid { Cell, cell_meters, distance_squared }
-import ../rules/roof
 import ../rules/survey { Survey }
 
 const radius = 6
@@ -42,12 +41,6 @@ pub fn Chamber.next_cut(self, survey: Survey) -> Cell? {
 
 fn Chamber.circle(self) -> List<Cell> {
   claim every cell: Cell { result.has(cell) == @covers(cell) }
-
-  prove every cell: Cell {
-    if @covers(cell) { grid.are_near(@center, cell, radius) }
-  } by {
-    if @covers(cell) { roof.within_square(cell, @center, radius) }
-  }
 
   grid.around(@center, radius).filter(cell => distance_squared(cell, @center) <= radius * radius)
 }
