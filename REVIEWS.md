@@ -1,5 +1,7 @@
 # Reviews
 
+Bugs 1 to 5 have since been fixed, and the owner has settled both questions. README.md says what holds today.
+
 ## 2027-01-08, at 3240fa8
 
 Places are a cell's column and row, from 0. "Finished bed 12" is that bed left to finish untouched, with 996,203 t hauled, and then at the Work pace. Each bug was seen in the page, in Chromium, with the whole bed in view at two pixels to a cell.
