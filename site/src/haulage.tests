@@ -1,4 +1,4 @@
-fn at(x: Int, y: Int) -> Cell { y * grid.width + x }
+import ./helpers/cells { at }
 
 // A tunnel from the shaft at (10, 10) that goes east, south and back west, with a cart at its end.
 fn horseshoe() -> Haulage {

@@ -1,10 +1,9 @@
+import ./helpers/cells { at }
+import ./helpers/worlds { worked_for }
 import ./miners/lantern { Lantern }
 import ./rules/mine { Mine }
 import ./rules/roof_check { squared_distance_to_support }
 import ./rules/survey { Rock }
-import ./world { World }
-
-fn at(x: Int, y: Int) -> Cell { y * grid.width + x }
 
 test "each kind of place in a small room has its caption" {
   var dug = Mine(List.filled(grid.cell_count, Rock { salt: 20, span: 4 }), at(50, 50))
@@ -20,8 +19,7 @@ test "each kind of place in a small room has its caption" {
 
 test "over each floor of a mine, the lantern measures to the nearest support, and gives the bed's span" {
   set_time_limit(5m)
-  var working = World(7)
-  working.run(120)
+  var working = worked_for(7, 120)
   expect working.finding() is none and working.figures().refused > 100
   for cell, rock in working.hidden_geology().bed() {
     if not working.mine.survey.is_open(cell) { continue }
@@ -58,9 +56,7 @@ test "two unseen cells become a pillar when a cut in their last wall is refused"
 
 test "in a whole mine, a road is promised to just the unseen rock that miners can still work toward" {
   set_time_limit(5m)
-  var working = World(each(7, 12))
-  working.run(each(90.0, 600.0))
-  survey = working.mine.survey
+  survey = worked_for(each(7, 12), each(90.0, 600.0)).mine.survey
   reachable = behind_workable_walls(survey)
   for cell in 0..grid.cell_count {
     if survey.seen[cell] is not none { continue }

@@ -1,7 +1,6 @@
+import ./helpers/cells { at }
 import ./rules/mine { Mine }
 import ./rules/survey { Rock }
-
-fn at(x: Int, y: Int) -> Cell { y * grid.width + x }
 
 // It has one cut cell, at the shaft, and whichever cells are said to be required.
 fn floor_among(required: [Cell]) -> Survey {

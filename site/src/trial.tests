@@ -1,12 +1,11 @@
 import random
 import ./geology { Geology }
+import ./helpers/cells { at }
+import ./helpers/worlds { worked_for, worked_out }
 import ./inspection { inspect }
 import ./rules/mine { Mine }
 import ./rules/roof_check { is_held }
 import ./rules/survey { Rock }
-import ./world { World }
-
-fn at(x: Int, y: Int) -> Cell { y * grid.width + x }
 
 fn figures(trial: Trial) -> (Int, Int, Int) {
   (trial.handles.size, trial.tonnes, trial.falling.size * 4)
@@ -16,15 +15,9 @@ fn Trial.clicked(self, survey: Survey, x: Int, y: Int) -> Trial {
   @after(survey, :toggle(at(x, y)))
 }
 
-fn worked(bed: u32, seconds: F64) -> World {
-  var world = World(bed)
-  world.run(seconds)
-  world
-}
-
 test "the trials of bed 12 have the figures that the museum worked out" {
   set_time_limit(5m)
-  survey = worked(12, 600).mine.survey
+  survey = worked_out(12).mine.survey
   tall = Trial().clicked(survey, 240, 137)
   expect figures(tall) == (1, 300, 224) and tall.falling.has(at(238, 137))
   expect not tall.falling.has(at(236, 137)) and not tall.falling.has(at(243, 137))
@@ -50,7 +43,7 @@ test "the trials of bed 12 have the figures that the museum worked out" {
 
 test "a pillar's unseen middle gives the same trial, whatever rock is there" {
   set_time_limit(5m)
-  (real, middle) = (worked(12, 600), at(259, 28))
+  (real, middle) = (worked_out(12), at(259, 28))
   var bed = Geology(12).bed()
   expect (bed[middle].salt, bed[middle].span) == (22, 6) and real.mine.survey.seen[middle] is none
   trial = Trial().clicked(real.mine.survey, 259, 28)
@@ -72,7 +65,7 @@ test "a pillar's unseen middle gives the same trial, whatever rock is there" {
 
 test "two taken cells that grow into one pillar are counted as one, and put back as one" {
   set_time_limit(5m)
-  var world = worked(12, 60)
+  var world = worked_for(12, 60)
   early = Trial().clicked(world.mine.survey, 255, 124).clicked(world.mine.survey, 257, 124)
   expect early.handles.size == 2 and early.tonnes == 44
   world.run(600)
@@ -82,7 +75,7 @@ test "two taken cells that grow into one pillar are counted as one, and put back
 
 test "a click chooses from the pillars that there were when it went down" {
   set_time_limit(5m)
-  (early, late) = (worked(12, 60).mine.survey, worked(12, 600).mine.survey)
+  (early, late) = (worked_for(12, 60).mine.survey, worked_out(12).mine.survey)
   floor = grid.around(at(240, 150), 40).first_where(
     cell => early.is_open(cell) and aim(early, cell) is none and aim(late, cell) is not none
   ) else panic("no pillar comes beside a floor")
@@ -121,7 +114,7 @@ fn numbered_pillars(survey: Survey) -> Map<Cell, Cell> {
 test "through a visitor's clicks in a mine at work, the trial is as a slow model says" {
   set_time_limit(5m)
   bed = each(u32(7), u32(630))
-  var world = worked(bed, 50), rng = random.new(bed), trial = Trial(), taken = Set<Cell>()
+  var world = worked_for(bed, 50), rng = random.new(bed), trial = Trial(), taken = Set<Cell>()
   for round in 0..10 {
     survey = world.mine.survey
     numbers = numbered_pillars(survey)

@@ -1,4 +1,6 @@
 import random
+import ./helpers/cells { at, center, circle_about }
+import ./helpers/worlds { worked_for, worked_out }
 import ./rules/roof_check { is_held }
 import ./rules/survey { Rock }
 
@@ -101,16 +103,11 @@ test "the very same rock gets the same cuts in the same order, under the numbers
   expect cuts_in(World.sunk_in(Geology(other_number), Geology(number).bed())) == cuts
 }
 
-fn plan_of(number: u32) -> Survey {
-  var world = World(number)
-  world.run(600)
-  world.mine.survey
-}
-
 test "beds 7 and 12 have different plans, and each is the same whenever it's opened" {
   set_time_limit(5m)
-  (seven, twelve) = (plan_of(7), plan_of(12))
-  expect seven.required != twelve.required and plan_of(7) == seven and plan_of(12) == twelve
+  (seven, twelve) = (worked_out(7).mine.survey, worked_out(12).mine.survey)
+  expect seven.required != twelve.required
+  expect worked_out(7).mine.survey == seven and worked_out(12).mine.survey == twelve
 }
 
 test "the miners do dig elsewhere if only the salt in the rock that they expose is changed" {
@@ -160,29 +157,22 @@ fn World.click(edit self, point: Vec2) {
   for order in [Order.press(point), :stake(point), :click] { @obey(order) }
 }
 
-fn circle_about(x: Int, y: Int) -> List<Cell> {
-  grid.around(y * 480 + x, 9)
-    .filter(cell => (cell % 480 - x).pow(2) + (cell / 480 - y).pow(2) <= 36)
-}
-
 test "in bed 12, a chamber opens out from its middle, within five seconds of its road" {
   set_time_limit(5m)
-  (point, x, y, size) =
-    each((shading.vec2(120.5, 20.5), 120, 20, 113), (shading.vec2(110.5, -9), 110, 0, 63))
+  (point, x, y, size) = each((center(120, 20), 120, 20, 113), (shading.vec2(110.5, -9), 110, 0, 63))
 
-  var world = World(12), steps = 0, reach = 0
-  world.run(600)
+  var world = worked_out(12), steps = 0, reach = 0
   expect world.mine.hauled == 996_203
   world.click(point)
-  (center, circle) = (y * 480 + x, circle_about(x, y))
-  while not world.mine.survey.is_open(center) { world.run(step_seconds) }
+  (middle, circle) = (at(x, y), circle_about(x, y))
+  while not world.mine.survey.is_open(middle) { world.run(step_seconds) }
   expect circle.size == size and circle.count(cell => world.mine.survey.is_open(cell)) < 25
 
   while not world.is_worked_out() {
     if world.crew.faces is [crew.Face { work: :chamber(_), .. }] {
       for cut in world.next_cuts(F32(step_seconds)) {
-        expect grid.distance_squared(cut, center) >= reach
-        reach = grid.distance_squared(cut, center)
+        expect grid.distance_squared(cut, middle) >= reach
+        reach = grid.distance_squared(cut, middle)
       }
     }
 
@@ -196,14 +186,13 @@ test "in bed 12, a chamber opens out from its middle, within five seconds of its
 
 test "in a young bed 12, each of ten clicks at once has its circle cleared, but for pillars" {
   set_time_limit(5m)
-  var world = World(12)
-  world.run(58)
+  var world = worked_for(12, 58)
   expect world.mine.hauled == 74_027
   clicks = [
     (420, 262), (430, 287), (412, 299), (422, 299), (402, 278), (389, 254), (358, 269), (354, 250),
     (376, 230), (389, 279),
   ]
-  for (x, y) in clicks { world.click(shading.vec2(F32(x), F32(y)) + 0.5) }
+  for (x, y) in clicks { world.click(center(x, y)) }
   world.run(600)
   expect world.is_worked_out() and circle_about(422, 299).size == 63
   for (x, y) in clicks {
@@ -230,12 +219,6 @@ test "wherever visitors click, the roof is held, the salt adds up and the mine c
 
   world.run(600)
   expect_sound_end(world)
-}
-
-fn worked_out(bed_number: u32) -> World {
-  var world = World(bed_number)
-  world.run(600)
-  world
 }
 
 // The stakes that the page sets for a straight drag.
@@ -266,10 +249,10 @@ test "in bed 12, a drag along row 137 and into the hall cuts nothing over 10 m f
   var world = worked_out(12)
   before = copy world.mine.survey
   _ = world.drag(
-    stakes_along(shading.vec2(193.5, 137.5), shading.vec2(265.5, 137.5)),
+    stakes_along(center(193, 137), center(265, 137)),
     seconds: each(0.0, 0.5, 2.0, 5.0),
   )
-  expect world.mine.survey.is_open(137 * 480 + 199) and not before.is_open(137 * 480 + 199)
+  expect world.mine.survey.is_open(at(199, 137)) and not before.is_open(at(199, 137))
   for cell in 0..grid.cell_count {
     if (grid.row(cell) - 137).abs() > 5 {
       expect world.mine.survey.is_open(cell) == before.is_open(cell)

@@ -1,3 +1,4 @@
+import ../helpers/cells { at, center, circle_about }
 import ../inspection { inspect }
 import ../rules/grid
 import ../rules/mine { Bed, Mine }
@@ -55,7 +56,7 @@ test "galleries fill a pocket of salt, and give up in the barren rock around it"
 }
 
 // How many cells are open, and how many are required, in the middle of a pocket that's worked out.
-fn worked_out(rock: Rock) -> (Int, Int) {
+fn count_core(rock: Rock) -> (Int, Int) {
   var shift = Shift(pocket(45, rock))
   _ = shift.work(300)
   (found, core) = (shift.mine.survey, places.cells_within(25, places.middle))
@@ -64,14 +65,14 @@ fn worked_out(rock: Rock) -> (Int, Int) {
 
 test "rich salt is carved into halls, and lean salt is left as a net of galleries" {
   // The middle of the pocket has 1,976 cells.
-  (rich_open, rich_required) = worked_out(Rock { salt: 24, span: 9 })
-  (lean_open, lean_required) = worked_out(Rock { salt: 12, span: 9 })
+  (rich_open, rich_required) = count_core(Rock { salt: 24, span: 9 })
+  (lean_open, lean_required) = count_core(Rock { salt: 12, span: 9 })
   expect rich_open > 1_700 and rich_required > 50
   expect lean_open < 1_100 and lean_required == 0
 }
 
 test "a weak roof keeps more pillars than a strong one" {
-  expect worked_out(Rock { salt: 24, span: 5 }).1 > 2 * worked_out(Rock { salt: 24, span: 10 }).1
+  expect count_core(Rock { salt: 24, span: 5 }).1 > 2 * count_core(Rock { salt: 24, span: 10 }).1
 }
 
 test "the miners do just the same if all the rock that they never exposed is changed" {
@@ -120,7 +121,7 @@ fn brings_road(stake: Vec2, column: Int, row: Int) -> Bool {
   var shift = Shift(List.filled(grid.cell_count, Rock { salt: 0, span: 4 }))
   shift.crew.set_stake(shift.mine.survey, stake)
   _ = shift.work(200)
-  (reached, cell) = (shift.mine.survey, row * 480 + column)
+  (reached, cell) = (shift.mine.survey, at(column, row))
   is_by_corner = min(column, 479 - column) + min(row, 299 - row) <= 1
   shift.crew.faces.is_empty()
     and (reached.is_open(cell) or (is_by_corner and reached.required[cell]))
@@ -202,18 +203,11 @@ fn Shift.click(edit self, point: Vec2) {
   @crew.click()
 }
 
-fn cell_of(x: Int, y: Int) -> Cell { y * 480 + x }
-
-fn circle_about(x: Int, y: Int) -> List<Cell> {
-  grid.around(cell_of(x, y), 9)
-    .filter(cell => (cell % 480 - x).pow(2) + (cell / 480 - y).pow(2) <= 36)
-}
-
 test "a click clears just what its stake's road would, and the circle about its cell" {
   set_time_limit(5m)
   (point, x, y, size) = each(
     (shading.vec2(270.99, 170), 270, 170, 113),
-    (shading.vec2(241.5, 160.5), 241, 160, 113),
+    (center(241, 160), 241, 160, 113),
     (shading.vec2(110.5, -900), 110, 0, 63),
     (shading.vec2(480, 30.2), 479, 30, 63),
     (shading.vec2(-4, 1400), 0, 299, 35),
@@ -237,7 +231,7 @@ test "a click clears just what its stake's road would, and the circle about its 
 test "under a weak roof, a chamber keeps pillars, and leaves no wall untried" {
   set_time_limit(5m)
   var shift = barren(each(4, 5, 6, 7))
-  shift.click(shading.vec2(270.5, 170.5))
+  shift.click(center(270, 170))
   _ = shift.work(60)
   found = circle_about(270, 170).map(cell => inspect(shift.mine.survey, cell))
   expect shift.crew.faces.is_empty() and found.has(:pillar)
@@ -282,9 +276,9 @@ test "however a burst of roads hem each other in with pillars, each click gets i
 
 test "a chamber is begun when the road reaches its own stake, and not the road's last" {
   var shift = barren(10)
-  shift.click(shading.vec2(270.5, 150.5))
+  shift.click(center(270, 150))
   for k in 1..=60 {
-    shift.crew.set_stake(shift.mine.survey, shading.vec2(270.5 + F32(k) * 3, 150.5))
+    shift.crew.set_stake(shift.mine.survey, center(270 + k * 3, 150))
   }
 
   expect shift.crew.faces.size == 1
@@ -295,7 +289,7 @@ test "a chamber is begun when the road reaches its own stake, and not the road's
 
 test "a click goes by what its cell was when it was pressed" {
   var shift = barren(10)
-  point = shading.vec2(270.5, 150.5)
+  point = center(270, 150)
   shift.crew.press(shift.mine.survey, point)
   shift.crew.set_stake(shift.mine.survey, point)
 

@@ -1,9 +1,8 @@
 import random
+import ../helpers/cells { at }
 import ./mine { Mine }
 import ./roof_check { is_held }
 import ./survey { Rock }
-
-fn at(x: Int, y: Int) -> Cell { y * width + x }
 
 // The middle of this room's roof rests on the block behind its bottom wall, and only just.
 fn room_at_its_limit() -> Survey {

@@ -1,8 +1,7 @@
 import random
+import ../helpers/cells { at }
 import ./roof { Span }
 import ./roof_check { is_held }
-
-fn at(x: Int, y: Int) -> Cell { grid.cell_at(x, y) else panic("that's off the grid") }
 
 fn even_bed(salt: Tonnes, span: Span) -> Bed { List.filled(cell_count, Rock { salt, span }) }
 

@@ -1,4 +1,4 @@
-fn at(x: Int, y: Int) -> Cell { grid.cell_at(x, y) else panic("that's off the grid") }
+import ../helpers/cells { at }
 
 // Tries to open every cell of a square, row by row, and returns those that were refused.
 fn clear_square(edit roof: Roof, center: Cell, reach: u8, span: Span) -> List<Cell> {
