@@ -1,13 +1,15 @@
 import shading { Vec2, vec2 }
 import test_tabs { becomes_true, css, open_tab, wait }
+import ./helpers/cells { center }
+import ./helpers/colors {
+  color_at, draw, is_amber, is_blue, is_dark, is_red, is_rose, is_rubble, is_white, patches,
+}
+import ./helpers/pointer { Input, caption_at, give, ground_at, point_at }
+import ./helpers/tabs { figure, finish_mine, open_first_screen, open_mine, work_and_pause }
 import ./picture/crystals
 import ./places
 import ./rules/grid
 import ./rules/survey { Survey }
-import ./visiting {
-  Input, caption_at, color_of, draw, figure, finish_mine, give, is_amber, is_blue, is_dark, is_red,
-  is_rose, is_rubble, is_white, open_first_screen, open_mine, patches, point_at, work_and_pause,
-}
 import ./world { Refusal, World }
 
 with test_tabs
@@ -26,11 +28,11 @@ test "the picture has white galleries, rose halls, glowing pillars and dark rock
   // A lamp, a cart or a glint may happen to be on a floor, so one of each kind is let off.
   lean = patches(1, cell => survey.is_open(cell) and survey.seen[cell]?.salt == 12)
   rich = patches(2, cell => survey.is_open(cell) and survey.seen[cell]?.salt == 25)
-  expect lean.count(at => is_white(color_of(tab, at))) >= 5
-  expect rich.count(at => is_rose(color_of(tab, at))) >= 5
+  expect lean.count(at => is_white(color_at(tab, at))) >= 5
+  expect rich.count(at => is_rose(color_at(tab, at))) >= 5
 
-  for at in pillars(twin) { expect is_amber(color_of(tab, at)) }
-  for at in patches(6, cell => survey.seen[cell] is none) { expect is_dark(color_of(tab, at)) }
+  for at in pillars(twin) { expect is_amber(color_at(tab, at)) }
+  for at in patches(6, cell => survey.seen[cell] is none) { expect is_dark(color_at(tab, at)) }
 }
 
 test "the ledger shows the mine's figures, and a total that doesn't change" {
@@ -81,7 +83,7 @@ test "the mine is still there when a lost GPU comes back" {
   tab.lose_gpu(1s)
   wait(5s)
   draw(tab)
-  for at in patches(2, cell => survey.is_open(cell)) { expect color_of(tab, at).r > 130 }
+  for at in patches(2, cell => survey.is_open(cell)) { expect color_at(tab, at).r > 130 }
 }
 
 test "the first screen is close to the shaft, and a button shows the whole bed" {
@@ -97,7 +99,7 @@ test "the first screen is close to the shaft, and a button shows the whole bed" 
 // Looks at eight points that are 140 pixels from the middle of the window.
 fn lit_points_about_the_shaft(tab: test_tabs.BrowserTab) -> Int {
   ring = List.filled_by(8, k => places.middle + shading.direction(F32(k) * 0.785) * 70)
-  ring.count(at => color_of(tab, at).r > 130)
+  ring.count(at => color_at(tab, at).r > 130)
 }
 
 test "each working face has a lamp" {
@@ -105,7 +107,7 @@ test "each working face has a lamp" {
   tab = open_mine()
   twin = work_and_pause(tab, 30s)
   draw(tab)
-  for face in twin.crew.faces[..20] { expect is_blue(color_of(tab, face.lamp)) }
+  for face in twin.crew.faces[..20] { expect is_blue(color_at(tab, face.lamp)) }
 }
 
 test "carts run over the floor to a wheel at the shaft" {
@@ -123,10 +125,10 @@ test "carts run over the floor to a wheel at the shaft" {
   expect alone.size >= 3
   for cart in alone {
     side = cart.at + cart.forward.normalize_or_zero().perpendicular() * 0.38
-    expect is_white(color_of(tab, cart.at, zoom: 8)) and is_dark(color_of(tab, side, zoom: 8))
+    expect is_white(color_at(tab, cart.at, zoom: 8)) and is_dark(color_at(tab, side, zoom: 8))
   }
 
-  expect is_amber(color_of(tab, places.center_of(twin.mine.shaft), zoom: 8))
+  expect is_amber(color_at(tab, places.center_of(twin.mine.shaft), zoom: 8))
 }
 
 test "the lantern shows hidden rose salt, until the pointer leaves" {
@@ -137,17 +139,17 @@ test "the lantern shows hidden rose salt, until the pointer leaves" {
   seam = patches(4, cell => bed[cell].salt == 25 and twin.mine.survey.seen[cell] is none)[5]
   point_at(tab, seam + 3)
   draw(tab)
-  expect color_of(tab, seam).r > max(75, color_of(tab, seam).g + 25)
+  expect color_at(tab, seam).r > max(75, color_at(tab, seam).g + 25)
   tab.hover("Pause")
   draw(tab)
-  expect is_dark(color_of(tab, seam))
+  expect is_dark(color_at(tab, seam))
 
   tab.click("Plan")
   draw(tab)
-  paper = color_of(tab, seam)
+  paper = color_at(tab, seam)
   point_at(tab, seam + 3)
   draw(tab)
-  expect color_of(tab, seam).g > paper.g + 30
+  expect color_at(tab, seam).g > paper.g + 30
 }
 
 test "without the lantern, hidden salt has the same tint as hidden marl, in every look" {
@@ -167,7 +169,7 @@ test "without the lantern, hidden salt has the same tint as hidden marl, in ever
 // The share of these points' color that's red. Unlike brightness, the folds and the paper's fading
 // leave it alone.
 fn redness(tab: test_tabs.BrowserTab, points: [Vec2]) -> F64 {
-  colors = points.map(at => color_of(tab, at))
+  colors = points.map(at => color_at(tab, at))
   F64(colors.sum(color => color.r)) / F64(colors.sum(color => color.r + color.g + color.b))
 }
 
@@ -197,17 +199,17 @@ test "a drag sets stakes, and the miners drive a road along them" {
   point_at(tab, vec2(420, 121))
   tab.pointer_up()
   draw(tab)
-  for at in route { expect is_blue(color_of(tab, at)) }
+  for at in route { expect is_blue(color_at(tab, at)) }
 
   tab.set_gpu_drawing(false)
   tab.click("Hurry")
   wait(7s)
   draw(tab)
   for at in route {
-    expect not is_dark(color_of(tab, at)) and not is_blue(color_of(tab, at))
+    expect not is_dark(color_at(tab, at)) and not is_blue(color_at(tab, at))
   }
 
-  expect is_dark(color_of(tab, vec2(60, 90)))
+  expect is_dark(color_at(tab, vec2(60, 90)))
 }
 
 test "a click on barren ground brings a gray road" {
@@ -221,7 +223,7 @@ test "a click on barren ground brings a gray road" {
   tab.click("Hurry")
   wait(8s)
   draw(tab)
-  road = color_of(tab, barren + vec2(1, 0))
+  road = color_at(tab, barren + vec2(1, 0))
   expect 85 < road.r < road.b < 170
 }
 
@@ -272,20 +274,20 @@ test "the arrow keys move the view, whichever button has the focus, unless the l
   set_time_limit(8m)
   tab = open_mine()
   tab.click("Pause")
-  over_shaft = caption_at(tab, 240, 150)
+  over_shaft = caption_at(tab, center(240, 150))
   expect over_shaft.starts_with("This roof is")
   for button in ["Pause", "Roof", "Zoom in"] {
     tab.click(button)
     for key in ["0", "+", "+", "+"] { tab.press(key) }
-    expect caption_at(tab, 240, 150) == over_shaft
+    expect caption_at(tab, center(240, 150)) == over_shaft
     for _ in 0..10 { tab.press("right") }
-    expect caption_at(tab, 240, 150).starts_with("No miner has seen")
+    expect ground_at(tab, center(240, 150)) == :unseen
   }
 
   for key in ["0", "+", "+", "+", "?"] { tab.press(key) }
   for _ in 0..10 { tab.press("right") }
   tab.click("Back to the mine")
-  expect caption_at(tab, 240, 150) == over_shaft
+  expect caption_at(tab, center(240, 150)) == over_shaft
 }
 
 test "pointing at a hall shows its roof's span and support, in the picture and in words" {
@@ -301,8 +303,8 @@ test "pointing at a hall shows its roof's span and support, in the picture and i
   support = places.center_of(bay.support)
   meters = F64((at - support).length() * 2).to_fixed(1)
   expect tab.is_visible("This roof is {meters} m from support. Its rock allows {bay.span * 2} m.")
-  expect is_blue(color_of(tab, support)) and is_blue(color_of(tab, at + vec2(F32(bay.span), 0)))
-  expect is_blue(color_of(tab, at)) and is_blue(color_of(tab, at.mix(support, 0.4)))
+  expect is_blue(color_at(tab, support)) and is_blue(color_at(tab, at + vec2(F32(bay.span), 0)))
+  expect is_blue(color_at(tab, at)) and is_blue(color_at(tab, at.mix(support, 0.4)))
 }
 
 const must_stay = "This pillar has to stay. Click to see what would fall without it."
@@ -315,17 +317,17 @@ test "the inside of a large pillar says that it has to stay, while the mine work
   small_and_wide = [(232, 137), (236, 146), (237, 146)]
   bent = [(246, 141), (247, 141), (248, 141), (249, 142), (249, 143)]
   for (x, y) in tall_and_its_wall[..] + small_and_wide + bent {
-    expect caption_at(tab, x, y) == must_stay
+    expect caption_at(tab, center(x, y)) == must_stay
   }
 
-  expect caption_at(tab, 10, 150)
+  expect caption_at(tab, center(10, 150))
     == "No miner has seen this rock. Click, and they'll drive a road to it."
 
   finish_mine(tab)
   for look in ["Halls", "Roof", "Plan"] {
     tab.click(look)
-    expect caption_at(tab, 240, 137) == must_stay
-    expect caption_at(tab, 10, 150)
+    expect caption_at(tab, center(240, 137)) == must_stay
+    expect caption_at(tab, center(10, 150))
       == "The mine is worked out. Can you find a pocket of salt that the miners missed?"
   }
 
@@ -345,7 +347,7 @@ test "a gold ring spreads from a new pillar" {
   expect not young.is_empty()
   for refusal in young {
     ring = List.filled_by(8, k => refusal.at + shading.direction(F32(k) * 0.785) * refusal.radius())
-    expect ring.map(at => color_of(tab, at)).count(color => color.g > color.b) >= 5
+    expect ring.map(at => color_at(tab, at)).count(color => color.g > color.b) >= 5
   }
 }
 
@@ -362,22 +364,22 @@ test "the roof's look shows strain, and the plan is white on rose" {
   expect tab.is_visible("At its limit")
   strained = patches(1, cell => strain_of(survey, cell) > 0.7)
   easy = patches(1, cell => 0 < strain_of(survey, cell) < 0.45)
-  expect strained.count(at => color_of(tab, at).r > 220) >= 5
-  expect easy.map(at => color_of(tab, at)).count(color => color.r < 110 < color.b) >= 5
+  expect strained.count(at => color_at(tab, at).r > 220) >= 5
+  expect easy.map(at => color_at(tab, at)).count(color => color.r < 110 < color.b) >= 5
 
   // Only a roof that's at its limit pales from pink toward white.
   at_limit = patches(0, cell => strain_of(survey, cell) == 1)
   stretched = patches(1, cell => 0.55 < strain_of(survey, cell) < 0.85)
-  expect at_limit.count(at => is_white(color_of(tab, at))) >= 5
-  expect stretched.count(at => is_rose(color_of(tab, at))) >= 5
-  for at in pillars(twin) { expect is_amber(color_of(tab, at)) }
+  expect at_limit.count(at => is_white(color_at(tab, at))) >= 5
+  expect stretched.count(at => is_rose(color_at(tab, at))) >= 5
+  for at in pillars(twin) { expect is_amber(color_at(tab, at)) }
 
   tab.click("Plan")
   draw(tab)
   expect tab.is_visible("Left standing")
-  expect strained.count(at => is_white(color_of(tab, at))) >= 5
-  for at in pillars(twin) { expect is_amber(color_of(tab, at)) }
-  for at in [vec2(120, 150), vec2(370, 100)] { expect is_rose(color_of(tab, at)) }
+  expect strained.count(at => is_white(color_at(tab, at))) >= 5
+  for at in pillars(twin) { expect is_amber(color_at(tab, at)) }
+  for at in [vec2(120, 150), vec2(370, 100)] { expect is_rose(color_at(tab, at)) }
 }
 
 fn strain_of(survey: Survey, cell: grid.Cell) -> F64 {
@@ -474,9 +476,9 @@ test "the halls glitter, in different places from moment to moment" {
   stars =
     List.filled_by(60, k => crystals.glint_near(places.center_of(floor[k * floor.size / 60])).0)
   draw(tab)
-  shining = stars.filter(at => is_white(color_of(tab, at, zoom: 4)))
+  shining = stars.filter(at => is_white(color_at(tab, at, zoom: 4)))
   wait(1s)
-  expect shining.count(at => is_rose(color_of(tab, at, zoom: 4))) >= 3
+  expect shining.count(at => is_rose(color_at(tab, at, zoom: 4))) >= 3
 }
 
 // A gang that's still at work on a pillar may cover it with their lamp, so those are left out.

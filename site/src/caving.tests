@@ -1,20 +1,16 @@
 // How the picture shows a trial.
 import shading { Vec2, vec2 }
 import test_tabs { BrowserTab, TestColor, css, wait }
+import ./helpers/cells { center }
+import ./helpers/colors { color_at, draw, is_amber, is_red, is_rubble, is_uncovered, is_white }
+import ./helpers/pointer { click, point_at }
+import ./helpers/tabs { finish_mine, open_mine, work_and_pause }
 import ./places
 import ./rules/grid
 import ./trial { Trial }
-import ./visiting {
-  click, color_of, draw, finish_mine, is_amber, is_red, is_rubble, is_uncovered, is_white,
-  open_mine, point_at, work_and_pause,
-}
 import ./world { World }
 
 with test_tabs
-
-fn color_in(tab: BrowserTab, x: Int, y: Int) -> TestColor {
-  color_of(tab, vec2(F32(x), F32(y)) + 0.5)
-}
 
 // Takes the lantern and its ring out of the picture, and gives a fall its second.
 fn watch(tab: BrowserTab) {
@@ -25,7 +21,7 @@ fn watch(tab: BrowserTab) {
 }
 
 fn row_of_colors(tab: BrowserTab) -> List<TestColor> {
-  List.filled_by(12, k => color_in(tab, 234 + k, 137))
+  List.filled_by(12, k => color_at(tab, center(234 + k, 137)))
 }
 
 test "in each look, a taken pillar goes out and its roof caves in, until it's put back" {
@@ -37,33 +33,34 @@ test "in each look, a taken pillar goes out and its roof caves in, until it's pu
     tab.click(look)
     for _ in 0..2 { watch(tab) }
     before = row_of_colors(tab)
-    expect is_amber(color_in(tab, 240, 137)) and not before.any(is_rubble)
+    expect is_amber(color_at(tab, center(240, 137))) and not before.any(is_rubble)
 
-    click(tab, 240, 137)
+    click(tab, center(240, 137))
     watch(tab)
-    expect is_rubble(color_in(tab, 238, 137)) and is_rubble(color_in(tab, 240, 137))
-    expect not is_rubble(color_in(tab, 236, 137)) and not is_rubble(color_in(tab, 243, 137))
-    expect not row_of_colors(tab).any(is_amber) and is_amber(color_in(tab, 232, 137))
+    expect is_rubble(color_at(tab, center(238, 137))) and is_rubble(color_at(tab, center(240, 137)))
+    expect not is_rubble(color_at(tab, center(236, 137)))
+      and not is_rubble(color_at(tab, center(243, 137)))
+    expect not row_of_colors(tab).any(is_amber) and is_amber(color_at(tab, center(232, 137)))
 
-    click(tab, 239, 135)
+    click(tab, center(239, 135))
     for _ in 0..2 { watch(tab) }
     after = row_of_colors(tab)
-    expect is_amber(color_in(tab, 240, 137)) and not after.any(is_rubble)
+    expect is_amber(color_at(tab, center(240, 137))) and not after.any(is_rubble)
 
     // The halls glitter, so they're never quite the same twice.
     expect look == "Halls" or after == before
   }
 
-  for x in [232, 240] { click(tab, x, 137) }
+  for x in [232, 240] { click(tab, center(x, 137)) }
   watch(tab)
-  expect is_rubble(color_in(tab, 236, 137))
+  expect is_rubble(color_at(tab, center(236, 137)))
 
   // The smallest fall is two cells, so it's given a ring.
   tab.click("Put back")
   expect red_rays(tab, vec2(409, 132.5)) == 0
-  click(tab, 410, 128)
+  click(tab, center(410, 128))
   watch(tab)
-  expect is_rubble(color_in(tab, 408, 132)) and is_rubble(color_in(tab, 409, 132))
+  expect is_rubble(color_at(tab, center(408, 132))) and is_rubble(color_at(tab, center(409, 132)))
   expect red_rays(tab, vec2(409, 132.5)) == 8
 }
 
@@ -74,7 +71,7 @@ fn red_rays(tab: BrowserTab, from: Vec2) -> Int {
     .count(
       way => List
         .filled_by(8, k => from + way * (4 + F32(k) / 2))
-        .any(at => is_red(color_of(tab, at)))
+        .any(at => is_red(color_at(tab, at)))
     )
 }
 
@@ -99,19 +96,19 @@ test "in each look, just the cells that would fall are rubble, and each taken pi
     tab.click(look)
     watch(tab)
     for cell in in_sight {
-      color = color_of(tab, places.center_of(cell), zoom)
+      color = color_at(tab, places.center_of(cell), zoom)
       expect (cell, is_rubble(color)) == (cell, trial.falling.has(cell)) and not is_amber(color)
     }
 
     for rim in [
       vec2(239.05, 137.5), vec2(241.95, 137.5), vec2(240.5, 135.05), vec2(240.5, 139.95),
     ] {
-      expect is_white(color_of(tab, rim, zoom))
+      expect is_white(color_at(tab, rim, zoom))
     }
 
     // It's brown within, and has a red line just inside its edge.
-    expect deep.all(cell => color_of(tab, places.center_of(cell), zoom).r < 180)
-    expect edges.count(at => is_red(color_of(tab, at, zoom))) >= 8
+    expect deep.all(cell => color_at(tab, places.center_of(cell), zoom).r < 180)
+    expect edges.count(at => is_red(color_at(tab, at, zoom))) >= 8
   }
 }
 
@@ -130,7 +127,7 @@ test "a roof cracks and then comes down, within a second, while the mine is paus
   for button in ["Pause", "Zoom in", "Zoom in"] { tab.click(button) }
   roof = List.filled_by(40, k => vec2(238.5, 135 + F32(k) / 8))
   tab.set_frame_rate(10)
-  point_at(tab, places.middle.mix(vec2(240.5, 137.5), zoom))
+  point_at(tab, places.middle.mix(center(240, 137), zoom))
   for key in ["t", "escape"] { tab.press(key) }
 
   var fallen = List<Int>()
@@ -139,7 +136,7 @@ test "a roof cracks and then comes down, within a second, while the mine is paus
     tab.set_gpu_drawing(true)
     wait(if fallen.is_empty() { 200ms } else { 100ms })
     tab.set_gpu_drawing(false)
-    fallen.push(roof.count(at => is_rubble(color_of(tab, at, zoom))))
+    fallen.push(roof.count(at => is_rubble(color_at(tab, at, zoom))))
   }
 
   expect 0 < fallen[0] < 20 and fallen[2] == 40

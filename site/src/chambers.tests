@@ -1,25 +1,18 @@
 // Which of the visitor's gestures bring a chamber, and how it's shown.
-import shading { Vec2, vec2 }
-import test_tabs { BrowserTab, css, wait }
-import ./visiting {
-  caption_at, click, color_of, draw, expect_ground, figure, finish_mine, is_dark, is_rose,
-  open_mine, point_at, wait_for_miners,
-}
+import shading
+import test_tabs { css, wait }
+import ./helpers/bed_12 { finish_bed_12 }
+import ./helpers/cells { center }
+import ./helpers/colors { color_at, draw, is_rock }
+import ./helpers/pointer { click, expect_ground, ground_at, point_at }
+import ./helpers/tabs { figure, finish_mine, make_window_taller, open_mine, wait_for_miners }
 
 with test_tabs
-
-fn finish_bed_12() -> BrowserTab {
-  tab = open_mine(bed: 12)
-  finish_mine(tab)
-  tab.click("Work")
-  expect figure(tab, 2) == 996_203
-  tab
-}
 
 test "a click on unseen rock brings a chamber, which is round in every look" {
   set_time_limit(32m)
   tab = finish_bed_12()
-  click(tab, 120, 20)
+  click(tab, center(120, 20))
   wait_for_miners(tab)
   expect_ground(tab, :floor, [(126, 20), (120, 14), (124, 24)])
   expect_ground(tab, :wall, [(127, 20), (120, 13), (125, 24)])
@@ -32,14 +25,9 @@ test "a click on unseen rock brings a chamber, which is round in every look" {
     tab.click(look)
     draw(tab)
     tab.set_gpu_drawing(false)
-    expect rays.count(way => is_rock(tab, vec2(120.5, 20.5) + way * 5, look)) == 0
-    expect rays.count(way => is_rock(tab, vec2(120.5, 20.5) + way * 7.5, look)) >= 14
+    expect rays.count(way => is_rock(color_at(tab, center(120, 20) + way * 5), look)) == 0
+    expect rays.count(way => is_rock(color_at(tab, center(120, 20) + way * 7.5), look)) >= 14
   }
-}
-
-fn is_rock(tab: BrowserTab, point: Vec2, look: Str) -> Bool {
-  color = color_of(tab, point)
-  if look == "Plan" { is_rose(color) and color.r < 180 } else { is_dark(color) }
 }
 
 type Gesture = tap | key | slipping_tap | slipping_click
@@ -53,7 +41,7 @@ test "a tap and R bring a chamber too, about the cell where they went down" {
       tab.finger_up()
     }
     :key => {
-      point_at(tab, vec2(12.5, 250.5))
+      point_at(tab, center(12, 250))
       tab.press("r")
     }
     :slipping_tap => {
@@ -62,9 +50,9 @@ test "a tap and R bring a chamber too, about the cell where they went down" {
       tab.finger_up()
     }
     :slipping_click => {
-      point_at(tab, vec2(12.5, 250.5))
+      point_at(tab, center(12, 250))
       tab.pointer_down()
-      point_at(tab, vec2(11.5, 250.5))
+      point_at(tab, center(11, 250))
       tab.pointer_up()
     }
   }
@@ -93,10 +81,10 @@ test "two clicks in a pause wait for Work, and each has its own chamber" {
   set_time_limit(12m)
   tab = finish_bed_12()
   tab.click("Pause")
-  for x in [120, 124] { click(tab, x, 20) }
+  for x in [120, 124] { click(tab, center(x, 20)) }
   wait(10s)
   expect (figure(tab, 0), figure(tab, 2)) == (1, 996_203)
-  expect caption_at(tab, 120, 20).starts_with("No miner has seen")
+  expect ground_at(tab, center(120, 20)) == :unseen
 
   tab.click("Work")
   wait_for_miners(tab)
@@ -119,24 +107,19 @@ test "each of ten clicks in a paused young mine gets its chamber" {
     (420, 262), (430, 287), (412, 299), (422, 299), (402, 278), (389, 254), (358, 269), (354, 250),
     (376, 230), (389, 279),
   ]
-  for (x, y) in clicks { click(tab, x, y) }
+  for (x, y) in clicks { click(tab, center(x, y)) }
   tab.hover(css("h1"))
   finish_mine(tab)
   for (x, y) in clicks[..] + [(416, 299), (422, 293), (428, 299)] {
-    expect caption_at(tab, x, y)[..9] is "This roof" | "This pill"
+    expect ground_at(tab, center(x, y)) is :floor | :pillar
   }
 }
 
 test "a click beyond the bed brings half a chamber" {
   set_time_limit(12m)
   tab = finish_bed_12()
-
-  // The window is made taller, to show some rock above the bed.
-  window = tab.bounding_box(css("main"))
-  (width, height) = (window.width.to_int_clamped(), window.height.round().to_int_clamped())
-  tab.resize(width, height + 100)
-  click(tab, 110, 25 - 10)
-  tab.resize(width, height)
+  make_window_taller(tab)
+  click(tab, center(110, -10))
   wait_for_miners(tab)
   expect_ground(tab, :floor, [(104, 0), (116, 0), (110, 6)])
   expect_ground(tab, :wall, [(117, 0)])
@@ -145,9 +128,9 @@ test "a click beyond the bed brings half a chamber" {
 test "a drag brings no chamber at either end, and nor does a pinch" {
   set_time_limit(12m)
   tab = finish_bed_12()
-  point_at(tab, vec2(100.5, 20.5))
+  point_at(tab, center(100, 20))
   tab.pointer_down()
-  point_at(tab, vec2(120.5, 20.5))
+  point_at(tab, center(120, 20))
   tab.pointer_up()
 
   tab.finger_down(css("canvas"), 25, 501)
@@ -156,7 +139,7 @@ test "a drag brings no chamber at either end, and nor does a pinch" {
 
   wait_for_miners(tab)
   expect_ground(tab, :floor, [(120, 20)])
-  expect_ground(tab, :unseen, [(126, 20), (120, 14), (100, 14), (12, 250)])
+  expect_ground(tab, :missed, [(126, 20), (120, 14), (100, 14), (12, 250)])
 }
 
 test "a click on a floor or a pillar digs nothing, even after a press on rock that came to nothing" {
@@ -168,7 +151,7 @@ test "a click on a floor or a pillar digs nothing, even after a press on rock th
 
   // The last of these is a floor with walls in reach of a chamber.
   expect_ground(tab, :floor, [(27, 209)])
-  for (x, y) in [(240, 130), (240, 137), (232, 137), (27, 209)] { click(tab, x, y) }
+  for (x, y) in [(240, 130), (240, 137), (232, 137), (27, 209)] { click(tab, center(x, y)) }
   wait(10s)
   expect (figure(tab, 0), figure(tab, 2)) == (0, 996_203)
 }
@@ -176,10 +159,10 @@ test "a click on a floor or a pillar digs nothing, even after a press on rock th
 test "an unfinished chamber is kept for the next visitor" {
   set_time_limit(12m)
   tab = finish_bed_12()
-  click(tab, 26, 209)
+  click(tab, center(26, 209))
   wait(1s)
   tab.click("Pause")
-  expect caption_at(tab, 20, 209).starts_with("No miner has seen")
+  expect ground_at(tab, center(20, 209)) == :unseen
   wait(110s)
   expect figure(tab, 0) == 1
   wait(20s)
@@ -190,9 +173,9 @@ test "a new bed drops an unfinished chamber" {
   set_time_limit(12m)
   tab = open_mine(bed: 12)
   tab.click("Pause")
-  click(tab, 12, 250)
+  click(tab, center(12, 250))
   tab.click("New bed")
   wait(40s)
   tab.press("0")
-  expect tab.is_visible("Bed no. 13") and caption_at(tab, 12, 250).starts_with("No miner has seen")
+  expect tab.is_visible("Bed no. 13") and ground_at(tab, center(12, 250)) == :unseen
 }

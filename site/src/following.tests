@@ -1,9 +1,9 @@
 // How the view and the pace go when they're left to themselves.
 import test_tabs { css, wait }
+import ./helpers/tabs { catch_up, figure, open_first_screen }
+import ./helpers/worlds { worked_for }
 import ./miners/lantern { Lantern }
 import ./page/viewpoint { Viewpoint }
-import ./visiting { figure, open_first_screen }
-import ./world { World }
 
 with test_tabs
 
@@ -14,9 +14,8 @@ test "with the pointer at rest off the center, the mine goes just as its spread 
   tab = open_first_screen(bed: 12)
   tab.press("p")
   wait(60s)
-  var twin = World(12), sight = Viewpoint()
-  twin.run(58)
-  while twin.mine.hauled < figure(tab, 2) { twin.run(0.5) }
+  var twin = worked_for(12, 58), sight = Viewpoint()
+  catch_up(edit twin, tab, seconds: 0.5)
   canvas = tab.bounding_box(css("canvas"))
   sight.resize(canvas.width.round(), canvas.height.round())
   for _ in 0..120 { sight.keep_in_sight(twin.spread, 0.5) }

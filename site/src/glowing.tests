@@ -1,11 +1,12 @@
 // Which cells the picture shows as required pillars. Near their shafts, bed 6355 has a pillar of
 // one cell, and bed 630 has one that's five cells thick.
-import shading { vec2 }
 import test_tabs { BrowserTab, TestColor }
+import ./helpers/cells { center }
+import ./helpers/colors { color_at, draw, is_uncovered }
+import ./helpers/tabs { open_mine, work_and_pause }
 import ./inspection { inspect }
 import ./places
 import ./rules/grid { Cell }
-import ./visiting { color_of, draw, is_uncovered, open_mine, work_and_pause }
 import ./world { World }
 
 with test_tabs
@@ -26,7 +27,7 @@ test "a pillar of one cell glows, and so does the heart of a thick one" {
   set_time_limit(8m)
   is_lone = each(true, false)
   (tab, twin) = open_pillars(if is_lone { 6355 } else { 630 })
-  at = if is_lone { vec2(228.5, 171.5) } else { vec2(241.5, 159.5) }
+  at = if is_lone { center(228, 171) } else { center(241, 159) }
   around = grid.around(places.cell_under(at), 1)
   if is_lone {
     expect around.count(cell => twin.mine.survey.is_open(cell)) == 8
@@ -35,7 +36,7 @@ test "a pillar of one cell glows, and so does the heart of a thick one" {
   }
 
   draw(tab)
-  expect glows(color_of(tab, at, zoom))
+  expect glows(color_at(tab, at, zoom))
 }
 
 test "in every look, each cell that's said to be a pillar glows, and the floor beside it doesn't" {
@@ -58,14 +59,14 @@ test "in every look, each cell that's said to be a pillar glows, and the floor b
     for cell in pillars {
       center = places.center_of(cell)
       match support_behind(twin, cell) {
-        none => expect glows(color_of(tab, center, zoom))
+        none => expect glows(color_at(tab, center, zoom))
         // A support's rim is dim at its corners, and the plan gilds only what's inside it.
         some(middle) => expect look == "Plan"
-          or glows(color_of(tab, center.mix(places.center_of(middle), 0.3), zoom))
+          or glows(color_at(tab, center.mix(places.center_of(middle), 0.3), zoom))
       }
     }
 
-    expect floors.filter(cell => glows(color_of(tab, places.center_of(cell), zoom))) == []
+    expect floors.filter(cell => glows(color_at(tab, places.center_of(cell), zoom))) == []
   }
 }
 

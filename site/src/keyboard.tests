@@ -1,8 +1,11 @@
 // What a visitor can do with the keys alone.
 import shading { Vec2, vec2 }
-import test_tabs { BrowserTab, css, wait }
+import test_tabs { css, wait }
+import ./helpers/colors { color_at, draw, is_blue }
+import ./helpers/ground { Ground, ground_in }
+import ./helpers/pointer { caption_at, point_at }
+import ./helpers/tabs { caption, figure, open_mine }
 import ./places
-import ./visiting { color_of, draw, figure, is_blue, open_mine, point_at }
 
 with test_tabs
 
@@ -27,11 +30,6 @@ test "the keys alone can measure a roof and start a road" {
   tab.press("r")
   wait(1s)
   expect figure(tab, 0) == faces + 1
-}
-
-fn caption(tab: BrowserTab) -> Text {
-  wait(500ms)
-  tab.texts(css(".hint"))[0]
 }
 
 test "wherever the keys take the lantern, it does what the pointer would do there" {
@@ -67,17 +65,14 @@ test "wherever the keys take the lantern, it does what the pointer would do ther
   tab.press("escape")
   expect caption(tab) == unlit and tab.count(css(".crosshair")) == 0
   draw(tab)
-  expect is_blue(color_of(tab, at))
+  expect is_blue(color_at(tab, at))
   tab.set_gpu_drawing(false)
 
-  for words in ["This roof", "This pillar", "This wall", "No miner"] {
-    expect by_keys.any(((_, text)) => text.starts_with(words))
+  for ground in [Ground.floor, :pillar, :wall, :unseen] {
+    expect by_keys.any(((_, text)) => ground_in(text) == ground)
   }
 
-  for (point, text) in by_keys {
-    point_at(tab, point)
-    expect caption(tab) == text
-  }
+  for (point, text) in by_keys { expect caption_at(tab, point) == text }
 }
 
 test "the label tells of the keys for the lantern and the view" {

@@ -1,6 +1,6 @@
 // Where the museum's label opens.
 import test_tabs { BrowserTab, css, wait }
-import ./visiting { open_mine }
+import ./helpers/tabs { open_mine }
 
 with test_tabs
 

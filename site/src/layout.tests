@@ -1,14 +1,14 @@
 // Where the page puts its words and buttons, in windows of many shapes.
 import shading { Vec2, vec2 }
 import test_tabs { BoundingBox, BrowserTab, css, wait }
-import ./places
+import ./helpers/cells { center }
+import ./helpers/colors { color_at, draw, is_dark, is_rock, is_rose, is_white, patches }
+import ./helpers/ground { Ground }
+import ./helpers/pointer { click, ground_at }
+import ./helpers/tabs { finish_mine, open_first_screen, open_mine, trial_words, work_and_pause }
+import ./helpers/worlds { worked_out }
 import ./rules/grid { Cell }
 import ./rules/survey { Survey }
-import ./visiting {
-  click, draw, finish_mine, is_dark, is_rose, is_white, open_first_screen, open_mine, patches,
-  trial_words, work_and_pause,
-}
-import ./world { World }
 
 with test_tabs
 
@@ -22,9 +22,7 @@ test "nothing hides the finished plan of bed 7" {
   tab.click("Pause")
   expect bed_box(tab).width >= 950
 
-  var twin = World(7)
-  twin.run(600)
-  survey = twin.mine.survey
+  survey = worked_out(7).mine.survey
   cut = List.filled_by(grid.cell_count, cell => cell).filter(cell => survey.is_open(cell))
   for (width, height) in [(1920, 1080), (390, 800), (1280, 800)] {
     resize(tab, width, height)
@@ -33,7 +31,7 @@ test "nothing hides the finished plan of bed 7" {
       expect cut.count(cell => cell_box(bed, cell).overlaps(panel)) == 0
     }
 
-    expect_clear_and_still(tab, survey, width, height, over_rock: "The mine is worked out")
+    expect_clear_and_still(tab, survey, width, height, over_rock: :missed)
   }
 
   // The galleries at the top left are drawn just where they were looked for.
@@ -54,7 +52,7 @@ test "in a window of any shape, the whole bed is clear, and stays put as the wor
 
   for (width, height) in windows {
     resize(tab, width, height)
-    expect_clear_and_still(tab, survey, width, height, over_rock: "No miner has seen")
+    expect_clear_and_still(tab, survey, width, height, over_rock: :unseen)
   }
 }
 
@@ -92,7 +90,7 @@ test "no line of a trial's words ends between a number and its unit" {
   tab = open_mine(bed: 12)
   finish_mine(tab)
   tab.click("Pause")
-  for x in [240, 232] { click(tab, x, 137) }
+  for x in [240, 232] { click(tab, center(x, 137)) }
   expect trial_words(tab).starts_with("Without 2 pillars")
   measures = css(".trial .measure")
   expect tab.texts(measures) == ["2 pillars,", "500 t", "448 m²"]
@@ -109,77 +107,61 @@ test "a road that reaches any edge of the bed stops there, in every look and in 
   set_time_limit(24m)
   tab = open_mine()
   for (width, height, edge, outward) in [
-    (1232, 873, vec2(240.5, 0.5), vec2(0, -1)),
-    (1232, 873, vec2(240.5, 299.5), vec2(0, 1)),
-    (1432, 673, vec2(0.5, 150.5), vec2(-1, 0)),
-    (1432, 673, vec2(479.5, 150.5), vec2(1, 0)),
+    (1232, 873, center(240, 0), vec2(0, -1)),
+    (1232, 873, center(240, 299), vec2(0, 1)),
+    (1432, 673, center(0, 150), vec2(-1, 0)),
+    (1432, 673, center(479, 150), vec2(1, 0)),
   ] {
     resize(tab, width, height)
     dig_out_to(tab, edge)
+    expect tab.is_disabled("Zoom out")
     beyond = [edge + outward * 6, edge + outward * 30]
     for look in ["Halls", "Roof", "Plan"] {
       tab.click(look)
       draw(tab)
-      expect not is_rock(tab, edge, look)
-      for at in beyond { expect is_rock(tab, at, look) }
+      road = color_at(tab, edge)
+      expect if look == "Plan" { not is_rose(road) } else { not is_dark(road) }
+      for at in beyond { expect is_rock(color_at(tab, at), look) }
       tab.set_gpu_drawing(false)
     }
 
-    for at in beyond[..] + [edge + outward] {
-      expect caption_at(tab, at).starts_with("Sweep the dark")
-    }
+    for at in beyond[..] + [edge + outward] { expect ground_at(tab, at) == :off_the_bed }
   }
-}
-
-fn is_rock(tab: BrowserTab, point: Vec2, look: Str) -> Bool {
-  if look == "Plan" { is_rose(color_at(tab, point)) } else { is_dark(color_at(tab, point)) }
 }
 
 fn dig_out_to(tab: BrowserTab, edge: Vec2) {
   tab.click("Hurry")
-  expect caption_at(tab, edge).starts_with("No miner has seen")
+  expect ground_at(tab, edge) == :unseen
   tab.pointer_down()
   tab.pointer_up()
   wait(6s)
-  expect caption_at(tab, edge).starts_with("This roof is")
+  expect ground_at(tab, edge) == :floor
   tab.click("Pause")
 }
 
-fn caption_at(tab: BrowserTab, point: Vec2) -> Text {
-  (x, y) = in_canvas(tab, point)
-  tab.point_at(css("canvas"), x, y)
-  wait(500ms)
-  tab.texts(css(".hint"))[0]
-}
-
-fn color_at(tab: BrowserTab, point: Vec2) -> test_tabs.TestColor {
-  (x, y) = in_canvas(tab, point)
-  tab.color_at(css("canvas"), x, y)
-}
-
 // Goes through the looks, which have different legends, and points at a different kind of place in
-// each. `over_rock` is how the caption for unseen rock should begin.
+// each. `over_rock` is what the caption should make of unseen rock.
 fn expect_clear_and_still(
   tab: BrowserTab,
   survey: Survey,
   width: Int,
   height: Int,
-  over_rock: Str,
+  over_rock: Ground,
 ) {
   window = BoundingBox { x: 0, y: 0, width: F64(width), height: F64(height) }
   bed = bed_box(tab)
   floor = patches(2, cell => survey.is_open(cell))[0]
   pillar = patches(0, cell => grid.around(cell, 1).count(near => survey.required[near]) == 8)[0]
-  for (look, at, words) in [
-    ("Halls", floor, "This roof is"),
-    ("Roof", pillar, "This pillar has to stay"),
+  for (look, at, ground) in [
+    ("Halls", floor, Ground.floor),
+    ("Roof", pillar, Ground.pillar),
     ("Plan", vec2(10, 150), over_rock),
   ] {
     tab.click(look)
     wait(500ms)
     expect_clear(tab, window, bed)
 
-    expect caption_at(tab, at).starts_with(words)
+    expect ground_at(tab, at) == ground
     expect_clear(tab, window, bed)
   }
 }
@@ -227,10 +209,4 @@ fn cell_box(bed: BoundingBox, cell: Cell) -> BoundingBox {
   side = bed.width / 480
   (x, y) = (bed.x + F64(grid.column(cell)) * side, bed.y + F64(grid.row(cell)) * side)
   BoundingBox { x, y, width: side, height: side }
-}
-
-fn in_canvas(tab: BrowserTab, point: Vec2) -> (F64, F64) {
-  (bed, canvas) = (bed_box(tab), tab.bounding_box(css("canvas")))
-  pixel = point.to_f64() * (bed.width / 480)
-  (bed.x - canvas.x + pixel.x, bed.y - canvas.y + pixel.y)
 }

@@ -1,8 +1,8 @@
 // What the exhibit does when its visitor walks away.
 import test_tabs { BrowserTab, becomes_true, css, wait }
-import ./visiting {
-  Input, caption_at, chosen, figure, finish_mine, give, open_first_screen, open_mine,
-}
+import ./helpers/cells { center }
+import ./helpers/pointer { Input, give, ground_at }
+import ./helpers/tabs { catch_up, chosen, figure, finish_mine, open_first_screen, open_mine }
 import ./world { World }
 
 with test_tabs
@@ -24,14 +24,14 @@ test "two minutes after its visitor has left, the same mine is at work for the n
   tab = leave_frozen()
   wait(500ms)
   (left, hauled) = (tab.screen(), figure(tab, 2))
+  var twin = World(12)
+  catch_up(edit twin, tab)
   wait(114.5s)
   expect tab.screen() == left and is_frozen(tab) and tab.count(css(".crosshair")) == 1
 
   wait(10s)
   expect tab.count(css("dialog, .crosshair")) == 0 and chosen(tab) == ["Halls", "Work"]
   expect tab.is_visible("Bed no. 12") and tab.has_text(css(".hint"), "Sweep the dark")
-  var twin = World(12)
-  while twin.mine.hauled < hauled { twin.run(0.02) }
   twin.run(4)
   least = twin.mine.hauled
   twin.run(2)
@@ -72,11 +72,11 @@ test "a road that was staked out during a pause is driven once its visitor has l
   set_time_limit(8m)
   tab = open_mine(bed: 12)
   tab.click("Pause")
-  expect caption_at(tab, 10, 150).starts_with("No miner has seen")
+  expect ground_at(tab, center(10, 150)) == :unseen
   tab.pointer_down()
   tab.pointer_up()
   wait(150s)
-  expect caption_at(tab, 10, 150).starts_with("This roof is")
+  expect ground_at(tab, center(10, 150)) == :floor
 }
 
 test "a worked-out mine that was left paused shows its plan, and then waits its 45 seconds" {

@@ -2,9 +2,11 @@
 // GPU away to act before the next one, as a quick visitor can.
 import shading { vec2 }
 import test_tabs { css, wait }
+import ./helpers/colors { color_at, draw, is_blue }
+import ./helpers/pointer { point_at }
+import ./helpers/tabs { figure, open_mine, window_size }
+import ./helpers/worlds { worked_for }
 import ./places
-import ./visiting { color_of, draw, figure, is_blue, open_mine, point_at }
-import ./world { World }
 
 with test_tabs
 
@@ -22,8 +24,8 @@ test "a click just as a new bed opens sends its road there, and not to the far c
   wait(5s)
   tab.press("0")
   draw(tab)
-  expect not is_blue(color_of(tab, vec2(476, 296)))
-  expect is_blue(color_of(tab, places.middle.mix(vec2(60, 40), 1 / opening_scale)))
+  expect not is_blue(color_at(tab, vec2(476, 296)))
+  expect is_blue(color_at(tab, places.middle.mix(vec2(60, 40), 1 / opening_scale)))
 }
 
 type Upset = new_bed | new_window | new_page
@@ -32,8 +34,7 @@ test "a click stakes the ground that's under it, whatever has changed since the 
   set_time_limit(8m)
   upset = each(Upset.all)
   tab = open_mine()
-  window = tab.bounding_box(css("main"))
-  (width, height) = (window.width.to_int_clamped(), window.height.round().to_int_clamped())
+  (width, height) = window_size(tab)
   tab.lose_gpu(1s)
   match upset {
     :new_bed => tab.press("n")
@@ -52,7 +53,7 @@ test "a click stakes the ground that's under it, whatever has changed since the 
   tab.press("0")
   draw(tab)
   cell_pixels: F32 = if upset == :new_window { 2 } else { 2 * opening_scale }
-  expect is_blue(color_of(tab, places.middle + aim / cell_pixels))
+  expect is_blue(color_at(tab, places.middle + aim / cell_pixels))
 }
 
 type Gesture = click | drag | tap
@@ -74,7 +75,6 @@ test "a new bed gets no road from a gesture that began on the last one" {
   }
 
   wait(5s)
-  var untouched = World(2)
-  untouched.run(58)
+  untouched = worked_for(2, 58)
   expect (figure(tab, 0), figure(tab, 2)) == (untouched.crew.faces.size, untouched.mine.hauled)
 }

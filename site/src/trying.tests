@@ -1,49 +1,38 @@
 // How a visitor makes a trial, and what the page says of it.
 import random
-import shading { vec2 }
 import test_tabs { BrowserTab, css, wait }
+import ./helpers/bed_12 { expect_untouched_ledger, finish_bed_12, no_trial }
+import ./helpers/cells { center }
+import ./helpers/pointer { caption_at, click, expect_ground, ground_at, point_at }
+import ./helpers/tabs {
+  catch_up, figure, finish_mine, make_window_taller, open_mine, pixel_of, trial_words,
+  wait_for_miners,
+}
+import ./helpers/worlds { worked_out }
 import ./rules/grid { Cell }
 import ./rules/survey { Survey }
 import ./trial { Trial }
-import ./visiting {
-  caption_at, click, expect_ground, figure, finish_mine, open_mine, point_at, trial_words,
-  wait_for_miners,
-}
-
 import ./world { World }
 
 with test_tabs
-
-const no_trial = "What if a pillar were taken away? Click one to find out."
 
 // These are of the pillars at 240, 137 and 232, 137 in bed 12.
 const tall = "Without 1 pillar, you'd win at least 300 t of salt, and 224 m² of roof would fall."
 const small = "Without 1 pillar, you'd win at least 200 t of salt, and 148 m² of roof would fall."
 const both = "Without 2 pillars, you'd win at least 500 t of salt, and 448 m² of roof would fall."
 
-fn finish_bed_12() -> BrowserTab {
-  tab = open_mine(bed: 12)
-  finish_mine(tab)
-  expect trial_words(tab) == no_trial
-  tab
-}
-
-fn expect_untouched_ledger(tab: BrowserTab) {
-  expect (figure(tab, 0), figure(tab, 1), figure(tab, 2)) == (0, 2_868, 996_203)
-}
-
 test "a click, a tap and T each take a pillar or put it back, and the mine is untouched" {
   set_time_limit(8m)
   tab = finish_bed_12()
-  click(tab, 240, 137)
+  click(tab, center(240, 137))
   expect trial_words(tab) == tall
-  click(tab, 239, 135)
+  click(tab, center(239, 135))
   expect trial_words(tab) == no_trial
 
   tab.finger_down(css("canvas"), 465, 275)
   tab.finger_up()
   expect trial_words(tab) == small
-  point_at(tab, vec2(240.5, 137.5))
+  point_at(tab, center(240, 137))
   tab.key_down("t")
   tab.key_repeat("t")
   tab.key_up("t")
@@ -56,18 +45,18 @@ test "a click, a tap and T each take a pillar or put it back, and the mine is un
   expect trial_words(tab) == both
 
   tab.click("Put back")
-  click(tab, 259, 28)
+  click(tab, center(259, 28))
   expect trial_words(tab)
     == "Without 1 pillar, you'd win at least 173 t of salt, and 52 m² of roof would fall."
-  click(tab, 259, 28)
-  click(tab, 410, 128)
+  click(tab, center(259, 28))
+  click(tab, center(410, 128))
   expect trial_words(tab)
     == "Without 1 pillar, you'd win at least 13 t of salt, and 8 m² of roof would fall."
 
   tab.click("Take all")
   expect trial_words(tab)
     == "Without 347 pillars, you'd win at least 68,481 t of salt, and 64,856 m² of roof would fall."
-  click(tab, 240, 137)
+  click(tab, center(240, 137))
   expect trial_words(tab)
     == "Without 346 pillars, you'd win at least 68,181 t of salt, and 64,412 m² of roof would fall."
   expect_untouched_ledger(tab)
@@ -76,19 +65,19 @@ test "a click, a tap and T each take a pillar or put it back, and the mine is un
 test "a click on a floor takes the pillar near it, and a drag, R, the right button and a pinch don't" {
   set_time_limit(8m)
   tab = finish_bed_12()
-  click(tab, 240, 130)
+  click(tab, center(240, 130))
   expect trial_words(tab) == no_trial
-  click(tab, 240, 131)
+  click(tab, center(240, 131))
   expect trial_words(tab) == tall
   tab.click("Put back")
-  click(tab, 236, 137)
+  click(tab, center(236, 137))
   expect trial_words(tab) == small
 
   // The second drag begins on the pillar, and comes back to it.
-  for from in [vec2(240.5, 150.5), vec2(240.5, 137.5)] {
+  for from in [center(240, 150), center(240, 137)] {
     point_at(tab, from)
     tab.pointer_down()
-    for to in [vec2(240.5, 150.5), vec2(240.5, 137.5)] { point_at(tab, to) }
+    for to in [center(240, 150), center(240, 137)] { point_at(tab, to) }
     tab.pointer_up()
     expect trial_words(tab) == small
   }
@@ -97,7 +86,7 @@ test "a click on a floor takes the pillar near it, and a drag, R, the right butt
   expect trial_words(tab) == small
 
   tab.key_down("shift")
-  click(tab, 240, 137)
+  click(tab, center(240, 137))
   tab.key_up("shift")
   expect trial_words(tab) == small
 
@@ -117,7 +106,7 @@ test "a click on a floor takes the pillar near it, and a drag, R, the right butt
 // Holds the button on a cell for some frames, of which there are 60 a second meanwhile.
 fn hold(tab: BrowserTab, x: Int, y: Int, time: Duration) {
   tab.set_frame_rate(60)
-  _ = caption_at(tab, x, y)
+  _ = caption_at(tab, center(x, y))
   tab.pointer_down()
   wait(time)
   tab.pointer_up()
@@ -126,7 +115,7 @@ fn hold(tab: BrowserTab, x: Int, y: Int, time: Duration) {
 
 // Puts a finger down on a cell, and slides it by some pixels before it's lifted.
 fn slip(tab: BrowserTab, x: Int, y: Int, across: F64, down: F64 = 0) {
-  (left, top) = (F64(x * 2 + 1), F64(y * 2 + 1))
+  (left, top) = pixel_of(tab, center(x, y))
   tab.finger_down(css("canvas"), left, top)
   tab.finger_move(css("canvas"), left + across, top + down)
   tab.finger_up()
@@ -136,7 +125,6 @@ test "a click on a wall brings a chamber and takes no pillar, though the wall is
   set_time_limit(16m)
   (x, y, time) = each((269, 230, 100ms), (247, 162, 100ms), (269, 230, 3s))
   tab = finish_bed_12()
-  tab.click("Work")
   expect_ground(tab, :wall, [(x, y)])
   hold(tab, x, y, time)
   wait(500ms)
@@ -151,14 +139,13 @@ fn expect_no_wall_about(tab: BrowserTab, x: Int, y: Int) {
   for (across, down) in [
     (0, 0), (3, 0), (-3, 0), (0, 3), (0, -3), (6, 0), (-6, 0), (0, 6), (0, -6),
   ] {
-    expect caption_at(tab, x + across, y + down)[..9] is "This roof" | "This pill"
+    expect ground_at(tab, center(x + across, y + down)) is :floor | :pillar
   }
 }
 
 test "a tap that slips goes by the pillar or the wall where the finger went down" {
   set_time_limit(12m)
   tab = finish_bed_12()
-  tab.click("Work")
   for words in [tall, no_trial] {
     slip(tab, 239, 137, across: -6)
     expect trial_words(tab) == words
@@ -184,12 +171,10 @@ fn draw_cell(survey: Survey, edit rng: random.Rng, is_wanted: fn(Cell) -> Bool) 
 test "however a click slips or is held, the trial goes by its first cell, as that was then" {
   set_time_limit(16m)
   tab = finish_bed_12()
-  tab.click("Work")
-  var twin = World(12), rng = random.new(1), trial = Trial()
-  twin.run(600)
-  survey = twin.mine.survey
+  var rng = random.new(1), trial = Trial()
+  survey = worked_out(12).mine.survey
 
-  // These dig nothing, so the twin stays the same as the page's mine.
+  // These dig nothing, so that survey stays the same as the page's.
   for count in 0..40 {
     cell = draw_cell(survey, edit rng, near => if count % 2 == 0 {
       survey.required[near]
@@ -232,20 +217,18 @@ test "a press beyond the bed takes nothing, and one on its edge may slip beyond 
 
   // These chambers crowd each other, and leave a pillar in the top row.
   tab.click("Pause")
-  for (x, y) in [(8, 0), (13, 0), (18, 0), (23, 0), (13, 9)] { click(tab, x, y) }
+  for (x, y) in [(8, 0), (13, 0), (18, 0), (23, 0), (13, 9)] { click(tab, center(x, y)) }
   tab.click("Hurry")
   wait_for_miners(tab)
-  expect caption_at(tab, 17, 0).starts_with("This pillar has to stay")
+  expect ground_at(tab, center(17, 0)) == :pillar
 
-  // The window is made taller, to show 25 rows of rock above the bed.
-  window = tab.bounding_box(css("main"))
-  tab.resize(window.width.to_int_clamped(), window.height.round().to_int_clamped() + 100)
+  make_window_taller(tab)
   for down in [0.0, 4.0] {
-    slip(tab, 17, 25 - 1, across: 0, down: down)
+    slip(tab, 17, -1, across: 0, down: down)
     expect trial_words(tab) == no_trial
   }
 
-  slip(tab, 17, 25, across: 0, down: -4)
+  slip(tab, 17, 0, across: 0, down: -4)
   expect trial_words(tab).starts_with("Without 1 pillar")
 }
 
@@ -254,26 +237,29 @@ test "the captions tell of the trial, and still measure the real mine" {
   tab = finish_bed_12()
   stays = "This pillar has to stay. Click to see what would fall without it."
   measured = "This roof is 4.0 m from support. Its rock allows 10 m."
-  holding = caption_at(tab, 236, 137)
-  expect caption_at(tab, 240, 137) == stays and caption_at(tab, 238, 137) == measured
+  holding = caption_at(tab, center(236, 137))
+  expect caption_at(tab, center(240, 137)) == stays
+    and caption_at(tab, center(238, 137)) == measured
 
-  click(tab, 240, 137)
+  click(tab, center(240, 137))
   for (x, y) in [(240, 137), (239, 135)] {
-    expect caption_at(tab, x, y) == "This pillar is only imagined away. Click to put it back."
+    expect caption_at(tab, center(x, y))
+      == "This pillar is only imagined away. Click to put it back."
   }
 
-  expect caption_at(tab, 238, 137) == "{measured} In your trial, it would fall."
-  expect caption_at(tab, 236, 137) == holding and caption_at(tab, 232, 137) == stays
+  expect caption_at(tab, center(238, 137)) == "{measured} In your trial, it would fall."
+  expect caption_at(tab, center(236, 137)) == holding and caption_at(tab, center(232, 137)) == stays
 
   tab.click("Put back")
-  expect caption_at(tab, 240, 137) == stays and caption_at(tab, 238, 137) == measured
+  expect caption_at(tab, center(240, 137)) == stays
+    and caption_at(tab, center(238, 137)) == measured
 }
 
 test "a trial is emptied for the next visitor, and by a new bed" {
   set_time_limit(8m)
   tab = finish_bed_12()
   tab.click("Pause")
-  click(tab, 240, 137)
+  click(tab, center(240, 137))
   wait(114.5s)
   expect trial_words(tab) == tall
   wait(9.5s)
@@ -281,7 +267,7 @@ test "a trial is emptied for the next visitor, and by a new bed" {
   expect_untouched_ledger(tab)
 
   tab.press("0")
-  click(tab, 240, 137)
+  click(tab, center(240, 137))
   expect trial_words(tab) == tall
   tab.click("New bed")
   expect trial_words(tab) == no_trial and tab.is_visible("Bed no. 13")
@@ -299,7 +285,7 @@ test "two taken cells grow into one pillar, while the miners work just as they w
   set_time_limit(8m)
   tab = open_mine(bed: 12)
   tab.click("Pause")
-  for x in [255, 257] { click(tab, x, 124) }
+  for x in [255, 257] { click(tab, center(x, 124)) }
   expect trial_words(tab).starts_with("Without 2 pillars, you'd win at least 44 t of salt")
   tab.hover(css("h1"))
   finish_mine(tab)
@@ -314,15 +300,15 @@ test "with every pillar taken, the words are never a second behind a mine at wor
   tab.click("Pause")
   tab.click("Take all")
   var twin = World(12), said = Set.of([trial_words(tab)])
-  while twin.mine.hauled < figure(tab, 2) { twin.run(0.02) }
+  catch_up(edit twin, tab)
   trial = Trial().after(twin.mine.survey, :take_all)
   tab.set_frame_rate(10)
   for _ in 0..5 {
     tab.click("Hurry")
     wait(700ms)
     tab.click("Pause")
-    (words, hauled, refused) = (trial_words(tab), figure(tab, 2), figure(tab, 1))
-    while twin.mine.hauled < hauled or twin.figures().refused < refused { twin.run(0.02) }
+    words = trial_words(tab)
+    catch_up(edit twin, tab)
     expect words == trial.caught_up(twin.mine.survey).words()
     said.add(words)
   }

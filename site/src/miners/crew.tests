@@ -1,4 +1,5 @@
 import ../helpers/cells { at, center, circle_about }
+import ../helpers/ground { Ground, ground_in }
 import ../inspection { inspect }
 import ../rules/grid
 import ../rules/mine { Bed, Mine }
@@ -147,12 +148,12 @@ fn finished_hall() -> Shift {
 test "a stake begins a road just where the caption speaks of a wall or of unseen rock" {
   set_time_limit(5m)
   shift = finished_hall()
-  var kinds = Set<Text>()
+  var kinds = Set<Ground>()
   for cell in grid.around(shaft, 26).filter(cell => grid.row(cell) % 5 == 0) {
     var crew = copy shift.crew
     crew.set_stake(shift.mine.survey, places.center_of(cell))
-    kind = inspect(shift.mine.survey, cell).caption()[..9]
-    expect crew.faces.size == if kind is "This wall" | "No miner " { 1 } else { 0 }
+    kind = ground_in(inspect(shift.mine.survey, cell).caption())
+    expect crew.faces.size == if kind is :wall | :unseen { 1 } else { 0 }
     _ = kinds.add(kind)
   }
 
@@ -306,10 +307,10 @@ test "a click goes by what its cell was when it was pressed" {
 test "a click or R asks for no chamber on a floor or a pillar, even where it carries on a road" {
   set_time_limit(5m)
   var shift = finished_hall()
-  finding = each("This roof", "This pill")
+  kind = each(Ground.floor, Ground.pillar)
   point = places.center_of(
     grid.around(shaft, 10)
-        .first_where(cell => inspect(shift.mine.survey, cell).caption().starts_with(finding))
+        .first_where(cell => ground_in(inspect(shift.mine.survey, cell).caption()) == kind)
       else panic("the hall has no such place")
   )
   shift.click(point)

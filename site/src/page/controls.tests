@@ -1,5 +1,7 @@
 import test_tabs { css, wait }
-import ../visiting { caption_at, chosen, figure, open_first_screen, open_mine }
+import ../helpers/cells { center }
+import ../helpers/pointer { ground_at }
+import ../helpers/tabs { chosen, figure, open_first_screen, open_mine }
 
 with test_tabs
 
@@ -22,7 +24,7 @@ test "whichever command a visitor leaves it with, the exhibit is ready for the n
     // The view is left looking away from a new mine, with the pointer resting on it.
     tab.press("n")
     for _ in 0..20 { tab.press("right") }
-    expect caption_at(tab, 240, 150).starts_with("No miner has seen")
+    expect ground_at(tab, center(240, 150)) == :unseen
     tab.press(command.keys)
 
     wait(125s)
@@ -30,6 +32,6 @@ test "whichever command a visitor leaves it with, the exhibit is ready for the n
     expect chosen(tab) == [if is_worked_out { "Plan" } else { "Halls" }, "Work"]
     expect tab.count(css("dialog")) == 0
     expect tab.has_text(css(".hint"), if is_worked_out { "worked out" } else { "Sweep the dark" })
-    expect caption_at(tab, 239, 150).starts_with("This roof is")
+    expect ground_at(tab, center(239, 150)) == :floor
   }
 }
