@@ -1,11 +1,14 @@
 import shading { Vec2, vec2 }
-import test_tabs { becomes_true, css, open_tab, wait }
+import test_tabs { BrowserTab, TestColor, becomes_true, css, open_tab, wait }
 import ./helpers/cells { center }
 import ./helpers/colors {
   color_at, draw, is_amber, is_blue, is_dark, is_red, is_rose, is_rubble, is_white, patches,
 }
-import ./helpers/pointer { Input, caption_at, give, ground_at, point_at }
-import ./helpers/tabs { figure, finish_mine, open_first_screen, open_mine, work_and_pause }
+import ./helpers/ground { ground_in }
+import ./helpers/pointer {
+  Input, caption_at, click, drag, finger_down, finger_move, give, ground_at, point_at, tap,
+}
+import ./helpers/tabs { chosen, figure, finish_mine, open_first_screen, open_mine, work_and_pause }
 import ./picture/crystals
 import ./places
 import ./rules/grid
@@ -97,7 +100,7 @@ test "the first screen is close to the shaft, and a button shows the whole bed" 
 }
 
 // Looks at eight points that are 140 pixels from the middle of the window.
-fn lit_points_about_the_shaft(tab: test_tabs.BrowserTab) -> Int {
+fn lit_points_about_the_shaft(tab: BrowserTab) -> Int {
   ring = List.filled_by(8, k => places.middle + shading.direction(F32(k) * 0.785) * 70)
   ring.count(at => color_at(tab, at).r > 130)
 }
@@ -168,7 +171,7 @@ test "without the lantern, hidden salt has the same tint as hidden marl, in ever
 
 // The share of these points' color that's red. Unlike brightness, the folds and the paper's fading
 // leave it alone.
-fn redness(tab: test_tabs.BrowserTab, points: [Vec2]) -> F64 {
+fn redness(tab: BrowserTab, points: [Vec2]) -> F64 {
   colors = points.map(at => color_at(tab, at))
   F64(colors.sum(color => color.r)) / F64(colors.sum(color => color.r + color.g + color.b))
 }
@@ -194,10 +197,7 @@ test "a drag sets stakes, and the miners drive a road along them" {
   tab = open_mine()
   tab.click("Pause")
   route = [vec2(420, 60), vec2(420, 90), vec2(420, 120)]
-  point_at(tab, route[0])
-  tab.pointer_down()
-  point_at(tab, vec2(420, 121))
-  tab.pointer_up()
+  drag(tab, [route[0], vec2(420, 121)])
   draw(tab)
   for at in route { expect is_blue(color_at(tab, at)) }
 
@@ -217,9 +217,7 @@ test "a click on barren ground brings a gray road" {
   tab = open_mine()
   barren = vec2(12, 200)
   expect World(1).hidden_geology().richness(barren) < 0.05
-  point_at(tab, barren)
-  tab.pointer_down()
-  tab.pointer_up()
+  click(tab, barren)
   tab.click("Hurry")
   wait(8s)
   draw(tab)
@@ -232,16 +230,15 @@ test "a tap starts a road, and a pinch doesn't" {
   tab = open_mine()
   tab.click("Pause")
   faces = figure(tab, 0)
-  tab.finger_down(css("canvas"), 600, 300)
-  tab.finger_down(css("canvas"), 700, 300, finger: 2)
-  tab.finger_move(css("canvas"), 800, 300, finger: 2)
+  finger_down(tab, vec2(300, 150))
+  finger_down(tab, vec2(350, 150), finger: 2)
+  finger_move(tab, vec2(400, 150), finger: 2)
   tab.finger_up(finger: 2)
-  tab.finger_move(css("canvas"), 550, 300)
+  finger_move(tab, vec2(275, 150))
   tab.finger_up()
   wait(1s)
   expect figure(tab, 0) == faces and tab.is_enabled("Zoom out")
-  tab.finger_down(css("canvas"), 600, 100)
-  tab.finger_up()
+  tap(tab, vec2(300, 50))
   wait(1s)
   expect figure(tab, 0) == faces + 1
 }
@@ -255,8 +252,7 @@ test "the main button starts a road, and the right button doesn't" {
   tab.right_click(css("canvas"))
   wait(1s)
   expect figure(tab, 0) == faces
-  tab.pointer_down()
-  tab.pointer_up()
+  click(tab, vec2(60, 40))
   wait(1s)
   expect figure(tab, 0) == faces + 1
 }
@@ -275,7 +271,7 @@ test "the arrow keys move the view, whichever button has the focus, unless the l
   tab = open_mine()
   tab.click("Pause")
   over_shaft = caption_at(tab, center(240, 150))
-  expect over_shaft.starts_with("This roof is")
+  expect ground_in(over_shaft) == :floor
   for button in ["Pause", "Roof", "Zoom in"] {
     tab.click(button)
     for key in ["0", "+", "+", "+"] { tab.press(key) }
@@ -406,7 +402,7 @@ test "each key in the legend has the kind of color that the picture is tested fo
   expect is_white(key_color(tab, "Cut away")) and is_rose(key_color(tab, "Left standing"))
 }
 
-fn key_color(tab: test_tabs.BrowserTab, label: Str, is_edge: Bool = false) -> test_tabs.TestColor {
+fn key_color(tab: BrowserTab, label: Str, is_edge: Bool = false) -> TestColor {
   position = tab.texts(css(".legend li")).find(label) else panic("the legend has no such key")
   style = tab.attribute(css(".legend li:nth-child({position + 1}) span"), "style")
     else panic("the key has no color")
@@ -417,7 +413,7 @@ fn key_color(tab: test_tabs.BrowserTab, label: Str, is_edge: Bool = false) -> te
     .list()
     .filter_map(part => part.trim().to_int())
   first = if is_edge { 3 } else { 0 }
-  test_tabs.TestColor { r: numbers[first], g: numbers[first + 1], b: numbers[first + 2] }
+  TestColor { r: numbers[first], g: numbers[first + 1], b: numbers[first + 2] }
 }
 
 test "the exhibit explains itself, and its keys work" {
@@ -431,9 +427,9 @@ test "the exhibit explains itself, and its keys work" {
   expect tab.count(css("dialog")) == 0
 
   for key in ["n", "p", "2"] { tab.press(key) }
-  expect tab.texts(css("[aria-pressed=true]")) == ["Roof", "Pause"] and tab.is_visible("Bed no. 2")
+  expect chosen(tab) == ["Roof", "Pause"] and tab.is_visible("Bed no. 2")
   for key in ["p", "3"] { tab.press(key) }
-  expect tab.texts(css("[aria-pressed=true]")) == ["Plan", "Work"]
+  expect chosen(tab) == ["Plan", "Work"]
 }
 
 test "a worked-out mine shows its plan, and then gives way to the next bed" {

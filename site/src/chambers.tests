@@ -4,8 +4,13 @@ import test_tabs { css, wait }
 import ./helpers/bed_12 { finish_bed_12 }
 import ./helpers/cells { center }
 import ./helpers/colors { color_at, draw, is_rock }
-import ./helpers/pointer { click, expect_ground, ground_at, point_at }
-import ./helpers/tabs { figure, finish_mine, make_window_taller, open_mine, wait_for_miners }
+import ./helpers/ground { ground_in }
+import ./helpers/pointer {
+  button_down, click, drag, expect_ground, ground_at, pinch, press_key_at, swipe, tap,
+}
+import ./helpers/tabs {
+  caption, figure, finish_mine, make_window_taller, open_mine, wait_for_miners,
+}
 
 with test_tabs
 
@@ -35,26 +40,12 @@ type Gesture = tap | key | slipping_tap | slipping_click
 test "a tap and R bring a chamber too, about the cell where they went down" {
   set_time_limit(12m)
   tab = finish_bed_12()
+  point = center(12, 250)
   match each(Gesture.all) {
-    :tap => {
-      tab.finger_down(css("canvas"), 25, 501)
-      tab.finger_up()
-    }
-    :key => {
-      point_at(tab, center(12, 250))
-      tab.press("r")
-    }
-    :slipping_tap => {
-      tab.finger_down(css("canvas"), 25, 501)
-      tab.finger_move(css("canvas"), 19, 501)
-      tab.finger_up()
-    }
-    :slipping_click => {
-      point_at(tab, center(12, 250))
-      tab.pointer_down()
-      point_at(tab, center(11, 250))
-      tab.pointer_up()
-    }
+    :tap => tap(tab, point)
+    :key => press_key_at(tab, point, "r")
+    :slipping_tap => swipe(tab, point, center(9, 250))
+    :slipping_click => drag(tab, [point, center(11, 250)])
   }
 
   wait_for_miners(tab)
@@ -68,9 +59,9 @@ test "a click on a wall brings a chamber, though the wall is cut before the butt
   expect_ground(tab, :wall, [(26, 209)])
   tab.set_frame_rate(20)
   wait(500ms)
-  tab.pointer_down()
+  button_down(tab, center(26, 209))
   wait(each(200ms, 3s))
-  expect tab.has_text(css(".hint"), "This roof is")
+  expect ground_in(caption(tab)) == :floor
   tab.pointer_up()
   wait_for_miners(tab)
   expect_ground(tab, :floor, [(20, 209), (26, 203)])
@@ -128,14 +119,9 @@ test "a click beyond the bed brings half a chamber" {
 test "a drag brings no chamber at either end, and nor does a pinch" {
   set_time_limit(12m)
   tab = finish_bed_12()
-  point_at(tab, center(100, 20))
-  tab.pointer_down()
-  point_at(tab, center(120, 20))
-  tab.pointer_up()
+  drag(tab, [center(100, 20), center(120, 20)])
 
-  tab.finger_down(css("canvas"), 25, 501)
-  tab.finger_down(css("canvas"), 125, 501, finger: 2)
-  for finger in [2, 1] { tab.finger_up(finger) }
+  pinch(tab, center(12, 250), center(62, 250))
 
   wait_for_miners(tab)
   expect_ground(tab, :floor, [(120, 20)])
@@ -145,9 +131,7 @@ test "a drag brings no chamber at either end, and nor does a pinch" {
 test "a click on a floor or a pillar digs nothing, even after a press on rock that came to nothing" {
   set_time_limit(12m)
   tab = finish_bed_12()
-  tab.finger_down(css("canvas"), 53, 419)
-  tab.finger_down(css("canvas"), 125, 501, finger: 2)
-  for finger in [2, 1] { tab.finger_up(finger) }
+  pinch(tab, center(26, 209), center(62, 250))
 
   // The last of these is a floor with walls in reach of a chamber.
   expect_ground(tab, :floor, [(27, 209)])

@@ -4,7 +4,7 @@ import test_tabs { css, wait }
 import ./helpers/colors { color_at, draw, is_blue }
 import ./helpers/ground { Ground, ground_in }
 import ./helpers/pointer { caption_at, point_at }
-import ./helpers/tabs { caption, figure, open_mine }
+import ./helpers/tabs { caption, chosen, figure, open_mine }
 import ./places
 
 with test_tabs
@@ -15,7 +15,7 @@ test "holding P pauses the mine, and doesn't set it going again" {
   tab.key_down("p")
   tab.key_repeat("p")
   tab.key_up("p")
-  expect tab.texts(css("[aria-pressed=true]")) == ["Halls", "Pause"]
+  expect chosen(tab) == ["Halls", "Pause"]
 }
 
 test "the keys alone can measure a roof and start a road" {
@@ -24,8 +24,7 @@ test "the keys alone can measure a roof and start a road" {
   tab.press("p")
   faces = figure(tab, 0)
   for key in ["d", "a"] { tab.press(key) }
-  wait(1s)
-  expect tab.has_text(css(".hint"), "This roof is")
+  expect ground_in(caption(tab)) == :floor
   for _ in 0..15 { tab.press("w") }
   tab.press("r")
   wait(1s)

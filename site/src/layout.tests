@@ -132,8 +132,7 @@ test "a road that reaches any edge of the bed stops there, in every look and in 
 fn dig_out_to(tab: BrowserTab, edge: Vec2) {
   tab.click("Hurry")
   expect ground_at(tab, edge) == :unseen
-  tab.pointer_down()
-  tab.pointer_up()
+  click(tab, edge)
   wait(6s)
   expect ground_at(tab, edge) == :floor
   tab.click("Pause")

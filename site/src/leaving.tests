@@ -1,7 +1,7 @@
 // What the exhibit does when its visitor walks away.
 import test_tabs { BrowserTab, becomes_true, css, wait }
 import ./helpers/cells { center }
-import ./helpers/pointer { Input, give, ground_at }
+import ./helpers/pointer { Input, click, give, ground_at }
 import ./helpers/tabs { catch_up, chosen, figure, finish_mine, open_first_screen, open_mine }
 import ./world { World }
 
@@ -73,8 +73,7 @@ test "a road that was staked out during a pause is driven once its visitor has l
   tab = open_mine(bed: 12)
   tab.click("Pause")
   expect ground_at(tab, center(10, 150)) == :unseen
-  tab.pointer_down()
-  tab.pointer_up()
+  click(tab, center(10, 150))
   wait(150s)
   expect ground_at(tab, center(10, 150)) == :floor
 }

@@ -3,7 +3,7 @@
 import shading { vec2 }
 import test_tabs { css, wait }
 import ./helpers/colors { color_at, draw, is_blue }
-import ./helpers/pointer { point_at }
+import ./helpers/pointer { finger_down, point_at }
 import ./helpers/tabs { figure, open_mine, window_size }
 import ./helpers/worlds { worked_for }
 import ./places
@@ -64,7 +64,7 @@ test "a new bed gets no road from a gesture that began on the last one" {
   tab = open_mine()
   tab.lose_gpu(1s)
   point_at(tab, vec2(60, 40))
-  if gesture == :tap { tab.finger_down(css("canvas"), 120, 80) } else { tab.pointer_down() }
+  if gesture == :tap { finger_down(tab, vec2(60, 40)) } else { tab.pointer_down() }
   if gesture == :click { tab.pointer_up() }
 
   for key in ["n", "p"] { tab.press(key) }

@@ -1,11 +1,13 @@
 // Which of the visitor's stakes bring a road, and how far it comes.
-import shading { Vec2, vec2 }
+import shading { vec2 }
 import test_tabs { BrowserTab, becomes_true, css, wait }
 import ./helpers/bed_12 { finish_bed_12 }
 import ./helpers/cells { center }
 import ./helpers/colors { patches }
 import ./helpers/ground { ground_in }
-import ./helpers/pointer { click, expect_ground, ground_at, point_at }
+import ./helpers/pointer {
+  click, drag, drag_for, expect_ground, finger_down, ground_at, press_key_at, swipe,
+}
 import ./helpers/tabs { caption, figure, make_window_taller, open_mine, wait_for_miners }
 import ./helpers/worlds { worked_out }
 import ./inspection { inspect }
@@ -22,28 +24,18 @@ test "a click on a floor, a tap on a pillar's wall and R over its inside dig not
   (wall, inside) = (center(239, 137), center(240, 137))
   expect survey.required[places.cell_under(wall)] and survey.seen[places.cell_under(inside)] is none
 
-  point_at(tab, patches(3, cell => survey.is_open(cell))[3])
-  tab.pointer_down()
-  tab.pointer_up()
+  click(tab, patches(3, cell => survey.is_open(cell))[3])
   expect ground_in(caption(tab)) == :floor
 
-  tab.finger_down(css("canvas"), F64(wall.x * 2), F64(wall.y * 2))
+  finger_down(tab, wall)
   expect ground_in(caption(tab)) == :pillar
   tab.finger_up()
 
-  point_at(tab, inside)
-  tab.press("r")
+  press_key_at(tab, inside, "r")
   expect ground_in(caption(tab)) == :taken
 
   wait(10s)
   expect ledger(tab) == before and figure(tab, 0) == 0
-}
-
-fn drag(tab: BrowserTab, from: Vec2, to: Vec2) {
-  point_at(tab, from)
-  tab.pointer_down()
-  point_at(tab, to)
-  tab.pointer_up()
 }
 
 test "a drag along a hall digs nothing, and one that leaves it brings a road" {
@@ -53,38 +45,22 @@ test "a drag along a hall digs nothing, and one that leaves it brings a road" {
   along =
     List.filled_by(25, k => inspect(twin.mine.survey, places.cell_under(vec2(F32(228 + k), 137))))
   expect along.has(:pillar) and along.all(found => found is :pillar | :roof(_, _, _))
-  drag(tab, center(228, 137), center(252, 137))
+  drag(tab, [center(228, 137), center(252, 137)])
   wait(10s)
   expect ledger(tab) == before
 
   expect inspect(twin.mine.survey, places.cell_under(vec2(228, 3))) == :hidden
-  drag(tab, center(228, 137), center(228, 3))
+  drag(tab, [center(228, 137), center(228, 3)])
   wait(30s)
   expect ground_at(tab, center(228, 3)) == :floor
 }
 
-// Drags evenly along row 137 from column 193, moving on each of 30 frames a second.
-fn drag_across_hall(tab: BrowserTab, column: F32, frames: Int) {
-  (from, to) = (center(193, 137), vec2(column + 0.5, 137.5))
-  tab.set_frame_rate(30)
-  wait(500ms)
-  point_at(tab, from)
-  tab.pointer_down()
-  for frame in 1..=frames {
-    wait(1s / 30)
-    point_at(tab, from.mix(to, F32(frame) / F32(frames)))
-  }
-
-  tab.pointer_up()
-  tab.set_frame_rate(2)
-}
-
 test "a drag into a hall digs only along its line, in half a second, in two or in a pause" {
   set_time_limit(16m)
-  (pace, frames) = each(("Work", 15), ("Work", 60), ("Pause", 15))
+  (pace, time) = each(("Work", 500ms), ("Work", 2s), ("Pause", 500ms))
   tab = finish_bed_12()
   tab.click(pace)
-  drag_across_hall(tab, 265, frames)
+  drag_for(tab, time, center(193, 137), center(265, 137))
   tab.click("Work")
   wait_for_miners(tab)
   expect_ground(tab, :floor, [(199, 137), (221, 137)])
@@ -95,7 +71,7 @@ test "a drag into a hall digs only along its line, in half a second, in two or i
 test "a quick drag's road takes up again beyond a hall and its pillars" {
   set_time_limit(12m)
   tab = finish_bed_12()
-  drag_across_hall(tab, 310, frames: 15)
+  drag_for(tab, 500ms, center(193, 137), center(310, 137))
   wait_for_miners(tab)
   expect_ground(tab, :floor, [(289, 137), (302, 137), (310, 137)])
   expect_ground(tab, :missed, [(258, 114)])
@@ -110,14 +86,8 @@ test "a drag's road reaches its end, whatever its length, by a mouse or a finger
   // Stakes are three cells apart, so these end at each distance from one.
   ends = List.filled_by(6, k => (20 + k * 12, 280 + k))
   for (x, y) in ends {
-    (from, to) = (vec2(F32(x), 265) + 0.5, vec2(F32(x), F32(y)) + 0.5)
-    if is_finger {
-      tab.finger_down(css("canvas"), F64(from.x * 2), F64(from.y * 2))
-      tab.finger_move(css("canvas"), F64(to.x * 2), F64(to.y * 2))
-      tab.finger_up()
-    } else {
-      drag(tab, from, to)
-    }
+    (from, to) = (center(x, 265), center(x, y))
+    if is_finger { swipe(tab, from, to) } else { drag(tab, [from, to]) }
   }
 
   wait(40s)

@@ -1,14 +1,19 @@
 // How a visitor makes a trial, and what the page says of it.
 import random
+import shading { Vec2, vec2 }
 import test_tabs { BrowserTab, css, wait }
 import ./helpers/bed_12 { expect_untouched_ledger, finish_bed_12, no_trial }
 import ./helpers/cells { center }
-import ./helpers/pointer { caption_at, click, expect_ground, ground_at, point_at }
+import ./helpers/ground { ground_in }
+import ./helpers/pointer {
+  caption_at, click, drag, expect_ground, ground_at, hold, pinch, point_at, swipe, tap,
+}
 import ./helpers/tabs {
-  catch_up, figure, finish_mine, make_window_taller, open_mine, pixel_of, trial_words,
+  caption, catch_up, figure, finish_mine, make_window_taller, open_mine, trial_words,
   wait_for_miners,
 }
 import ./helpers/worlds { worked_out }
+import ./places
 import ./rules/grid { Cell }
 import ./rules/survey { Survey }
 import ./trial { Trial }
@@ -29,8 +34,7 @@ test "a click, a tap and T each take a pillar or put it back, and the mine is un
   click(tab, center(239, 135))
   expect trial_words(tab) == no_trial
 
-  tab.finger_down(css("canvas"), 465, 275)
-  tab.finger_up()
+  tap(tab, center(232, 137))
   expect trial_words(tab) == small
   point_at(tab, center(240, 137))
   tab.key_down("t")
@@ -75,10 +79,7 @@ test "a click on a floor takes the pillar near it, and a drag, R, the right butt
 
   // The second drag begins on the pillar, and comes back to it.
   for from in [center(240, 150), center(240, 137)] {
-    point_at(tab, from)
-    tab.pointer_down()
-    for to in [center(240, 150), center(240, 137)] { point_at(tab, to) }
-    tab.pointer_up()
+    drag(tab, [from, center(240, 150), center(240, 137)])
     expect trial_words(tab) == small
   }
 
@@ -90,9 +91,7 @@ test "a click on a floor takes the pillar near it, and a drag, R, the right butt
   tab.key_up("shift")
   expect trial_words(tab) == small
 
-  tab.finger_down(css("canvas"), 481, 275)
-  tab.finger_down(css("canvas"), 473, 293, finger: 2)
-  for finger in [2, 1] { tab.finger_up(finger) }
+  pinch(tab, center(240, 137), center(236, 146))
   expect trial_words(tab) == small
 
   // This clicks the middle of the canvas, where the main button does choose a pillar.
@@ -103,32 +102,15 @@ test "a click on a floor takes the pillar near it, and a drag, R, the right butt
   expect_untouched_ledger(tab)
 }
 
-// Holds the button on a cell for some frames, of which there are 60 a second meanwhile.
-fn hold(tab: BrowserTab, x: Int, y: Int, time: Duration) {
-  tab.set_frame_rate(60)
-  _ = caption_at(tab, center(x, y))
-  tab.pointer_down()
-  wait(time)
-  tab.pointer_up()
-  tab.set_frame_rate(2)
-}
-
-// Puts a finger down on a cell, and slides it by some pixels before it's lifted.
-fn slip(tab: BrowserTab, x: Int, y: Int, across: F64, down: F64 = 0) {
-  (left, top) = pixel_of(tab, center(x, y))
-  tab.finger_down(css("canvas"), left, top)
-  tab.finger_move(css("canvas"), left + across, top + down)
-  tab.finger_up()
-}
-
 test "a click on a wall brings a chamber and takes no pillar, though the wall is cut meanwhile" {
   set_time_limit(16m)
   (x, y, time) = each((269, 230, 100ms), (247, 162, 100ms), (269, 230, 3s))
   tab = finish_bed_12()
+  tab.set_frame_rate(60)
   expect_ground(tab, :wall, [(x, y)])
-  hold(tab, x, y, time)
-  wait(500ms)
-  expect tab.has_text(css(".hint"), "This roof is") and figure(tab, 0) > 0
+  hold(tab, center(x, y), time)
+  tab.set_frame_rate(2)
+  expect ground_in(caption(tab)) == :floor and figure(tab, 0) > 0
   wait_for_miners(tab)
   expect_no_wall_about(tab, x, y)
   expect trial_words(tab) == no_trial
@@ -147,14 +129,14 @@ test "a tap that slips goes by the pillar or the wall where the finger went down
   set_time_limit(12m)
   tab = finish_bed_12()
   for words in [tall, no_trial] {
-    slip(tab, 239, 137, across: -6)
+    swipe(tab, center(239, 137), center(236, 137))
     expect trial_words(tab) == words
   }
 
   expect_untouched_ledger(tab)
 
   expect_ground(tab, :wall, [(288, 137)])
-  slip(tab, 288, 137, across: -6)
+  swipe(tab, center(288, 137), center(285, 137))
   wait_for_miners(tab)
   expect_no_wall_about(tab, 288, 137)
   expect trial_words(tab) == no_trial
@@ -166,6 +148,11 @@ fn draw_cell(survey: Survey, edit rng: random.Rng, is_wanted: fn(Cell) -> Bool) 
     cell = rng.below(grid.cell_count)
     if is_wanted(cell) and grid.around(cell, 3).any(near => survey.required[near]) { return cell }
   }
+}
+
+// It slips by up to four pixels each way.
+fn tap_and_slip(tab: BrowserTab, point: Vec2, edit rng: random.Rng) {
+  swipe(tab, point, point + vec2(F32(rng.between(-4, 4)), F32(rng.between(-4, 4))) / 2)
 }
 
 test "however a click slips or is held, the trial goes by its first cell, as that was then" {
@@ -182,7 +169,7 @@ test "however a click slips or is held, the trial goes by its first cell, as tha
       survey.is_open(near)
     })
 
-    slip(tab, grid.column(cell), grid.row(cell), F64(rng.between(-4, 4)), F64(rng.between(-4, 4)))
+    tap_and_slip(tab, places.center_of(cell), edit rng)
     trial = trial.after(survey, :toggle(cell))
     expect trial_words(tab) == trial.words()
   }
@@ -197,16 +184,9 @@ test "however a click slips or is held, the trial goes by its first cell, as tha
       near => survey.is_workable(near) and not walls.any(wall => grid.are_near(wall, near, 30)),
     )
     walls.push(cell)
-    (x, y) = (grid.column(cell), grid.row(cell))
-    expect_ground(tab, :wall, [(x, y)])
-    if count % 2 == 0 {
-      slip(tab, x, y, F64(rng.between(-4, 4)), F64(rng.between(-4, 4)))
-    } else {
-      tab.pointer_down()
-      wait(1s)
-      tab.pointer_up()
-    }
-
+    point = places.center_of(cell)
+    expect ground_at(tab, point) == :wall
+    if count % 2 == 0 { tap_and_slip(tab, point, edit rng) } else { hold(tab, point, 1s) }
     expect trial_words(tab) == no_trial
   }
 }
@@ -223,12 +203,12 @@ test "a press beyond the bed takes nothing, and one on its edge may slip beyond 
   expect ground_at(tab, center(17, 0)) == :pillar
 
   make_window_taller(tab)
-  for down in [0.0, 4.0] {
-    slip(tab, 17, -1, across: 0, down: down)
+  for row in [-1, 1] {
+    swipe(tab, center(17, -1), center(17, row))
     expect trial_words(tab) == no_trial
   }
 
-  slip(tab, 17, 0, across: 0, down: -4)
+  swipe(tab, center(17, 0), center(17, -2))
   expect trial_words(tab).starts_with("Without 1 pillar")
 }
 
