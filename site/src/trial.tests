@@ -1,3 +1,4 @@
+// A trial's own code, with no page. The page's tests of trials are in visits/.
 import random
 import ./geology { Geology }
 import ./helpers/cells { at }

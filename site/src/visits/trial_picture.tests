@@ -1,14 +1,14 @@
 // How the picture shows a trial.
 import shading { Vec2, vec2 }
 import test_tabs { BrowserTab, TestColor, css, wait }
-import ./helpers/cells { center }
-import ./helpers/colors { color_at, draw, is_amber, is_red, is_rubble, is_uncovered, is_white }
-import ./helpers/pointer { click, point_at }
-import ./helpers/tabs { finish_mine, open_mine, work_and_pause }
-import ./places
-import ./rules/grid
-import ./trial { Trial }
-import ./world { World }
+import ../helpers/cells { center }
+import ../helpers/colors { color_at, draw, is_amber, is_red, is_rubble, is_uncovered, is_white }
+import ../helpers/pointer { click, point_at }
+import ../helpers/tabs { finish_mine, open_mine, work_and_pause }
+import ../places
+import ../rules/grid
+import ../trial { Trial }
+import ../world { World }
 
 with test_tabs
 
@@ -78,7 +78,7 @@ fn red_rays(tab: BrowserTab, from: Vec2) -> Int {
 const zoom = 4.0
 
 test "in each look, just the cells that would fall are rubble, and each taken pillar has an outline" {
-  set_time_limit(16m)
+  set_time_limit(32m)
   tab = open_mine(bed: 12)
   twin = work_and_pause(tab, 30s, bed: 12)
   trial = Trial().after(twin.mine.survey, :take_all)

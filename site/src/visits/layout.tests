@@ -1,14 +1,14 @@
 // Where the page puts its words and buttons, in windows of many shapes.
 import shading { Vec2, vec2 }
 import test_tabs { BoundingBox, BrowserTab, css, wait }
-import ./helpers/cells { center }
-import ./helpers/colors { color_at, draw, is_dark, is_rock, is_rose, is_white, patches }
-import ./helpers/ground { Ground }
-import ./helpers/pointer { click, ground_at }
-import ./helpers/tabs { finish_mine, open_first_screen, open_mine, trial_words, work_and_pause }
-import ./helpers/worlds { worked_out }
-import ./rules/grid { Cell }
-import ./rules/survey { Survey }
+import ../helpers/cells { center }
+import ../helpers/colors { color_at, draw, is_dark, is_rock, is_rose, is_white, patches }
+import ../helpers/ground { Ground }
+import ../helpers/pointer { click, ground_at }
+import ../helpers/tabs { finish_mine, open_first_screen, open_mine, trial_words, work_and_pause }
+import ../helpers/worlds { worked_out }
+import ../rules/grid { Cell }
+import ../rules/survey { Survey }
 
 with test_tabs
 

@@ -1,9 +1,9 @@
 // What the exhibit does when its visitor walks away.
 import test_tabs { BrowserTab, becomes_true, css, wait }
-import ./helpers/cells { center }
-import ./helpers/pointer { Input, click, give, ground_at }
-import ./helpers/tabs { catch_up, chosen, figure, finish_mine, open_first_screen, open_mine }
-import ./world { World }
+import ../helpers/cells { center }
+import ../helpers/pointer { Input, click, give, ground_at }
+import ../helpers/tabs { catch_up, chosen, figure, finish_mine, open_first_screen, open_mine }
+import ../world { World }
 
 with test_tabs
 

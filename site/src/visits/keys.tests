@@ -1,11 +1,11 @@
 // What a visitor can do with the keys alone.
 import shading { Vec2, vec2 }
 import test_tabs { css, wait }
-import ./helpers/colors { color_at, draw, is_blue }
-import ./helpers/ground { Ground, ground_in }
-import ./helpers/pointer { caption_at, point_at }
-import ./helpers/tabs { caption, chosen, figure, open_mine }
-import ./places
+import ../helpers/colors { color_at, draw, is_blue }
+import ../helpers/ground { Ground, ground_in }
+import ../helpers/pointer { caption_at, point_at }
+import ../helpers/tabs { caption, chosen, figure, open_mine }
+import ../places
 
 with test_tabs
 

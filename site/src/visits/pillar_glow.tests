@@ -1,13 +1,13 @@
 // Which cells the picture shows as required pillars. Near their shafts, bed 6355 has a pillar of
 // one cell, and bed 630 has one that's five cells thick.
 import test_tabs { BrowserTab, TestColor }
-import ./helpers/cells { center }
-import ./helpers/colors { color_at, draw, is_uncovered }
-import ./helpers/tabs { open_mine, work_and_pause }
-import ./inspection { inspect }
-import ./places
-import ./rules/grid { Cell }
-import ./world { World }
+import ../helpers/cells { center }
+import ../helpers/colors { color_at, draw, is_uncovered }
+import ../helpers/tabs { open_mine, work_and_pause }
+import ../inspection { inspect }
+import ../places
+import ../rules/grid { Cell }
+import ../world { World }
 
 with test_tabs
 

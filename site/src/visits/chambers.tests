@@ -1,14 +1,14 @@
 // Which of the visitor's gestures bring a chamber, and how it's shown.
 import shading
 import test_tabs { css, wait }
-import ./helpers/bed_12 { finish_bed_12 }
-import ./helpers/cells { center }
-import ./helpers/colors { color_at, draw, is_rock }
-import ./helpers/ground { ground_in }
-import ./helpers/pointer {
+import ../helpers/bed_12 { finish_bed_12 }
+import ../helpers/cells { center }
+import ../helpers/colors { color_at, draw, is_rock }
+import ../helpers/ground { ground_in }
+import ../helpers/pointer {
   button_down, click, drag, expect_ground, ground_at, pinch, press_key_at, swipe, tap,
 }
-import ./helpers/tabs {
+import ../helpers/tabs {
   caption, figure, finish_mine, make_window_taller, open_mine, wait_for_miners,
 }
 

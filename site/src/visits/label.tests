@@ -1,8 +1,24 @@
-// Where the museum's label opens.
+// What the museum's label says, and where it opens.
 import test_tabs { BrowserTab, css, wait }
-import ./helpers/tabs { open_mine }
+import ../helpers/tabs { chosen, open_mine }
 
 with test_tabs
+
+test "the exhibit explains itself, and its keys work" {
+  set_time_limit(8m)
+  tab = open_mine()
+  tab.click("Why lace?")
+  expect tab.has_text(css("dialog"), "But a roof can only span so far.")
+  expect tab.has_text(css("dialog"), "Click one, or press T")
+  expect tab.has_text(css("dialog"), "your road ends in a round chamber")
+  tab.click("Back to the mine")
+  expect tab.count(css("dialog")) == 0
+
+  for key in ["n", "p", "2"] { tab.press(key) }
+  expect chosen(tab) == ["Roof", "Pause"] and tab.is_visible("Bed no. 2")
+  for key in ["p", "3"] { tab.press(key) }
+  expect chosen(tab) == ["Plan", "Work"]
+}
 
 // Whether the title and the first line under it are in the label's frame, and in the window.
 fn is_at_top(tab: BrowserTab) -> Bool {

@@ -1,52 +1,45 @@
-// How a visitor makes a trial, and what the page says of it.
+// Which of the visitor's gestures take a pillar, and which pillar they take.
 import random
 import shading { Vec2, vec2 }
-import test_tabs { BrowserTab, css, wait }
-import ./helpers/bed_12 { expect_untouched_ledger, finish_bed_12, no_trial }
-import ./helpers/cells { center }
-import ./helpers/ground { ground_in }
-import ./helpers/pointer {
-  caption_at, click, drag, expect_ground, ground_at, hold, pinch, point_at, swipe, tap,
+import test_tabs { BrowserTab, css }
+import ../helpers/bed_12 {
+  both_trial, expect_untouched_ledger, finish_bed_12, no_trial, small_trial, tall_trial,
 }
-import ./helpers/tabs {
-  caption, catch_up, figure, finish_mine, make_window_taller, open_mine, trial_words,
-  wait_for_miners,
+import ../helpers/cells { center }
+import ../helpers/ground { ground_in }
+import ../helpers/pointer {
+  click, drag, expect_ground, ground_at, hold, pinch, point_at, swipe, tap,
 }
-import ./helpers/worlds { worked_out }
-import ./places
-import ./rules/grid { Cell }
-import ./rules/survey { Survey }
-import ./trial { Trial }
-import ./world { World }
+import ../helpers/tabs { caption, figure, make_window_taller, trial_words, wait_for_miners }
+import ../helpers/worlds { worked_out }
+import ../places
+import ../rules/grid { Cell }
+import ../rules/survey { Survey }
+import ../trial { Trial }
 
 with test_tabs
-
-// These are of the pillars at 240, 137 and 232, 137 in bed 12.
-const tall = "Without 1 pillar, you'd win at least 300 t of salt, and 224 m² of roof would fall."
-const small = "Without 1 pillar, you'd win at least 200 t of salt, and 148 m² of roof would fall."
-const both = "Without 2 pillars, you'd win at least 500 t of salt, and 448 m² of roof would fall."
 
 test "a click, a tap and T each take a pillar or put it back, and the mine is untouched" {
   set_time_limit(8m)
   tab = finish_bed_12()
   click(tab, center(240, 137))
-  expect trial_words(tab) == tall
+  expect trial_words(tab) == tall_trial
   click(tab, center(239, 135))
   expect trial_words(tab) == no_trial
 
   tap(tab, center(232, 137))
-  expect trial_words(tab) == small
+  expect trial_words(tab) == small_trial
   point_at(tab, center(240, 137))
   tab.key_down("t")
   tab.key_repeat("t")
   tab.key_up("t")
-  expect trial_words(tab) == both
+  expect trial_words(tab) == both_trial
 
   // T needs a lit lantern.
   tab.press("escape")
   tab.press("t")
   tab.hover(css("h1"))
-  expect trial_words(tab) == both
+  expect trial_words(tab) == both_trial
 
   tab.click("Put back")
   click(tab, center(259, 28))
@@ -72,31 +65,31 @@ test "a click on a floor takes the pillar near it, and a drag, R, the right butt
   click(tab, center(240, 130))
   expect trial_words(tab) == no_trial
   click(tab, center(240, 131))
-  expect trial_words(tab) == tall
+  expect trial_words(tab) == tall_trial
   tab.click("Put back")
   click(tab, center(236, 137))
-  expect trial_words(tab) == small
+  expect trial_words(tab) == small_trial
 
   // The second drag begins on the pillar, and comes back to it.
   for from in [center(240, 150), center(240, 137)] {
     drag(tab, [from, center(240, 150), center(240, 137)])
-    expect trial_words(tab) == small
+    expect trial_words(tab) == small_trial
   }
 
   tab.press("r")
-  expect trial_words(tab) == small
+  expect trial_words(tab) == small_trial
 
   tab.key_down("shift")
   click(tab, center(240, 137))
   tab.key_up("shift")
-  expect trial_words(tab) == small
+  expect trial_words(tab) == small_trial
 
   pinch(tab, center(240, 137), center(236, 146))
-  expect trial_words(tab) == small
+  expect trial_words(tab) == small_trial
 
   // This clicks the middle of the canvas, where the main button does choose a pillar.
   tab.right_click(css("canvas"))
-  expect trial_words(tab) == small
+  expect trial_words(tab) == small_trial
   tab.click(css("canvas"))
   expect trial_words(tab).starts_with("Without 2 pillars")
   expect_untouched_ledger(tab)
@@ -128,7 +121,7 @@ fn expect_no_wall_about(tab: BrowserTab, x: Int, y: Int) {
 test "a tap that slips goes by the pillar or the wall where the finger went down" {
   set_time_limit(12m)
   tab = finish_bed_12()
-  for words in [tall, no_trial] {
+  for words in [tall_trial, no_trial] {
     swipe(tab, center(239, 137), center(236, 137))
     expect trial_words(tab) == words
   }
@@ -210,88 +203,4 @@ test "a press beyond the bed takes nothing, and one on its edge may slip beyond 
 
   swipe(tab, center(17, 0), center(17, -2))
   expect trial_words(tab).starts_with("Without 1 pillar")
-}
-
-test "the captions tell of the trial, and still measure the real mine" {
-  set_time_limit(8m)
-  tab = finish_bed_12()
-  stays = "This pillar has to stay. Click to see what would fall without it."
-  measured = "This roof is 4.0 m from support. Its rock allows 10 m."
-  holding = caption_at(tab, center(236, 137))
-  expect caption_at(tab, center(240, 137)) == stays
-    and caption_at(tab, center(238, 137)) == measured
-
-  click(tab, center(240, 137))
-  for (x, y) in [(240, 137), (239, 135)] {
-    expect caption_at(tab, center(x, y))
-      == "This pillar is only imagined away. Click to put it back."
-  }
-
-  expect caption_at(tab, center(238, 137)) == "{measured} In your trial, it would fall."
-  expect caption_at(tab, center(236, 137)) == holding and caption_at(tab, center(232, 137)) == stays
-
-  tab.click("Put back")
-  expect caption_at(tab, center(240, 137)) == stays
-    and caption_at(tab, center(238, 137)) == measured
-}
-
-test "a trial is emptied for the next visitor, and by a new bed" {
-  set_time_limit(8m)
-  tab = finish_bed_12()
-  tab.click("Pause")
-  click(tab, center(240, 137))
-  wait(114.5s)
-  expect trial_words(tab) == tall
-  wait(9.5s)
-  expect trial_words(tab) == no_trial
-  expect_untouched_ledger(tab)
-
-  tab.press("0")
-  click(tab, center(240, 137))
-  expect trial_words(tab) == tall
-  tab.click("New bed")
-  expect trial_words(tab) == no_trial and tab.is_visible("Bed no. 13")
-
-  // With no GPU there's no frame, so this wish is still waiting when the bed changes.
-  tab.lose_gpu(1s)
-  for button in ["Take all", "New bed"] { tab.click(button) }
-  wait(5s)
-  expect trial_words(tab) == no_trial and tab.is_visible("Bed no. 14")
-  tab.click("Take all")
-  expect trial_words(tab).starts_with("Without")
-}
-
-test "two taken cells grow into one pillar, while the miners work just as they would have" {
-  set_time_limit(8m)
-  tab = open_mine(bed: 12)
-  tab.click("Pause")
-  for x in [255, 257] { click(tab, center(x, 124)) }
-  expect trial_words(tab).starts_with("Without 2 pillars, you'd win at least 44 t of salt")
-  tab.hover(css("h1"))
-  finish_mine(tab)
-  expect trial_words(tab)
-    == "Without 1 pillar, you'd win at least 258 t of salt, and 236 m² of roof would fall."
-  expect_untouched_ledger(tab)
-}
-
-test "with every pillar taken, the words are never a second behind a mine at work" {
-  set_time_limit(8m)
-  tab = open_mine(bed: 12)
-  tab.click("Pause")
-  tab.click("Take all")
-  var twin = World(12), said = Set.of([trial_words(tab)])
-  catch_up(edit twin, tab)
-  trial = Trial().after(twin.mine.survey, :take_all)
-  tab.set_frame_rate(10)
-  for _ in 0..5 {
-    tab.click("Hurry")
-    wait(700ms)
-    tab.click("Pause")
-    words = trial_words(tab)
-    catch_up(edit twin, tab)
-    expect words == trial.caught_up(twin.mine.survey).words()
-    said.add(words)
-  }
-
-  expect said.size > 2
 }
