@@ -18,6 +18,13 @@ test "a mine left to itself has hundreds of faces, and is worked out in the end"
     == world.geology.bed().sum(rock => rock.salt)
 }
 
+test "left untouched, the longest known mine and the smallest each end with the same ledger as ever" {
+  set_time_limit(5m)
+  (bed, refused, hauled) = each((u32(1342), 2_335, 921_649), (u32(9744), 303, 338_339))
+  figures = worked_for(bed, 900).figures()
+  expect (figures.faces, figures.refused, figures.hauled) == (0, refused, hauled)
+}
+
 test "the frame rate makes no difference to what's dug" {
   var smooth = World(1), jerky = World(1)
   for _ in 0..2001 { smooth.run(0.01) }

@@ -74,9 +74,9 @@ pub fn finish_mine(tab: BrowserTab) {
   expect becomes_true(3m, () => tab.has_text(css(".hint"), "The mine is worked out"))
 }
 
-pub fn wait_for_miners(tab: BrowserTab) {
+pub fn wait_for_miners(tab: BrowserTab, within: Duration = 14s) {
   wait(500ms)
-  expect becomes_true(14s, () => figure(tab, 0) == 0)
+  expect becomes_true(within, () => figure(tab, 0) == 0)
 }
 
 // The ledger has the working faces, the cuts refused, and the salt hauled, left and in all.

@@ -1,7 +1,7 @@
 // Which of the visitor's gestures bring a chamber, and how it's shown.
 import shading
 import test_tabs { css, wait }
-import ../helpers/bed_12 { finish_bed_12 }
+import ../helpers/bed_12 { finish_bed_12, no_trial }
 import ../helpers/cells { center }
 import ../helpers/colors { color_at, draw, is_rock }
 import ../helpers/ground { ground_in }
@@ -9,7 +9,7 @@ import ../helpers/pointer {
   button_down, click, drag, expect_ground, ground_at, pinch, press_key_at, swipe, tap,
 }
 import ../helpers/tabs {
-  caption, figure, finish_mine, make_window_taller, open_mine, wait_for_miners,
+  caption, figure, finish_mine, make_window_taller, open_mine, trial_words, wait_for_miners,
 }
 
 with test_tabs
@@ -114,6 +114,19 @@ test "a click beyond the bed brings half a chamber" {
   wait_for_miners(tab)
   expect_ground(tab, :floor, [(104, 0), (116, 0), (110, 6)])
   expect_ground(tab, :wall, [(117, 0)])
+}
+
+test "R beyond the bed, in a pause, brings half a chamber and takes no pillar" {
+  set_time_limit(12m)
+  tab = finish_bed_12()
+  tab.click("Pause")
+  make_window_taller(tab)
+  press_key_at(tab, center(110, -10), "r")
+  tab.click("Work")
+  wait_for_miners(tab)
+  expect_ground(tab, :floor, [(104, 0), (116, 0), (110, 6)])
+  expect_ground(tab, :wall, [(117, 0)])
+  expect figure(tab, 2) == 996_367 and trial_words(tab) == no_trial
 }
 
 test "a drag brings no chamber at either end, and nor does a pinch" {

@@ -18,6 +18,20 @@ test "holding P pauses the mine, and doesn't set it going again" {
   expect chosen(tab) == ["Halls", "Pause"]
 }
 
+test "H and P each choose their pace or go back to Work, and N goes from the last bed to the first" {
+  set_time_limit(8m)
+  tab = open_mine(bed: 9999)
+  for (key, pace) in [
+    ("h", "Hurry"), ("h", "Work"), ("p", "Pause"), ("h", "Hurry"), ("p", "Pause"),
+  ] {
+    tab.press(key)
+    expect chosen(tab) == ["Halls", pace]
+  }
+
+  for key in ["2", "n"] { tab.press(key) }
+  expect tab.is_visible("Bed no. 1") and chosen(tab) == ["Halls", "Work"]
+}
+
 test "the keys alone can measure a roof and start a road" {
   set_time_limit(8m)
   tab = open_mine()

@@ -1,13 +1,13 @@
 // Which of the visitor's gestures bring a road, and where it goes.
 import shading { vec2 }
 import test_tabs { BrowserTab, becomes_true, css, wait }
-import ../helpers/bed_12 { finish_bed_12 }
+import ../helpers/bed_12 { expect_untouched_ledger, finish_bed_12 }
 import ../helpers/cells { center }
 import ../helpers/colors { color_at, draw, is_blue, is_dark, patches }
 import ../helpers/ground { ground_in }
 import ../helpers/pointer {
-  click, drag, drag_for, expect_ground, finger_down, finger_move, ground_at, point_at, press_key_at,
-  swipe, tap,
+  caption_at, click, drag, drag_for, expect_ground, finger_down, finger_move, ground_at, point_at,
+  press_key_at, swipe, tap,
 }
 import ../helpers/tabs {
   caption, figure, make_window_taller, open_mine, wait_for_miners, window_size,
@@ -135,6 +135,15 @@ test "a drag into a hall digs only along its line, in half a second, in two or i
   expect_ground(tab, :floor, [(199, 137), (221, 137)])
   expect_ground(tab, :missed, [(258, 114)])
   expect_ground(tab, :wall, [(259, 161)])
+}
+
+test "a drag leaves a sliver of rock that's between two stakes on floors" {
+  set_time_limit(8m)
+  tab = finish_bed_12()
+  drag_for(tab, 500ms, center(219, 137), center(231, 137))
+  wait(10s)
+  expect caption_at(tab, center(221, 137)) == "This wall is 88% salt."
+  expect_untouched_ledger(tab)
 }
 
 test "a quick drag's road takes up again beyond a hall and its pillars" {

@@ -1,14 +1,15 @@
 // Which of the visitor's gestures take a pillar, and which pillar they take.
 import random
 import shading { Vec2, vec2 }
-import test_tabs { BrowserTab, css }
+import test_tabs { BrowserTab, css, wait }
 import ../helpers/bed_12 {
   both_trial, expect_untouched_ledger, finish_bed_12, no_trial, small_trial, tall_trial,
 }
 import ../helpers/cells { center }
 import ../helpers/ground { ground_in }
 import ../helpers/pointer {
-  click, drag, expect_ground, ground_at, hold, pinch, point_at, swipe, tap,
+  button_down, click, drag, expect_ground, ground_at, hold, pinch, point_at, press_key_at, swipe,
+  tap,
 }
 import ../helpers/tabs { caption, figure, make_window_taller, trial_words, wait_for_miners }
 import ../helpers/worlds { worked_out }
@@ -93,6 +94,29 @@ test "a click on a floor takes the pillar near it, and a drag, R, the right butt
   tab.click(css("canvas"))
   expect trial_words(tab).starts_with("Without 2 pillars")
   expect_untouched_ledger(tab)
+}
+
+test "a held button takes nothing until it's lifted, and T meanwhile leaves its press alone" {
+  set_time_limit(8m)
+  tab = finish_bed_12()
+  button_down(tab, center(240, 137))
+  expect trial_words(tab) == no_trial
+  tab.press("t")
+  expect trial_words(tab) == tall_trial
+  tab.pointer_up()
+  expect trial_words(tab) == no_trial
+  expect_untouched_ledger(tab)
+}
+
+test "a button that's held from one bed to the next takes nothing" {
+  set_time_limit(8m)
+  tab = finish_bed_12()
+  button_down(tab, center(240, 137))
+  wait(1s)
+  tab.press("n")
+  wait(2s)
+  tab.pointer_up()
+  expect trial_words(tab) == no_trial and tab.is_visible("Bed no. 13")
 }
 
 test "a click on a wall brings a chamber and takes no pillar, though the wall is cut meanwhile" {
@@ -184,18 +208,33 @@ test "however a click slips or is held, the trial goes by its first cell, as tha
   }
 }
 
-test "a press beyond the bed takes nothing, and one on its edge may slip beyond it" {
-  set_time_limit(12m)
+// Digs five chambers, which crowd each other and leave a pillar at 17, 0. It then shows the rock
+// above the bed.
+fn leave_pillar_in_top_row() -> BrowserTab {
   tab = finish_bed_12()
-
-  // These chambers crowd each other, and leave a pillar in the top row.
   tab.click("Pause")
   for (x, y) in [(8, 0), (13, 0), (18, 0), (23, 0), (13, 9)] { click(tab, center(x, y)) }
-  tab.click("Hurry")
-  wait_for_miners(tab)
+  tab.click("Work")
+  wait_for_miners(tab, within: 70s)
+  expect (figure(tab, 1), figure(tab, 2)) == (2_945, 996_713)
   expect ground_at(tab, center(17, 0)) == :pillar
-
   make_window_taller(tab)
+  tab
+}
+
+test "T takes nothing beyond the bed, even just above a pillar" {
+  set_time_limit(12m)
+  tab = leave_pillar_in_top_row()
+  press_key_at(tab, center(17, -1), "t")
+  expect trial_words(tab) == no_trial
+  press_key_at(tab, center(17, 0), "t")
+  expect trial_words(tab)
+    == "Without 1 pillar, you'd win at least 49 t of salt, and 476 m² of roof would fall."
+}
+
+test "a press beyond the bed takes nothing, and one on its edge may slip beyond it" {
+  set_time_limit(12m)
+  tab = leave_pillar_in_top_row()
   for row in [-1, 1] {
     swipe(tab, center(17, -1), center(17, row))
     expect trial_words(tab) == no_trial
