@@ -10,7 +10,7 @@ import ../places
 import ../rules/grid { Cell }
 import ../trial { Trial }
 import ./crystals
-import ./scene { Scene }
+import ./scene { Scene, share_on_bed }
 
 // Nothing else in any look is brown, or has this red, which is far from both rose and amber.
 const rubble = rgb(0.2, 0.115, 0.08)
@@ -115,8 +115,7 @@ pub fn CaveIn.draw(self, edit pass: RenderPass, marks: Texture, scene: Scene) {
 }
 
 fn read(marks: Texture, at: Vec2) -> Rgba {
-  // A texture's edge goes on for ever, but beyond the bed there's only rock.
-  marks.sample(at / places.size) * smoothstep(-0.5, 0.5, places.margin(at))
+  marks.sample(at / places.size) * share_on_bed(at)
 }
 
 // Lays a color over one that's premultiplied.

@@ -7,6 +7,7 @@ import ../places
 import ../rules/grid { Cell }
 import ../rules/roof { Bay, is_in_reach, longest_span }
 import ../rules/survey { Rock, Survey, is_walled_in, pure_salt }
+import ./scene { share_on_bed }
 
 // `insides` are the unseen cells that are walled in by required ones, and glow with them.
 pub type Chart { words: List<u32>, pub readonly insides: Set<Cell> = Set() }
@@ -78,28 +79,26 @@ fn Chart.update(edit self, survey: Survey, cell: Cell) {
 }
 
 // Its bytes are the channels of a Reading, in order.
-fn word(cell: Cell, roof: Bay?, seen: Rock?, is_required: Bool) -> u32 {
+fn word(cell: Cell, roof: Bay?, seen: Rock?, is_pillar: Bool) -> u32 {
   if roof is some(bay) and seen is some(rock) {
     strain = F32(grid.distance_squared(cell, bay.support)).sqrt() / F32(bay.span)
     return rgba(1, 0, F32(rock.salt) / F32(pure_salt), strain).to_bytes()
   }
 
-  if is_required { rgba(0, 1, 0, 0).to_bytes() } else { 0 }
+  if is_pillar { rgba(0, 1, 0, 0).to_bytes() } else { 0 }
 }
 
-// The shares of the cells about a point that are `open` and `required`, and the mean richness and
+// The shares of the cells about a point that are `open` and `in_pillar`, and the mean richness and
 // strain of the open ones. A strain of 1 is a roof that's as far from support as it may be.
-pub data Reading { open: F32, required: F32, richness: F32, strain: F32 }
+pub data Reading { open: F32, in_pillar: F32, richness: F32, strain: F32 }
 
 pub fn read(texture: Texture, at: Vec2) -> Reading {
   mean = texture.sample(at / places.size)
   weight = max(mean.r, 0.002)
-
-  // A texture's edge goes on for ever, but beyond the bed there's only rock.
-  on_bed = smoothstep(-0.5, 0.5, places.margin(at))
+  on_bed = share_on_bed(at)
   Reading {
     open: mean.r * on_bed,
-    required: mean.g * on_bed,
+    in_pillar: mean.g * on_bed,
     richness: mean.b / weight,
     strain: mean.a / weight,
   }
@@ -111,7 +110,7 @@ pub fn Reading.depth_in_rock(self) -> F32 { (0.56 - @open) * 2 }
 
 // How surely the rock here is a required pillar, from 0 to 1. Only some of its walls may have been
 // tried and marked so far, so it doesn't take much.
-pub fn Reading.pillar(self) -> F32 { smoothstep(0.12, 0.5, @required / max(1 - @open, 0.05)) }
+pub fn Reading.pillar(self) -> F32 { smoothstep(0.12, 0.5, @in_pillar / max(1 - @open, 0.05)) }
 
 // A taken pillar's floor is as plain as can be: of lean salt, and at half of its limit.
 const imagined_floor = rgba(1, 0, 0.48, 0.5)
@@ -138,13 +137,13 @@ pub fn Chart.render(self, edit frame: Frame, marks: Texture, seconds: F32) -> Te
   }
 }
 
-// Blurring wears a sliver of rock away, so this puts back the middle of any that's required.
+// Blurring wears a sliver of rock away, so this puts back the middle of any that's a pillar.
 fn with_slivers(edit frame: Frame, rounded: Texture, cells: Texture) -> Texture {
   frame.render_to_texture(rounded.width, rounded.height, transparent, (edit pass) => {
     pass.fill_with_alpha(:replace, pixel => {
       mean = rounded.sample(pixel.uv)
-      required = smoothstep(0.3, 0.55, cells.sample(pixel.uv).g) * 0.85
-      solid = if required > 0 { required * thinness(rounded, pixel.uv * places.size) } else { 0 }
+      pillar = smoothstep(0.3, 0.55, cells.sample(pixel.uv).g) * 0.85
+      solid = if pillar > 0 { pillar * thinness(rounded, pixel.uv * places.size) } else { 0 }
       open = mean * min((1 - solid) / max(mean.r, 0.002), 1)
       Rgba { ..open, g: max(mean.g, solid) }
     })

@@ -69,7 +69,7 @@ fn Spot.pillar_color(self, time: F32) -> Rgb {
 fn Spot.floor_color(self) -> Rgb {
   is_hall = smoothstep(0.45, 0.9, @wide.open)
   vault = white.mix(dusk, is_hall * smoothstep(0.3, 0.9, @near.strain))
-  pillar_light = amber * (min(@wide.required, 0.085) * 2.6)
+  pillar_light = amber * (min(@wide.in_pillar, 0.085) * 2.6)
   @salt_color() * (pillar_light + vault * (0.93 + @facet * (0.04 + is_hall * 0.13)))
     + pillar_light * (smoothstep(0.62, 0.15, @near.strain) * 0.9)
     + white * (@glint * @near.richness * (0.3 + is_hall * 0.7))
