@@ -19,7 +19,7 @@ import ./picture/scene { Scene }
 import ./places
 import ./rules/mine { Mine }
 import ./trial { Press, Trial }
-import ./world { Figures, World }
+import ./world { Figures, World, head_start }
 
 // These are the only ways in that world_twins.stet covers, so any other has to be added there too.
 claim never uses Mine.advance except [World.run]
@@ -54,9 +54,6 @@ claim never uses stage.make_ready except [make_ready_if_left]
 
 // A hidden tab gets no frames, so the time that one frame can make up is limited.
 const longest_frame = 0.5
-
-// The miners begin this many seconds early, so that there's something to see at once.
-const head_start = 58.0
 
 const invitation =
   "Sweep the dark to find rose salt. Click or drag there, and the miners will come."

@@ -18,6 +18,10 @@ part world_twins
 
 const step_seconds = 1.0 / 30.0
 
+// The page gives the miners this many seconds at the start, so that there's something to see at
+// once.
+pub const head_start = 58.0
+
 // This seeds the miners' random choices. It's the same in every bed, so it tells them nothing.
 const luck = 12
 

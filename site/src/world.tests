@@ -193,7 +193,7 @@ test "in bed 12, a chamber opens out from its middle, within five seconds of its
 
 test "in a young bed 12, each of ten clicks at once has its circle cleared, but for pillars" {
   set_time_limit(5m)
-  var world = worked_for(12, 58)
+  var world = worked_for(12, head_start)
   expect world.mine.hauled == 74_027
   clicks = [
     (420, 262), (430, 287), (412, 299), (422, 299), (402, 278), (389, 254), (358, 269), (354, 250),

@@ -200,8 +200,7 @@ pub fn Crew.choose_cuts(edit self, survey: Survey, lantern: Lantern, seconds: F3
       }
     }
 
-    eagerness = 1 + lantern.light(face.at) * 3
-    if not face.toil(face.cuts_a_second(survey, spare_hands) * eagerness, seconds) { continue }
+    if not face.toil(survey, lantern, spare_hands, seconds) { continue }
     choice = match edit face.work {
       :gallery(tunnel) => tunnel.next_cut(survey, lantern, edit @lanes, edit branches)
       :hall(room) => room.next_cut(survey, face.at)
@@ -245,24 +244,25 @@ fn Face.is_carving(self, room: Hall) -> Bool {
 }
 
 // Returns true when the face is ready for its next cut.
-fn Face.toil(edit self, cuts_a_second: F32, seconds: F32) -> Bool {
+fn Face.toil(edit self, survey: Survey, lantern: Lantern, spare_hands: F32, seconds: F32) -> Bool {
   @lamp = @lamp.mix(@at, min(seconds * 3, 1))
-  @effort += cuts_a_second * seconds
+  cuts_a_second = match @work {
+    // Salt is softer than marl, so the mine races ahead along its richest seams.
+    :gallery(_) => {
+      richness = F32(walls.rock_at(survey, @at)?.salt else 0) / F32(pure_salt)
+      @vigor * (0.95 + richness * richness * 1.4)
+    }
+    // A large block gets a large gang, so that it doesn't hold up the hall around it.
+    :hall(room) => @vigor * spare_hands * max(0.6, F32(room.block.size) / 90)
+    // These cut at every step, since the visitor is waiting for them.
+    :road(_) | :chamber(_) => return true
+  }
+
+  eagerness = 1 + lantern.light(@at) * 3
+  @effort += cuts_a_second * eagerness * seconds
   if @effort < 1 { return false }
   @effort = 0
   true
-}
-
-// Salt is softer than marl, so the mine races ahead along its richest seams. A large block
-// gets a large gang, so that it doesn't hold up the hall around it. A road or a chamber cuts at
-// every step, since the visitor is waiting for it.
-fn Face.cuts_a_second(self, survey: Survey, spare_hands: F32) -> F32 {
-  richness = F32(walls.rock_at(survey, @at)?.salt else 0) / F32(pure_salt)
-  match @work {
-    :gallery(_) => @vigor * (0.95 + richness * richness * 1.4)
-    :hall(room) => @vigor * spare_hands * max(0.6, F32(room.block.size) / 90)
-    :road(_) | :chamber(_) => 31
-  }
 }
 
 fn Crew.begin_galleries(edit self, survey: Survey, proposed: [Gallery]) {

@@ -114,9 +114,7 @@ pub fn CaveIn.draw(self, edit pass: RenderPass, marks: Texture, scene: Scene) {
   )
 }
 
-fn read(marks: Texture, at: Vec2) -> Rgba {
-  marks.sample(at / places.size) * share_on_bed(at)
-}
+fn read(marks: Texture, at: Vec2) -> Rgba { marks.sample(at / places.size) * share_on_bed(at) }
 
 // Lays a color over one that's premultiplied.
 fn over(under: Rgba, color: Rgb, alpha: F32) -> Rgba { under.mix(color.opaque(), alpha) }

@@ -15,7 +15,7 @@ import ../helpers/tabs {
 import ../helpers/worlds { worked_for, worked_out }
 import ../inspection { inspect }
 import ../places
-import ../world { World }
+import ../world { World, head_start }
 
 with test_tabs
 
@@ -252,6 +252,6 @@ test "a new bed gets no road from a gesture that began on the last one" {
   }
 
   wait(5s)
-  untouched = worked_for(2, 58)
+  untouched = worked_for(2, head_start)
   expect (figure(tab, 0), figure(tab, 2)) == (untouched.crew.faces.size, untouched.mine.hauled)
 }

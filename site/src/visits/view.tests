@@ -10,6 +10,7 @@ import ../helpers/worlds { worked_for }
 import ../miners/lantern { Lantern }
 import ../page/viewpoint { Viewpoint }
 import ../places
+import ../world { head_start }
 
 with test_tabs
 
@@ -73,7 +74,7 @@ test "with the pointer at rest off the center, the mine goes just as its spread 
   tab = open_first_screen(bed: 12)
   tab.press("p")
   wait(60s)
-  var twin = worked_for(12, 58), sight = Viewpoint()
+  var twin = worked_for(12, head_start), sight = Viewpoint()
   catch_up(edit twin, tab, seconds: 0.5)
   canvas = tab.bounding_box(css("canvas"))
   sight.resize(canvas.width.round(), canvas.height.round())
