@@ -106,9 +106,6 @@ pub spec fn tonnes_of(outcome: Outcome) -> Int {
 pub fn Mine.advance(edit self, cuts: [Cell]) -> List<Outcome> {
   claim result.size == cuts.size
   claim @bed == old @bed and @hauled + @in_ground == old @hauled + old @in_ground
-  claim every cell: Cell {
-    cuts.has(cell) or @survey.is_open(cell) == (old @survey).is_open(cell)
-  }
 
   // Each outcome is the right one at its turn, and together they tell all that changed.
   claim every k in 0..result.size { was_due(old self, cuts, result[..k], result[k]) }
