@@ -28,6 +28,13 @@ pub fn inspect(survey: Survey, cell: Cell) -> Finding {
   }
 }
 
+// Whether the miners may yet cut a cell. It's a wall or unseen rock, and no part of a pillar.
+pub fn is_diggable(survey: Survey, cell: Cell) -> Bool {
+  claim result == not survey.is_floor_or_pillar(cell)
+
+  inspect(survey, cell) is :hidden | :wall(_)
+}
+
 // Whether these are an open cell's own center and span, and the center of the nearest support that
 // holds it.
 spec fn is_true_roof(survey: Survey, cell: Cell, at: Vec2, support: Vec2, span: Span) -> Bool {
@@ -42,6 +49,9 @@ spec fn is_true_roof(survey: Survey, cell: Cell, at: Vec2, support: Vec2, span: 
 // No miner can reach the inside of a pillar, so it's never tried and never marked. This searches
 // the unseen rock that's joined to a cell, and returns it all unless it has a wall that isn't
 // marked.
+//
+// It doesn't matter which wall that is, so this goes deep in one direction. way_into in
+// miners/road.stet is much like it, but spreads evenly to find the nearest wall.
 pub fn inside_of_pillar(survey: Survey, start: Cell) -> Set<Cell>? {
   claim (result is not none)
     == any patch: Set<Cell> { patch.has(start) and is_walled_in(survey, patch) }

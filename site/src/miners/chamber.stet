@@ -1,6 +1,6 @@
 // A round room that a visitor has asked for. Its gang tries every cell in the circle, salt or marl,
 // so what's left is just what the roof requires.
-import ../inspection { inspect }
+import ../inspection { is_diggable }
 import ../rules/grid { Cell, cell_meters, distance_squared }
 import ../rules/survey { Survey }
 
@@ -28,7 +28,7 @@ pub spec fn Chamber.is_cleared(self, survey: Survey) -> Bool {
 pub fn Chamber.has_rock(self, survey: Survey) -> Bool {
   claim result == not @is_cleared(survey)
 
-  @circle().any(cell => inspect(survey, cell) is :hidden | :wall(_))
+  @circle().any(cell => is_diggable(survey, cell))
 }
 
 // Chooses the wall that's nearest the middle, so that the room opens out from there.

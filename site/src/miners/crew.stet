@@ -12,7 +12,7 @@ import ./lanes { Lanes }
 import ./lantern { Lantern }
 import ./order { Order }
 import ./road { Road }
-import ./walls { is_rock }
+import ./walls { is_diggable_at }
 
 pub type Work = gallery(Gallery) | hall(Hall) | road(Road) | chamber(Chamber)
 
@@ -101,7 +101,7 @@ pub fn Crew.set_stake(edit self, survey: Survey, point: Vec2) {
     if edit face.work is :road(way) and way.extend(stake) { return }
   }
 
-  if not is_rock(survey, point) { return }
+  if not is_diggable_at(survey, point) { return }
   if Road.toward(survey, stake) is some(way) { @add_face(:road(way), way.tip) }
 }
 
@@ -111,7 +111,7 @@ fn onto_bed(point: Vec2) -> Vec2 { point.max(Vec2.zero() + 0.5).min(places.size 
 // A press isn't known to be a click until it ends, and by then its cell may have been cut. So the
 // rock is judged now.
 fn Crew.press(edit self, survey: Survey, point: Vec2) {
-  @pressed = if is_rock(survey, point) { point } else { none }
+  @pressed = if is_diggable_at(survey, point) { point } else { none }
 }
 
 // Call this if the last press turns out to be a click, once its stake has been set.
@@ -122,7 +122,7 @@ fn Crew.click(edit self) {
 // A key is a click as soon as it's down. It leaves alone any press that's still being held.
 fn Crew.strike(edit self, survey: Survey, point: Vec2) {
   @set_stake(survey, point)
-  if is_rock(survey, point) { @plan_chamber(point) }
+  if is_diggable_at(survey, point) { @plan_chamber(point) }
 }
 
 // A chamber waits for the road to its stake. If none is on its way, it's begun at once.

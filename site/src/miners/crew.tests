@@ -247,7 +247,7 @@ fn Shift.click_in_burst(edit self, edit rng: Rng) -> List<Cell> {
   var clicked = List<Cell>(), pen = places.middle + shading.direction(F32(rng.float() * 6.3)) * 30
   for _ in 0..10 {
     pen += shading.direction(F32(rng.float() * 6.3)) * F32(rng.between(4, 12))
-    if is_rock(@mine.survey, pen) { clicked.push(places.cell_under(pen)) }
+    if is_diggable_at(@mine.survey, pen) { clicked.push(places.cell_under(pen)) }
     @click(pen)
   }
 

@@ -3,10 +3,10 @@
 import shading { Vec2 }
 import ../places
 import ../rules/grid { Cell }
-import ../rules/survey { Survey }
+import ../rules/survey { Survey, is_enclosed, is_part_of_pillar, is_walled_in }
 import ./chamber { Chamber }
 import ./gallery { Gallery }
-import ./walls { is_rock }
+import ./walls { is_diggable_at }
 
 pub const stake_spacing: F32 = 3
 
@@ -103,7 +103,7 @@ pub fn Road.next_cut(
     if not has_arrived and survey.is_open(places.cell_under(@tip)) {
       @propose_branches(survey, edit branches)
       @tip += (stake - @tip).normalize_or_zero() * stride
-    } else if has_arrived and not is_rock(survey, stake) and @goes_on_into_rock(survey) {
+    } else if has_arrived and not is_diggable_at(survey, stake) and @goes_on_into_rock(survey) {
       @pass_stake(edit reached)
     } else {
       @tip = places.center_of(try @walk_to_rock(survey, edit reached))
@@ -112,7 +112,7 @@ pub fn Road.next_cut(
 }
 
 fn Road.goes_on_into_rock(self, survey: Survey) -> Bool {
-  @stakes.get(1) is some(next) and is_rock(survey, next.at)
+  @stakes.get(1) is some(next) and is_diggable_at(survey, next.at)
 }
 
 // Past a pillar or over a floor, the gang walks from stake to stake until it finds the wall where
@@ -120,10 +120,70 @@ fn Road.goes_on_into_rock(self, survey: Survey) -> Bool {
 fn Road.walk_to_rock(edit self, survey: Survey, edit reached: List<Chamber>) -> Cell? {
   loop {
     stake = try @stakes.first()?.at
-    if walls.next_on_the_way(survey, @tip, stake) is some(wall) { return wall }
+    if next_on_the_way(survey, @tip, stake) is some(wall) { return wall }
     @pass_stake(edit reached)
     @tip = stake
   }
+}
+
+// The first wall on a straight line. If there's none, but the line ends in unseen rock behind a
+// pillar, it's the wall that leads round to that rock.
+fn next_on_the_way(survey: Survey, from: Vec2, to: Vec2) -> Cell? {
+  spec ends_on_rock = not survey.is_floor_or_pillar(places.cell_under(to))
+
+  claim if ends_on_rock { result is not none }
+
+  // Only rock can draw the miners off the line.
+  claim if not ends_on_rock and result is some(wall) { places.cells_along(from, to).has(wall) }
+
+  line = places.cells_along(from, to)
+  if line.first_where(cell => survey.is_workable(cell)) is some(wall) { return wall }
+  if not is_diggable_at(survey, to) { return none }
+  last_seen = line.find_last_where(cell => survey.seen[cell] is not none) else -1
+  way_into(survey, line[last_seen + 1..])
+}
+
+// The wall that's nearest to some unseen cells, going only through unseen rock. A nearer one across
+// a floor or a pillar would lead somewhere else.
+//
+// inside_of_pillar in inspection.stet searches the same rock, but any wall answers its question, so
+// it heads straight for the mine. This has to spread evenly, to find the nearest.
+fn way_into(survey: Survey, unseen: [Cell]) -> Cell? {
+  proved require every cell in unseen { survey.seen[cell] is none }
+
+  claim if result is none {
+    every cell in unseen { survey.is_floor_or_pillar(cell) }
+  }
+
+  var found = Set.of(unseen), queue: List<Cell> = unseen, next = 0
+  while queue.get(next) is some(cell) {
+    invariant 0 <= next <= queue.size and every start in unseen { found.has(start) }
+    invariant every other: Cell { found.has(other) == queue.has(other) }
+    invariant every other in found { survey.seen[other] is none }
+    invariant every k in 0..next { is_enclosed(survey, found, queue[k]) }
+
+    neighbors = grid.around(cell, 1)
+    for at, near in neighbors {
+      invariant next < queue.size and queue[next] == cell
+      invariant every start in unseen { found.has(start) }
+      invariant every other: Cell { found.has(other) == queue.has(other) }
+      invariant every other in found { survey.seen[other] is none }
+      invariant every k in 0..next { is_enclosed(survey, found, queue[k]) }
+      invariant every tried in neighbors[..at] { is_part_of_pillar(survey, found, tried) }
+
+      if survey.seen[near] is none {
+        if found.add(near) { queue.push(near) }
+      } else if not survey.required[near] {
+        // No floor touches unseen rock, so this is a wall.
+        return near
+      }
+    }
+
+    next += 1
+  }
+
+  prove is_walled_in(survey, found)
+  none
 }
 
 fn Road.pass_stake(edit self, edit reached: List<Chamber>) {
