@@ -3,6 +3,7 @@ import browser
 import gpu
 import graphics
 import ./miners/crew { Crew }
+import ./miners/foreman { Foreman }
 import ./miners/road { Road }
 import ./page/controls { Controls }
 import ./page/ending { Ending }
@@ -25,8 +26,9 @@ import ./world { Figures, World, head_start }
 claim never uses Mine.advance except [World.run]
 claim never uses Crew.choose_cuts except [World.run]
 claim never uses Crew.begin_halls except [World.run]
-claim never uses Crew.obey except [World.obey]
+claim never uses Foreman.obey except [World.obey]
 claim never uses Crew.set_stake except [World.obey]
+claim never uses Crew.plan_chamber except [Foreman.obey]
 
 // Every road begins with a stake, so the claims about stakes cover them all.
 claim never uses Road.toward except [Crew.set_stake]

@@ -5,6 +5,7 @@ import ./geology { Geology }
 import ./haulage { Haulage }
 import ./inspection { Finding, inspect }
 import ./miners/crew { Crew }
+import ./miners/foreman { Foreman }
 import ./miners/lantern { Lantern }
 import ./miners/order { Order }
 import ./picture/chart { Chart }
@@ -38,6 +39,7 @@ pub type World {
   geology: Geology,
   pub readonly mine: Mine,
   pub readonly crew: Crew,
+  foreman: Foreman = Foreman(),
   pub readonly haulage: Haulage,
   pub readonly chart: Chart,
   pub readonly spread: Vec2 = Vec2.zero(),
@@ -83,7 +85,7 @@ pub fn World.obey(edit self, order: Order) {
     @crew.faces.size == old @crew.faces.size
   }
 
-  @crew.obey(@mine.survey, order)
+  @foreman.obey(edit @crew, @mine.survey, order)
 }
 
 // The steps are all the same length, so a bed is mined the same way on any screen and at any pace.

@@ -22,6 +22,7 @@ pub proof fn hidden_rock_changes_nothing(
       and one.mine.survey.is_true_of(other_bed) {
     identical(one.mine.survey, other.mine.survey)
       and identical(one.crew, other.crew)
+      and identical(one.foreman, other.foreman)
       and identical(one.spread, other.spread)
       and one.is_worked_out() == other.is_worked_out()
   }
@@ -65,6 +66,7 @@ spec fn are_twins(one: World, other: World) -> Bool {
     and if one.mine.survey.is_true_of(other.mine.hidden_bed()) {
       identical(one.mine.survey, other.mine.survey)
         and identical(one.crew, other.crew)
+        and identical(one.foreman, other.foreman)
         and identical(one.spread, other.spread)
     }
 }

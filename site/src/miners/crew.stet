@@ -10,7 +10,6 @@ import ./gallery { Gallery }
 import ./hall { Hall }
 import ./lanes { Lanes }
 import ./lantern { Lantern }
-import ./order { Order }
 import ./road { Road }
 import ./walls { is_diggable_at }
 
@@ -28,12 +27,10 @@ pub data Face {
 }
 
 // `tunnel_cuts` are the latest cuts that may have broken through from one tunnel to another.
-// `pressed` is where the visitor's button or finger last went down, if that was on rock.
 // `shut_out` are the chambers that have no gang, since pillars hide the rest of their rock.
 pub type Crew {
   pub readonly faces: List<Face> = [],
   tunnel_cuts: List<Cell> = [],
-  pressed: Vec2? = none,
   shut_out: List<Chamber> = [],
   lanes: Lanes,
   rng: Rng,
@@ -49,46 +46,12 @@ pub fn Crew.new(survey: Survey, shaft: Cell, take rng: Rng) -> Crew {
   crew
 }
 
-pub fn Crew.obey(edit self, survey: Survey, order: Order) {
-  spec asked = match order {
-    :click => old @pressed
-    :strike(point) if not survey.is_floor_or_pillar(places.cell_under(point)) => some(point)
-    else => none
-  }
-
-  // Only a click on rock brings a chamber, and that's about its own cell. No order loses one.
-  claim every room: Chamber {
-    @has_chamber(room)
-      == ((old self).has_chamber(room)
-        or (asked is some(point) and room.center == places.cell_under(point)))
-  }
-
-  // A click goes by the last press, and by the survey as it was then.
-  claim match order {
-    :press(point) if not survey.is_floor_or_pillar(places.cell_under(point)) =>
-      identical(@pressed, some(point))
-    :press(_) | :click => @pressed is none
-    else => identical(@pressed, old @pressed)
-  }
-
-  // A click that began on a floor or a pillar changes nothing at all.
-  claim if order is :click and old @pressed is none { identical(self, old self) }
-
-  match order {
-    :stake(point) => @set_stake(survey, point)
-    :press(point) => @press(survey, point)
-    :click => @click()
-    :strike(point) => @strike(survey, point)
-  }
-}
-
 // A stake carries on the road that ends beside it, if there is one, and otherwise begins a new
 // road, unless it's on a floor or a pillar.
 pub fn Crew.set_stake(edit self, survey: Survey, point: Vec2) {
   spec cell = places.cell_under(point)
 
   claim every room: Chamber { @has_chamber(room) == (old self).has_chamber(room) }
-  claim identical(@pressed, old @pressed)
 
   // A stake on a floor or a pillar begins no road. With none under way, it changes nothing at all.
   claim if survey.is_floor_or_pillar(cell) { @faces.size == old @faces.size }
@@ -108,31 +71,12 @@ pub fn Crew.set_stake(edit self, survey: Survey, point: Vec2) {
 // A stake beyond the bed counts as set on the nearest cell.
 fn onto_bed(point: Vec2) -> Vec2 { point.max(Vec2.zero() + 0.5).min(places.size - 0.5) }
 
-// A press isn't known to be a click until it ends, and by then its cell may have been cut. So the
-// rock is judged now.
-fn Crew.press(edit self, survey: Survey, point: Vec2) {
-  @pressed = if is_diggable_at(survey, point) { point } else { none }
-}
-
-// Call this if the last press turns out to be a click, once its stake has been set.
-fn Crew.click(edit self) {
-  if @pressed.take() is some(point) { @plan_chamber(point) }
-}
-
-// A key is a click as soon as it's down. It leaves alone any press that's still being held.
-fn Crew.strike(edit self, survey: Survey, point: Vec2) {
-  @set_stake(survey, point)
-  if is_diggable_at(survey, point) { @plan_chamber(point) }
-}
-
 // A chamber waits for the road to its stake. If none is on its way, it's begun at once.
-fn Crew.plan_chamber(edit self, point: Vec2) {
+pub fn Crew.plan_chamber(edit self, point: Vec2) {
   claim every other: Chamber {
     @has_chamber(other)
       == ((old self).has_chamber(other) or other.center == places.cell_under(point))
   }
-
-  claim identical(@pressed, old @pressed)
 
   room = Chamber { center: places.cell_under(point) }
   for edit face in reverse @faces {
@@ -145,7 +89,7 @@ fn Crew.plan_chamber(edit self, point: Vec2) {
 pub spec fn Crew.has_road(self) -> Bool { @faces.any(face => face.work is :road(_)) }
 
 // Whether a chamber is being cleared, or is waiting for its road or for another wall.
-spec fn Crew.has_chamber(self, room: Chamber) -> Bool {
+pub spec fn Crew.has_chamber(self, room: Chamber) -> Bool {
   @faces.any(face => face.has_chamber(room)) or @shut_out.has(room)
 }
 
@@ -173,8 +117,6 @@ pub fn Crew.choose_cuts(edit self, survey: Survey, lantern: Lantern, seconds: F3
   claim every room: Chamber {
     if (old self).has_chamber(room) { @has_chamber(room) or room.is_cleared(survey) }
   }
-
-  claim identical(@pressed, old @pressed)
 
   var cuts = List<Cell>(), branches = List<Gallery>(), reached = List<Chamber>()
 
@@ -228,7 +170,6 @@ pub fn Crew.choose_cuts(edit self, survey: Survey, lantern: Lantern, seconds: F3
 // Call this once the cuts have been made. It sends a gang to each rich block that they've cut off.
 pub fn Crew.begin_halls(edit self, survey: Survey) {
   claim every room: Chamber { @has_chamber(room) == (old self).has_chamber(room) }
-  claim identical(@pressed, old @pressed)
 
   for cut in replace(edit @tunnel_cuts, []) {
     for room in hall.opened_by(survey, cut) {
@@ -267,7 +208,6 @@ fn Face.toil(edit self, survey: Survey, lantern: Lantern, spare_hands: F32, seco
 
 fn Crew.begin_galleries(edit self, survey: Survey, proposed: [Gallery]) {
   claim every room: Chamber { @has_chamber(room) == (old self).has_chamber(room) }
-  claim identical(@pressed, old @pressed)
 
   for proposal in proposed {
     var tunnel = proposal
@@ -280,7 +220,7 @@ fn Crew.begin_chambers(edit self, rooms: [Chamber]) {
     @has_chamber(room) == ((old self).has_chamber(room) or rooms.has(room))
   }
 
-  claim identical(@pressed, old @pressed) and @shut_out == old @shut_out
+  claim @shut_out == old @shut_out
 
   for room in rooms { @add_face(:chamber(room), places.center_of(room.center)) }
 }
@@ -289,7 +229,6 @@ fn Crew.begin_chambers(edit self, rooms: [Chamber]) {
 fn Crew.resume_chambers(edit self, survey: Survey) {
   claim every room: Chamber { @has_chamber(room) == (old self).has_chamber(room) }
   claim every room in @shut_out { room.is_done(survey) }
-  claim identical(@pressed, old @pressed)
 
   opened = @shut_out.filter(room => room.next_cut(survey) is not none)
   @shut_out.retain(room => not opened.has(room))

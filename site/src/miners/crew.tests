@@ -5,6 +5,8 @@ import ../rules/grid
 import ../rules/mine { Bed, Mine }
 import ../rules/roof
 import ../rules/survey { Rock }
+import ./foreman { Foreman }
+import ./order { Order }
 
 const shaft = places.cell_under(places.middle)
 
@@ -15,7 +17,7 @@ fn pocket(radius: F32, rock: Rock) -> Bed {
   })
 }
 
-data Shift { mine: Mine, crew: Crew, lantern: Lantern = Lantern {} }
+data Shift { mine: Mine, crew: Crew, foreman: Foreman = Foreman(), lantern: Lantern = Lantern {} }
 
 fn Shift.new(take bed: Bed) -> Shift {
   dug = Mine(bed, shaft)
@@ -34,6 +36,8 @@ fn Shift.work(edit self, seconds: Int) -> List<Cell> {
 
   asked
 }
+
+fn Shift.obey(edit self, order: Order) { @foreman.obey(edit @crew, @mine.survey, order) }
 
 fn Shift.is_open(self, east: F32, south: F32) -> Bool {
   @mine.survey.is_open(places.cell_under(places.center_of(shaft) + shading.vec2(east, south)))
@@ -80,12 +84,12 @@ test "the miners do just the same if all the rock that they never exposed is cha
   bed = pocket(20, Rock { salt: 24, span: 6, grain: 20 })
   (stake, lantern) = (places.middle + 30, Lantern { at: places.middle - 20, is_lit: true })
   var first = Shift { ..Shift(bed), lantern }
-  first.crew.set_stake(first.mine.survey, stake)
+  first.obey(:stake(stake))
   cuts = first.work(40)
   var second =
     Shift(first.mine.survey.seen.map(seen => seen else Rock { salt: 17, span: 10, grain: 99 }))
   second.lantern = lantern
-  second.crew.set_stake(second.mine.survey, stake)
+  second.obey(:stake(stake))
   expect cuts.size > 500
   expect second.work(40) == cuts
 }
@@ -108,7 +112,7 @@ test "a road follows its stakes through barren rock, and galleries spread where 
   for cell in places.cells_within(20, far_pocket) { bed[cell].salt = 12 }
   var shift = Shift(bed)
   for k in 0..=20 {
-    shift.crew.set_stake(shift.mine.survey, places.middle + shading.vec2(70, F32(k) * 3))
+    shift.obey(:stake(places.middle + shading.vec2(70, F32(k) * 3)))
   }
 
   _ = shift.work(150)
@@ -120,7 +124,7 @@ test "a road follows its stakes through barren rock, and galleries spread where 
 // a cell beside a corner, where there are few supports.
 fn brings_road(stake: Vec2, column: Int, row: Int) -> Bool {
   var shift = Shift(List.filled(grid.cell_count, Rock { salt: 0, span: 4 }))
-  shift.crew.set_stake(shift.mine.survey, stake)
+  shift.obey(:stake(stake))
   _ = shift.work(200)
   (reached, cell) = (shift.mine.survey, at(column, row))
   is_by_corner = min(column, 479 - column) + min(row, 299 - row) <= 1
@@ -166,12 +170,12 @@ test "a road is carried on over floors and pillars, and ends even in a pillar's 
     cell => grid.around(cell, 1).count(near => shift.mine.survey.required[near]) == 8
   ) else panic("there's no pillar")
   for k in reverse 0..20 {
-    shift.crew.set_stake(shift.mine.survey, places.center_of(heart) + shading.vec2(F32(k) * 3, 0))
+    shift.obey(:stake(places.center_of(heart) + shading.vec2(F32(k) * 3, 0)))
   }
 
   expect shift.crew.faces.size == 1
   expect shift.crew.faces[0].work is :road(way) and way.stakes.size == 20
-  shift.crew.set_stake(shift.mine.survey, shading.vec2(240, -900))
+  shift.obey(:stake(shading.vec2(240, -900)))
   _ = shift.work(100)
   expect shift.crew.faces.is_empty() and shift.is_open(0, -150)
 }
@@ -184,7 +188,7 @@ test "a road that crosses a hall takes up again beyond it, and branches where it
   _ = shift.work(200)
   expect shift.crew.faces.is_empty() and not shift.is_open(55, 0)
   for k in -15..=25 {
-    shift.crew.set_stake(shift.mine.survey, places.center_of(shaft) + shading.vec2(F32(k) * 3, 3))
+    shift.obey(:stake(places.center_of(shaft) + shading.vec2(F32(k) * 3, 3)))
   }
 
   _ = shift.work(150)
@@ -199,9 +203,7 @@ fn barren(span: roof.Span) -> Shift {
 }
 
 fn Shift.click(edit self, point: Vec2) {
-  @crew.press(@mine.survey, point)
-  @crew.set_stake(@mine.survey, point)
-  @crew.click()
+  for order in [Order.press(point), :stake(point), :click] { @obey(order) }
 }
 
 test "a click clears just what its stake's road would, and the circle about its cell" {
@@ -216,8 +218,8 @@ test "a click clears just what its stake's road would, and the circle about its 
 
   var clicked = barren(10), staked = barren(10), struck = barren(10)
   clicked.click(point)
-  staked.crew.set_stake(staked.mine.survey, point)
-  struck.crew.strike(struck.mine.survey, point)
+  staked.obey(:stake(point))
+  struck.obey(:strike(point))
   _ = (clicked.work(150), staked.work(150), struck.work(150))
   circle = Set.of(circle_about(x, y))
   expect circle.size == size and clicked.crew.faces.is_empty()
@@ -278,9 +280,7 @@ test "however a burst of roads hem each other in with pillars, each click gets i
 test "a chamber is begun when the road reaches its own stake, and not the road's last" {
   var shift = barren(10)
   shift.click(center(270, 150))
-  for k in 1..=60 {
-    shift.crew.set_stake(shift.mine.survey, center(270 + k * 3, 150))
-  }
+  for k in 1..=60 { shift.obey(:stake(center(270 + k * 3, 150))) }
 
   expect shift.crew.faces.size == 1
   _ = shift.work(30)
@@ -291,15 +291,15 @@ test "a chamber is begun when the road reaches its own stake, and not the road's
 test "a click goes by what its cell was when it was pressed" {
   var shift = barren(10)
   point = center(270, 150)
-  shift.crew.press(shift.mine.survey, point)
-  shift.crew.set_stake(shift.mine.survey, point)
+  shift.obey(:press(point))
+  shift.obey(:stake(point))
 
   // Meanwhile the road arrives, and R is pressed over the floor that it has left.
   _ = shift.work(30)
-  shift.crew.strike(shift.mine.survey, point)
+  shift.obey(:strike(point))
   expect shift.crew.faces.is_empty() and shift.is_open(30, 0) and not shift.is_open(36, 0)
 
-  shift.crew.click()
+  shift.obey(:click)
   _ = shift.work(15)
   expect circle_about(270, 150).all(cell => shift.mine.survey.is_open(cell))
 }
@@ -314,15 +314,13 @@ test "a click or R asks for no chamber on a floor or a pillar, even where it car
       else panic("the hall has no such place")
   )
   shift.click(point)
-  shift.crew.strike(shift.mine.survey, point)
+  shift.obey(:strike(point))
   expect shift.crew.faces.is_empty()
 
-  for k in reverse 1..20 {
-    shift.crew.set_stake(shift.mine.survey, point + shading.vec2(F32(k) * 3, 0))
-  }
+  for k in reverse 1..20 { shift.obey(:stake(point + shading.vec2(F32(k) * 3, 0))) }
 
   shift.click(point)
-  shift.crew.strike(shift.mine.survey, point)
+  shift.obey(:strike(point))
   expect shift.crew.faces is [Face { work: :road(way), .. }]
     and way.stakes.size == 21
     and way.stakes.all(stake => stake.chamber is none)
