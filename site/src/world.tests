@@ -1,6 +1,7 @@
 import random
 import ./helpers/cells { at, center, circle_about }
 import ./helpers/worlds { worked_for, worked_out }
+import ./miners/face { Face }
 import ./rules/roof_check { is_held }
 import ./rules/survey { Rock }
 
@@ -176,7 +177,7 @@ test "in bed 12, a chamber opens out from its middle, within five seconds of its
   expect circle.size == size and circle.count(cell => world.mine.survey.is_open(cell)) < 25
 
   while not world.is_worked_out() {
-    if world.crew.faces is [crew.Face { work: :chamber(_), .. }] {
+    if world.crew.faces is [Face { work: :chamber(_), .. }] {
       for cut in world.next_cuts(F32(step_seconds)) {
         expect grid.distance_squared(cut, middle) >= reach
         reach = grid.distance_squared(cut, middle)

@@ -4,27 +4,15 @@ import random { Rng }
 import shading { Vec2 }
 import ../places
 import ../rules/grid { Cell }
-import ../rules/survey { Survey, pure_salt }
+import ../rules/survey { Survey }
 import ./chamber { Chamber }
+import ./face { Face, Work, work_round }
 import ./gallery { Gallery }
-import ./hall { Hall }
+import ./hall { halls_opened_by }
 import ./lanes { Lanes }
 import ./lantern { Lantern }
 import ./road { Road }
 import ./walls { is_diggable_at }
-
-pub type Work = gallery(Gallery) | hall(Hall) | road(Road) | chamber(Chamber)
-
-// `at` is where the face last cut, and its `lamp` follows. It cuts again each time that its
-// `effort` reaches 1, and some gangs have more `vigor` than others.
-pub data Face {
-  work: Work,
-  at: Vec2,
-  lamp: Vec2,
-  vigor: F32,
-  effort: F32 = 0,
-  is_done: Bool = false,
-}
 
 // `tunnel_cuts` are the latest cuts that may have broken through from one tunnel to another.
 // `shut_out` are the chambers that have no gang, since pillars hide the rest of their rock.
@@ -93,14 +81,6 @@ pub spec fn Crew.has_chamber(self, room: Chamber) -> Bool {
   @faces.any(face => face.has_chamber(room)) or @shut_out.has(room)
 }
 
-spec fn Face.has_chamber(self, room: Chamber) -> Bool {
-  match @work {
-    :chamber(own) => own == room
-    :road(way) => way.leads_to(room)
-    else => false
-  }
-}
-
 // Lets every face work for a moment, and returns the cells that they want to cut, all at once.
 pub fn Crew.choose_cuts(edit self, survey: Survey, lantern: Lantern, seconds: F32) -> List<Cell> {
   // No face ever asks for a cut in rock that hasn't been seen.
@@ -118,53 +98,13 @@ pub fn Crew.choose_cuts(edit self, survey: Survey, lantern: Lantern, seconds: F3
     if (old self).has_chamber(room) { @has_chamber(room) or room.is_cleared(survey) }
   }
 
-  var cuts = List<Cell>(), branches = List<Gallery>(), reached = List<Chamber>()
-
-  // While there are few faces, the miners who are left over help in the halls.
-  spare_hands = (200 / F32(@faces.size + 1)).clamp(1, 4)
-  for at, edit face in @faces {
-    invariant @faces.size == old @faces.size
-    invariant every cell in cuts { survey.is_workable(cell) }
-    invariant every k in at..@faces.size { identical(@faces[k], (old @faces)[k]) }
-    invariant every room in reached { (old self).has_chamber(room) }
-    invariant every room in @shut_out { (old self).has_chamber(room) }
-    invariant every room in old @shut_out { @shut_out.has(room) }
-    invariant every k in 0..at {
-      every room: Chamber {
-        if (old @faces)[k].has_chamber(room) {
-          (@faces[k].has_chamber(room) and not @faces[k].is_done)
-            or reached.has(room)
-            or @shut_out.has(room)
-            or room.is_cleared(survey)
-        } else {
-          not @faces[k].has_chamber(room)
-        }
-      }
-    }
-
-    if not face.toil(survey, lantern, spare_hands, seconds) { continue }
-    choice = match edit face.work {
-      :gallery(tunnel) => tunnel.next_cut(survey, lantern, edit @lanes, edit branches)
-      :hall(room) => room.next_cut(survey, face.at)
-      :road(way) => way.next_cut(survey, edit branches, edit reached)
-      :chamber(room) => room.next_cut(survey)
-    }
-
-    if choice is some(cell) {
-      cuts.push(cell)
-      if face.work is :gallery(_) | :road(_) { @tunnel_cuts.push(cell) }
-      face.at = places.center_of(cell)
-    } else {
-      face.is_done = true
-      if face.work is :chamber(room) and room.has_rock(survey) { @shut_out.push(room) }
-    }
-  }
-
-  @faces.retain(face => not face.is_done)
-  @begin_galleries(survey, branches)
-  @begin_chambers(reached)
+  round = work_round(edit @faces, survey, lantern, edit @lanes, seconds)
+  @tunnel_cuts.extend(round.tunnel_cuts)
+  @begin_galleries(survey, round.branches)
+  @shut_out.extend(round.left.filter(room => room.has_rock(survey)))
+  @begin_chambers(round.reached)
   @resume_chambers(survey)
-  cuts
+  round.cuts
 }
 
 // Call this once the cuts have been made. It sends a gang to each rich block that they've cut off.
@@ -172,38 +112,12 @@ pub fn Crew.begin_halls(edit self, survey: Survey) {
   claim every room: Chamber { @has_chamber(room) == (old self).has_chamber(room) }
 
   for cut in replace(edit @tunnel_cuts, []) {
-    for room in hall.opened_by(survey, cut) {
-      if not @faces.any(face => face.is_carving(room)) {
-        @add_face(:hall(room), places.center_of(cut))
+    for hall in halls_opened_by(survey, cut) {
+      if not @faces.any(face => face.is_carving(hall)) {
+        @add_face(:hall(hall), places.center_of(cut))
       }
     }
   }
-}
-
-fn Face.is_carving(self, room: Hall) -> Bool {
-  @work is :hall(own) and (own.middle - room.middle).length() < 2
-}
-
-// Returns true when the face is ready for its next cut.
-fn Face.toil(edit self, survey: Survey, lantern: Lantern, spare_hands: F32, seconds: F32) -> Bool {
-  @lamp = @lamp.mix(@at, min(seconds * 3, 1))
-  cuts_a_second = match @work {
-    // Salt is softer than marl, so the mine races ahead along its richest seams.
-    :gallery(_) => {
-      richness = F32(walls.rock_at(survey, @at)?.salt else 0) / F32(pure_salt)
-      @vigor * (0.95 + richness * richness * 1.4)
-    }
-    // A large block gets a large gang, so that it doesn't hold up the hall around it.
-    :hall(room) => @vigor * spare_hands * max(0.6, F32(room.block.size) / 90)
-    // These cut at every step, since the visitor is waiting for them.
-    :road(_) | :chamber(_) => return true
-  }
-
-  eagerness = 1 + lantern.light(@at) * 3
-  @effort += cuts_a_second * eagerness * seconds
-  if @effort < 1 { return false }
-  @effort = 0
-  true
 }
 
 fn Crew.begin_galleries(edit self, survey: Survey, proposed: [Gallery]) {

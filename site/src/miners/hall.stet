@@ -17,7 +17,7 @@ const largest_scrap = 5
 pub data Hall { block: List<Cell>, middle: Vec2 }
 
 // The halls that can be begun now that this cell has been cut.
-pub fn opened_by(survey: Survey, cut: Cell) -> List<Hall> {
+pub fn halls_opened_by(survey: Survey, cut: Cell) -> List<Hall> {
   if not has_broken_through(survey, cut) { return [] }
   var halls = List<Hall>(), walked = Set<Cell>()
   for wall in grid.around(cut, 1) {

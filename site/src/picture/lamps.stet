@@ -2,7 +2,7 @@
 import gpu
 import graphics { RenderPass }
 import shading { Quad, Rgba, Vec2, direction, exp, floor, fract, rgb, sin, white }
-import ../miners/crew { Face }
+import ../miners/face { Face }
 import ./scene { Scene }
 
 // The flame is cold, so that it can't be mistaken for a pillar.

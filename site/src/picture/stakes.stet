@@ -2,7 +2,7 @@
 import gpu
 import graphics { RenderPass }
 import shading { Quad, Rgba, Vec2, fract, saturate, step }
-import ../miners/crew { Face }
+import ../miners/face { Face }
 import ./lamps { flame }
 import ./scene { Scene, distance_to_segment }
 
