@@ -1,6 +1,5 @@
-// A round room that a visitor has asked for. Its gang tries every cell in the circle, salt or marl,
-// so what's left is just what the roof requires.
-import ../inspection { is_diggable }
+// The circle that a visitor has asked to have cleared. Its gang tries every cell, salt or marl, so
+// what's left is just what the roof requires. chamber_life.stet tells when it has a gang.
 import ../rules/grid { Cell, cell_meters, distance_squared }
 import ../rules/survey { Survey }
 
@@ -13,33 +12,27 @@ pub spec fn Chamber.covers(self, cell: Cell) -> Bool {
   distance_squared(cell, @center) * cell_meters * cell_meters <= 12 * 12
 }
 
-// Whether it has no wall left that the miners may try.
-pub spec fn Chamber.is_done(self, survey: Survey) -> Bool {
-  every cell: Cell { not (@covers(cell) and survey.is_workable(cell)) }
+// Whether a gang has anything to try now. Without a wall, there may still be unseen rock to come.
+pub spec fn Chamber.has_wall(self, survey: Survey) -> Bool {
+  any cell: Cell { @covers(cell) and survey.is_workable(cell) }
 }
 
-// Whether nothing is left of its circle but floor and pillars.
+// Whether it's finished for good, with nothing left of its circle but floor and pillars.
 pub spec fn Chamber.is_cleared(self, survey: Survey) -> Bool {
   every cell: Cell {
     if @covers(cell) { survey.is_floor_or_pillar(cell) }
   }
 }
 
-pub fn Chamber.has_rock(self, survey: Survey) -> Bool {
-  claim result == not @is_cleared(survey)
-
-  @circle().any(cell => is_diggable(survey, cell))
-}
-
-// Chooses the wall that's nearest the middle, so that the room opens out from there.
+// Chooses the wall that's nearest the middle, so that the chamber opens out from there.
 pub fn Chamber.next_cut(self, survey: Survey) -> Cell? {
-  claim (result is none) == @is_done(survey)
+  claim (result is not none) == @has_wall(survey)
   claim if result is some(cell) { @covers(cell) and survey.is_workable(cell) }
 
   @circle().filter(cell => survey.is_workable(cell)).min_by(cell => distance_squared(cell, @center))
 }
 
-fn Chamber.circle(self) -> List<Cell> {
+pub fn Chamber.circle(self) -> List<Cell> {
   claim every cell: Cell { result.has(cell) == @covers(cell) }
 
   grid.around(@center, radius).filter(cell => distance_squared(cell, @center) <= radius * radius)

@@ -2,6 +2,7 @@
 // of them may be made.
 import random { Rng }
 import shading { Vec2 }
+import ../inspection { is_diggable }
 import ../places
 import ../rules/grid { Cell }
 import ../rules/survey { Survey }
@@ -13,6 +14,8 @@ import ./lanes { Lanes }
 import ./lantern { Lantern }
 import ./road { Road }
 import ./walls { is_diggable_at }
+
+part chamber_life
 
 // `tunnel_cuts` are the latest cuts that may have broken through from one tunnel to another.
 // `shut_out` are the chambers that have no gang, since pillars hide the rest of their rock.
@@ -39,7 +42,7 @@ pub fn Crew.new(survey: Survey, shaft: Cell, take rng: Rng) -> Crew {
 pub fn Crew.set_stake(edit self, survey: Survey, point: Vec2) {
   spec cell = places.cell_under(point)
 
-  claim every room: Chamber { @has_chamber(room) == (old self).has_chamber(room) }
+  claim every chamber: Chamber { @has_chamber(chamber) == (old self).has_chamber(chamber) }
 
   // A stake on a floor or a pillar begins no road. With none under way, it changes nothing at all.
   claim if survey.is_floor_or_pillar(cell) { @faces.size == old @faces.size }
@@ -59,57 +62,34 @@ pub fn Crew.set_stake(edit self, survey: Survey, point: Vec2) {
 // A stake beyond the bed counts as set on the nearest cell.
 fn onto_bed(point: Vec2) -> Vec2 { point.max(Vec2.zero() + 0.5).min(places.size - 0.5) }
 
-// A chamber waits for the road to its stake. If none is on its way, it's begun at once.
-pub fn Crew.plan_chamber(edit self, point: Vec2) {
-  claim every other: Chamber {
-    @has_chamber(other)
-      == ((old self).has_chamber(other) or other.center == places.cell_under(point))
-  }
-
-  room = Chamber { center: places.cell_under(point) }
-  for edit face in reverse @faces {
-    if edit face.work is :road(way) and way.plan_chamber(onto_bed(point), room) { return }
-  }
-
-  @begin_chambers([room])
-}
-
 pub spec fn Crew.has_road(self) -> Bool { @faces.any(face => face.work is :road(_)) }
-
-// Whether a chamber is being cleared, or is waiting for its road or for another wall.
-pub spec fn Crew.has_chamber(self, room: Chamber) -> Bool {
-  @faces.any(face => face.has_chamber(room)) or @shut_out.has(room)
-}
 
 // Lets every face work for a moment, and returns the cells that they want to cut, all at once.
 pub fn Crew.choose_cuts(edit self, survey: Survey, lantern: Lantern, seconds: F32) -> List<Cell> {
   // No face ever asks for a cut in rock that hasn't been seen.
   claim every cell in result { survey.is_workable(cell) }
 
-  // The miners begin no chamber of their own, and leave none while it has a wall to try.
-  claim every room: Chamber {
-    if @has_chamber(room) { (old self).has_chamber(room) }
+  // The miners begin no chamber of their own, and keep each one until it's cleared.
+  claim every chamber: Chamber {
+    if @has_chamber(chamber) { (old self).has_chamber(chamber) }
   }
 
-  claim every room in @shut_out { room.is_done(survey) }
-
-  // They forget none that has any rock left which may yet be cut, even if that's unseen.
-  claim every room: Chamber {
-    if (old self).has_chamber(room) { @has_chamber(room) or room.is_cleared(survey) }
+  claim every chamber: Chamber {
+    if (old self).has_chamber(chamber) { @has_chamber(chamber) or chamber.is_cleared(survey) }
   }
+
+  claim every chamber in @shut_out { not chamber.has_wall(survey) }
 
   round = work_round(edit @faces, survey, lantern, edit @lanes, seconds)
   @tunnel_cuts.extend(round.tunnel_cuts)
   @begin_galleries(survey, round.branches)
-  @shut_out.extend(round.left.filter(room => room.has_rock(survey)))
-  @begin_chambers(round.reached)
-  @resume_chambers(survey)
+  @tend_chambers(survey, round.reached, round.left)
   round.cuts
 }
 
 // Call this once the cuts have been made. It sends a gang to each rich block that they've cut off.
 pub fn Crew.begin_halls(edit self, survey: Survey) {
-  claim every room: Chamber { @has_chamber(room) == (old self).has_chamber(room) }
+  claim every chamber: Chamber { @has_chamber(chamber) == (old self).has_chamber(chamber) }
 
   for cut in replace(edit @tunnel_cuts, []) {
     for hall in halls_opened_by(survey, cut) {
@@ -121,32 +101,12 @@ pub fn Crew.begin_halls(edit self, survey: Survey) {
 }
 
 fn Crew.begin_galleries(edit self, survey: Survey, proposed: [Gallery]) {
-  claim every room: Chamber { @has_chamber(room) == (old self).has_chamber(room) }
+  claim every chamber: Chamber { @has_chamber(chamber) == (old self).has_chamber(chamber) }
 
   for proposal in proposed {
     var tunnel = proposal
     if tunnel.begin(survey, edit @lanes, edit @rng) { @add_face(:gallery(tunnel), tunnel.tip) }
   }
-}
-
-fn Crew.begin_chambers(edit self, rooms: [Chamber]) {
-  claim every room: Chamber {
-    @has_chamber(room) == ((old self).has_chamber(room) or rooms.has(room))
-  }
-
-  claim @shut_out == old @shut_out
-
-  for room in rooms { @add_face(:chamber(room), places.center_of(room.center)) }
-}
-
-// A road or a gallery may come round behind a chamber's pillars, and lay bare more of its circle.
-fn Crew.resume_chambers(edit self, survey: Survey) {
-  claim every room: Chamber { @has_chamber(room) == (old self).has_chamber(room) }
-  claim every room in @shut_out { room.is_done(survey) }
-
-  opened = @shut_out.filter(room => room.next_cut(survey) is not none)
-  @shut_out.retain(room => not opened.has(room))
-  @begin_chambers(opened)
 }
 
 fn Crew.add_face(edit self, take work: Work, at: Vec2) {

@@ -19,8 +19,8 @@ pub data Stake { at: Vec2, chamber: Chamber? = none }
 // `stakes` are those that it has yet to reach.
 pub data Road { tip: Vec2, stakes: List<Stake>, to_junction: F32 = 0 }
 
-pub spec fn Road.leads_to(self, room: Chamber) -> Bool {
-  @stakes.any(stake => stake.chamber == room)
+pub spec fn Road.leads_to(self, chamber: Chamber) -> Bool {
+  @stakes.any(stake => stake.chamber == chamber)
 }
 
 // Whether it has just the last of these stakes left, and the others are on floors or pillars.
@@ -65,14 +65,14 @@ pub fn Road.extend(edit self, stake: Vec2) -> Bool {
 
 // Gives a chamber to the latest stake at this very point that has none. Returns false if there's
 // no such stake ahead.
-pub fn Road.plan_chamber(edit self, stake: Vec2, room: Chamber) -> Bool {
+pub fn Road.plan_chamber(edit self, stake: Vec2, chamber: Chamber) -> Bool {
   claim every other: Chamber {
-    @leads_to(other) == ((old self).leads_to(other) or (result and other == room))
+    @leads_to(other) == ((old self).leads_to(other) or (result and other == chamber))
   }
 
   position =
     @stakes.find_last_where(own => own.at == stake and own.chamber is none) else return false
-  @stakes[position].chamber = room
+  @stakes[position].chamber = chamber
   true
 }
 
@@ -84,12 +84,13 @@ pub fn Road.next_cut(
   edit branches: List<Gallery>,
   edit reached: List<Chamber>,
 ) -> Cell? {
-  claim every room: Chamber {
-    (@leads_to(room) or reached.has(room)) == ((old self).leads_to(room) or (old reached).has(room))
+  claim every chamber: Chamber {
+    (@leads_to(chamber) or reached.has(chamber))
+      == ((old self).leads_to(chamber) or (old reached).has(chamber))
   }
 
-  claim every room: Chamber {
-    if @leads_to(room) { (old self).leads_to(room) }
+  claim every chamber: Chamber {
+    if @leads_to(chamber) { (old self).leads_to(chamber) }
   }
 
   // It gives up no stake while that's on a wall, or on unseen rock that can still be reached.
@@ -187,7 +188,7 @@ fn way_into(survey: Survey, unseen: [Cell]) -> Cell? {
 }
 
 fn Road.pass_stake(edit self, edit reached: List<Chamber>) {
-  if @stakes.remove(0).chamber is some(room) { reached.push(room) }
+  if @stakes.remove(0).chamber is some(chamber) { reached.push(chamber) }
 }
 
 fn Road.propose_branches(edit self, survey: Survey, edit branches: List<Gallery>) {
