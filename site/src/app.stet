@@ -5,6 +5,7 @@ import graphics
 import ./miners/crew { Crew }
 import ./miners/foreman { Foreman }
 import ./miners/road { Road }
+import ./order { Order }
 import ./page/controls { Controls }
 import ./page/ending { Ending }
 import ./page/lag { Lag }
@@ -12,8 +13,7 @@ import ./page/ledger { Ledger }
 import ./page/legend { Legend }
 import ./page/presence { Presence }
 import ./page/sentence { Sentence }
-import ./page/stage { Stage, ZoomButtons }
-import ./page/wishes { TrialPanel }
+import ./page/stage { Stage, TrialButtons, ZoomButtons }
 import ./picture/cave_in { CaveIn }
 import ./picture/picture { Fade }
 import ./picture/scene { Scene }
@@ -106,7 +106,6 @@ task play {
   var trial = Trial(), press = Press(), lag = Lag(), cave_in = CaveIn()
   world.run(head_start)
   stage.reset()
-  wishes.reset()
   @trial_words = trial.words()
   var last_frame = await Window.next_frame()
   loop {
@@ -120,9 +119,10 @@ task play {
     if @has_gpu != true { continue }
 
     // A wish is about the mine as the visitor saw it, so it's granted before the miners go on.
-    asked = wishes.take_waiting().filter_map(request => press.follow(world.mine.survey, request))
+    orders = stage.take_orders()
+    asked = orders.filter_map(order => press.follow(world.mine.survey, order))
     for wish in asked { trial = trial.after(world.mine.survey, wish) }
-    work(edit world, seconds)
+    work(edit world, orders, seconds)
     is_behind = lag.is_due(world.cuts_tried, seconds)
     if is_behind { trial = trial.caught_up(world.mine.survey) }
     if is_behind or not asked.is_empty() { cave_in.follow(trial, F32(time)) }
@@ -140,7 +140,6 @@ fn make_ready_if_left(edit ending: Ending, now: MonotonicTime) {
 
   claim (controls.make_ready called) == has_left
   claim (stage.make_ready called) == has_left
-  claim (wishes.reset called) == has_left
 
   // It isn't given the world, and these are the ways to lose a mine or its orders without one.
   claim never uses controls.open_next_bed
@@ -150,13 +149,12 @@ fn make_ready_if_left(edit ending: Ending, now: MonotonicTime) {
   if not @visitor.has_just_left(now) { return }
   controls.make_ready()
   stage.make_ready()
-  wishes.reset()
   ending.make_ready()
 }
 
-fn work(edit world: World, seconds: F64) {
+fn work(edit world: World, orders: [Order], seconds: F64) {
   world.lantern = stage.held_lantern()
-  for order in stage.take_orders() { world.obey(order) }
+  for order in orders { world.obey(order) }
   world.run(seconds * controls.pace.speed)
 }
 
@@ -208,7 +206,10 @@ view Page() {
       <p class="bed">"Bed no. {controls.bed}"</p>
       <p class="hint"><Sentence text={@caption}/></p>
     </header>
-    <TrialPanel words={@trial_words}/>
+    <section class="trial" aria-label="Trial">
+      <p><span><Sentence text={@trial_words}/></span></p>
+      <TrialButtons/>
+    </section>
     if @has_gpu == false { <p class="notice">"This page needs WebGPU."</p> }
     if @figures is some(figures) {
       <footer>

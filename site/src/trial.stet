@@ -2,18 +2,15 @@
 // given only the survey, and can only read it.
 import shading { Vec2 }
 import ./inspection { Finding }
+import ./order { Order }
 import ./pillars { aim, are_one_pillar, is_pillar_cell, pillar_at }
 import ./places
 import ./rules/fall { falling_roof, would_fall }
 import ./rules/grid { Cell, cell_count, cell_meters }
 import ./rules/survey { Survey }
 
-// What a visitor can ask of a trial.
+// What a visitor's orders come to, for a trial.
 pub type Wish = toggle(clicked: Cell) | take_all | put_back
-
-// A button or a finger gives a `press` as it goes down, and a `click` if it's lifted with no drag,
-// just as it does to the miners. T and the trial's buttons make a wish at once.
-pub type Request = press(Vec2) | click | wish(Wish)
 
 // A press isn't known to be a click until it ends, and by then it may have slipped, or its cell may
 // have been cut. So its pillar is chosen as it goes down, and `chosen` is a cell of that.
@@ -21,32 +18,44 @@ pub type Press { chosen: Cell? = none }
 
 pub fn Press.new() -> Press { Press {} }
 
-// Returns the wish that a request comes to, if any.
-pub fn Press.follow(edit self, survey: Survey, request: Request) -> Wish? {
-  claim match request {
-    :press(point) => result is none
-      and @chosen
-        == if places.is_on_grid(point) { aim(survey, places.cell_under(point)) } else { none }
-    :click => @chosen is none and match old @chosen {
-      some(cell) => result == Wish.toggle(cell)
-      none => result is none
-    }
-    :wish(wish) => result == wish and @chosen == old @chosen
+// Returns the wish that an order comes to, if any.
+pub fn Press.follow(edit self, survey: Survey, order: Order) -> Wish? {
+  claim match order {
+    :press(point) => @chosen
+      == if places.is_on_grid(point) { aim(survey, places.cell_under(point)) } else { none }
+    :click => @chosen is none
+    else => @chosen == old @chosen
+  }
+
+  claim match order {
+    :click if old @chosen is some(cell) => result == Wish.toggle(cell)
+    :toggle(point) if places.is_on_grid(point) => result == Wish.toggle(places.cell_under(point))
+    :take_all => result == Wish.take_all
+    :put_back => result == Wish.put_back
+    else => result is none
   }
 
   // A press that can bring a chamber chooses no pillar.
-  claim if request is :press(point) and not survey.is_floor_or_pillar(places.cell_under(point)) {
+  claim if order is :press(point) and not survey.is_floor_or_pillar(places.cell_under(point)) {
     @chosen is none
   }
 
-  match request {
+  match order {
     :press(point) => {
-      @chosen = if places.is_on_grid(point) { aim(survey, places.cell_under(point)) } else { none }
+      @chosen = if cell_on_bed(point) is some(cell) { aim(survey, cell) } else { none }
       none
     }
     :click => Wish.toggle(try @chosen.take())
-    :wish(wish) => wish
+    :toggle(point) => Wish.toggle(try cell_on_bed(point))
+    :take_all => Wish.take_all
+    :put_back => Wish.put_back
+    :stake(_) | :strike(_) => none
   }
+}
+
+// A stake beyond the bed counts as on its nearest cell, but nothing is taken from there.
+fn cell_on_bed(point: Vec2) -> Cell? {
+  if places.is_on_grid(point) { places.cell_under(point) } else { none }
 }
 
 // `handles` has one cell of each taken pillar, by which it's found again as it grows.

@@ -86,7 +86,7 @@ test "a click chooses from the pillars that there were when it went down" {
 
   // The key and the buttons leave alone a press that's still being held.
   expect press.follow(early, :press(places.center_of(at(240, 137)))) is none
-  expect press.follow(early, :wish(:put_back)) == Wish.put_back
+  expect press.follow(early, :put_back) == Wish.put_back
   expect press.follow(late, :click) == Wish.toggle(at(240, 137))
   expect press.follow(late, :click) is none
 }

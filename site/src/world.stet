@@ -7,7 +7,7 @@ import ./inspection { Finding, inspect }
 import ./miners/crew { Crew }
 import ./miners/foreman { Foreman }
 import ./miners/lantern { Lantern }
-import ./miners/order { Order }
+import ./order { Order }
 import ./picture/chart { Chart }
 import ./places
 import ./rules/grid { Cell }

@@ -1,12 +1,12 @@
 import ../helpers/cells { at, center, circle_about }
 import ../helpers/ground { Ground, ground_in }
 import ../inspection { inspect }
+import ../order { Order }
 import ../rules/grid
 import ../rules/mine { Bed, Mine }
 import ../rules/roof
 import ../rules/survey { Rock }
 import ./foreman { Foreman }
-import ./order { Order }
 
 const shaft = places.cell_under(places.middle)
 

@@ -1,10 +1,10 @@
 // Takes the visitor's orders, and passes them on to the crew as stakes and chambers.
 import shading { Vec2 }
+import ../order { Order }
 import ../places
 import ../rules/survey { Survey }
 import ./chamber { Chamber }
 import ./crew { Crew }
-import ./order { Order }
 import ./walls { is_diggable_at }
 
 // `pressed` is where the visitor's button or finger last went down, if that was on diggable rock.
@@ -34,8 +34,9 @@ pub fn Foreman.obey(edit self, edit crew: Crew, survey: Survey, order: Order) {
     else => identical(@pressed, old @pressed)
   }
 
-  // A click that began on a floor or a pillar changes nothing at all.
-  claim if order is :click and old @pressed is none {
+  // A click that began on a floor or a pillar changes nothing at all, and nor does the trial.
+  claim if (order is :click and old @pressed is none)
+      or order is :toggle(_) | :take_all | :put_back {
     identical(self, old self) and identical(crew, old crew)
   }
 
@@ -50,5 +51,6 @@ pub fn Foreman.obey(edit self, edit crew: Crew, survey: Survey, order: Order) {
       crew.set_stake(survey, point)
       if is_diggable_at(survey, point) { crew.plan_chamber(point) }
     }
+    :toggle(_) | :take_all | :put_back => {}
   }
 }

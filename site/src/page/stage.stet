@@ -1,15 +1,13 @@
-// The canvas, and what the pointer and the keys do on it.
+// The canvas, and the orders that the pointer, the keys and the trial's buttons give.
 import browser
 import shading { Vec2 }
 import extra/gestures { Motion, Pointers }
 import extra/zoomable/buttons
 import widgets/shortcuts { Command, Listener }
 import ../miners/lantern { Lantern }
-import ../miners/order { Order }
 import ../miners/road { stake_spacing }
-import ../places
+import ../order { Order }
 import ./viewpoint { Viewpoint, closest }
-import ./wishes
 
 pub var canvas: HTMLCanvasElement? = none
 pub var sight = Viewpoint()
@@ -33,10 +31,12 @@ pub fn reset() {
   measure()
 }
 
-// Call this when the visitor has gone. A pointer that was left down would hold the view still.
+// Call this when the visitor has gone. Their stakes and clicks still reach the miners, and then the
+// trial is emptied. A pointer that was left down would hold the view still.
 pub fn make_ready() {
-  claim identical(@orders, old @orders)
+  claim identical(@orders, old @orders + [Order.put_back])
 
+  @orders.push(:put_back)
   (@hover, @pointers) = (none, Pointers())
   @sight.follow_again()
 }
@@ -80,7 +80,9 @@ pub fn press_key(event: KeyEvent) {
   match @listener.press(event, commands) else return {
     :nudge(across, down) => nudge_lantern(across, down)
     :stake => if @hover is some((x, y)) and not event.repeat { strike(@sight.point_under(x, y)) }
-    :toggle_pillar => if @hover is some((x, y)) and not event.repeat { toggle_pillar(x, y) }
+    :toggle_pillar => if @hover is some((x, y)) and not event.repeat {
+      @orders.push(:toggle(@sight.point_under(x, y)))
+    }
     :put_out => @hover = none
   }
 }
@@ -113,7 +115,6 @@ fn press_pointer(event: PointerEvent) {
   if not @is_leading { return }
   @pressed_at = @sight.point_under(event.x, event.y)
   @orders.push(:press(@pressed_at))
-  wishes.add(:press(@pressed_at))
 
   // A finger may be the start of a pinch, so it sets no stake until it moves or lifts.
   if not event.touch { set_stake(@pressed_at) }
@@ -139,19 +140,12 @@ fn lift_pointer(event: PointerEvent) {
     // A click may slip a little, but its road has to end in its chamber.
     if event.touch { set_stake(@pressed_at) }
     @orders.push(:click)
-    wishes.add(:click)
   } else {
     lead_to(event.x, event.y)
 
     // A drag may end between two of its evenly spaced stakes.
     set_stake(@sight.point_under(event.x, event.y))
   }
-}
-
-// Unlike a stake, this does nothing beyond the bed.
-fn toggle_pillar(x: F64, y: F64) {
-  point = @sight.point_under(x, y)
-  if places.is_on_grid(point) { wishes.add(:wish(:toggle(places.cell_under(point)))) }
 }
 
 // Sets evenly spaced stakes as far as a position in the canvas.
@@ -204,4 +198,11 @@ pub view ZoomButtons() {
     can_zoom_out={@sight.zoom.scale > 1}
     on.zoom={@sight.move(Motion { x: @sight.width / 2, y: @sight.height / 2, scale: value })}
   />
+}
+
+pub view TrialButtons() {
+  <div>
+    <button class="small" on.click={@orders.push(:take_all)}>"Take all"</button>
+    <button class="small" on.click={@orders.push(:put_back)}>"Put back"</button>
+  </div>
 }
