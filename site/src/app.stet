@@ -19,8 +19,11 @@ import ./picture/picture { Fade }
 import ./picture/scene { Scene }
 import ./places
 import ./rules/mine { Mine }
+import ./rules/survey { Survey }
 import ./trial { Press, Trial }
 import ./world { Figures, World, head_start }
+
+part what_if
 
 // These are the only ways in that world_twins.stet covers, so any other has to be added there too.
 claim never uses Mine.advance except [World.run]
@@ -102,11 +105,11 @@ task play {
   run while stage.canvas is some(canvas)
   restart on controls.bed
 
-  var world = World(u32(controls.bed)), ending = Ending(), fade = Fade {}, time = 0.0
-  var trial = Trial(), press = Press(), lag = Lag(), cave_in = CaveIn()
+  var world = World(u32(controls.bed)), what_if = WhatIf {}
+  var ending = Ending(), fade = Fade {}, time = 0.0
   world.run(head_start)
   stage.reset()
-  @trial_words = trial.words()
+  @trial_words = what_if.trial.words()
   var last_frame = await Window.next_frame()
   loop {
     now = await Window.next_frame()
@@ -118,20 +121,17 @@ task play {
     // The world keeps nothing on the GPU, so it can simply wait for a lost one to come back.
     if @has_gpu != true { continue }
 
-    // A wish is about the mine as the visitor saw it, so it's granted before the miners go on.
     orders = stage.take_orders()
-    asked = orders.filter_map(order => press.follow(world.mine.survey, order))
-    for wish in asked { trial = trial.after(world.mine.survey, wish) }
+    what_if.obey(world.mine.survey, orders)
     work(edit world, orders, seconds)
-    is_behind = lag.is_due(world.cuts_tried, seconds)
-    if is_behind { trial = trial.caught_up(world.mine.survey) }
-    if is_behind or not asked.is_empty() { cave_in.follow(trial, F32(time)) }
-    describe(world, trial)
+    what_if.keep_up(world, time, seconds)
+
+    describe(world, what_if.trial)
     wind_down(edit ending, world, seconds)
     stage.follow(world.spread, seconds * max(controls.pace.speed, 1.0))
     fade.move_toward(controls.look, F32(seconds))
     graphics.resize_to_display(canvas)
-    picture.draw(canvas, world, cave_in, scene_on(canvas, time, seconds), fade)
+    picture.draw(canvas, world, what_if.cave_in, scene_on(canvas, time, seconds), fade)
   }
 }
 
