@@ -80,8 +80,10 @@ pub fn wait_for_miners(tab: BrowserTab, within: Duration = 14s) {
 }
 
 // The ledger has the working faces, the cuts refused, and the salt hauled, left and in all.
+pub fn ledger(tab: BrowserTab) -> List<Text> { tab.texts(css(".ledger dd")) }
+
 pub fn figure(tab: BrowserTab, position: Int) -> Int {
-  text = tab.texts(css(".ledger dd"))[position]
+  text = ledger(tab)[position]
   text.replace(",", "").replace(" t", "").to_int() else panic("that isn't a number")
 }
 

@@ -1,6 +1,6 @@
 // Which of the visitor's gestures bring a road, and where it goes.
 import shading { vec2 }
-import test_tabs { BrowserTab, becomes_true, css, wait }
+import test_tabs { becomes_true, css, wait }
 import ../helpers/bed_12 { expect_untouched_ledger, finish_bed_12 }
 import ../helpers/cells { center }
 import ../helpers/colors { color_at, draw, is_blue, is_dark, patches }
@@ -10,7 +10,7 @@ import ../helpers/pointer {
   press_key_at, swipe, tap,
 }
 import ../helpers/tabs {
-  caption, figure, make_window_taller, open_mine, wait_for_miners, window_size,
+  caption, figure, ledger, make_window_taller, open_mine, wait_for_miners, window_size,
 }
 import ../helpers/worlds { worked_for, worked_out }
 import ../inspection { inspect }
@@ -83,8 +83,6 @@ test "the main button starts a road, and the right button doesn't" {
   wait(1s)
   expect figure(tab, 0) == faces + 1
 }
-
-fn ledger(tab: BrowserTab) -> List<Text> { tab.texts(css(".ledger dd")) }
 
 test "a click on a floor, a tap on a pillar's wall and R over its inside dig nothing" {
   set_time_limit(8m)
