@@ -146,8 +146,12 @@ proof fn step_keeps_twins(world: World, twin: World, seconds: F32) {
       and twin.after_step(seconds) is some(other)
       and one.mine.survey.is_true_of(twin.mine.hidden_bed()) {
     unfold World.step
+
+    // The beds agreed before the step too, so both crews chose the same cuts.
     prove world.mine.survey.is_true_of(twin.mine.hidden_bed())
     cuts = world.next_cuts(seconds)
+
+    // Those cuts are all that the step did to either mine.
     prove one.mine == world.mine.after_advance(cuts)
     prove other.mine == twin.mine.after_advance(cuts)
     mine.advance_keeps_twins(world.mine, twin.mine, cuts)

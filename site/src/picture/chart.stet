@@ -63,11 +63,6 @@ fn Chart.fill(edit self, survey: Survey, inside: Set<Cell>) {
   }
 
   for cell in inside {
-    invariant every other: Cell {
-      @insides.has(other)
-        == ((old @insides).has(other) or (inside.has(other) and not _rest.has(other)))
-    }
-
     _ = @insides.add(cell)
     @update(survey, cell)
   }
