@@ -4,7 +4,7 @@ import test_tabs { BrowserTab, TestColor, css, wait }
 import ../places
 import ../rules/grid { Cell }
 import ../world { World }
-import ./tabs { pixel_of }
+import ./tabs { pixel_in }
 
 // Drawing in software is slow, so it's only turned on for a look.
 pub fn draw(tab: BrowserTab) {
@@ -14,8 +14,16 @@ pub fn draw(tab: BrowserTab) {
 
 // `zoom` is how much closer the view is than the whole bed, about its middle.
 pub fn color_at(tab: BrowserTab, point: Vec2, zoom: F32 = 1) -> TestColor {
-  (x, y) = pixel_of(tab, places.middle.mix(point, zoom))
-  tab.color_at(css("canvas"), x, y)
+  colors_at(tab, [point], zoom)[0]
+}
+
+// This measures the canvas only once, which halves the time for many points.
+pub fn colors_at(tab: BrowserTab, points: [Vec2], zoom: F32 = 1) -> List<TestColor> {
+  canvas = tab.bounding_box(css("canvas"))
+  points.map(point => {
+    (x, y) = pixel_in(canvas, places.middle.mix(point, zoom))
+    tab.color_at(css("canvas"), x, y)
+  })
 }
 
 // The middles of up to six squares of cells that all pass a test, from all over the bed.

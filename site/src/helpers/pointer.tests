@@ -3,10 +3,10 @@ import shading { Vec2 }
 import test_tabs { BrowserTab, css, wait }
 import ./cells { center }
 import ./ground { Ground, ground_in }
-import ./tabs { caption, pixel_of }
+import ./tabs { caption, pixel_in }
 
 pub fn point_at(tab: BrowserTab, point: Vec2) {
-  (x, y) = pixel_of(tab, point)
+  (x, y) = pixel_in(tab.bounding_box(css("canvas")), point)
   tab.point_at(css("canvas"), x, y)
 }
 
@@ -62,12 +62,12 @@ pub fn drag_for(tab: BrowserTab, time: Duration, from: Vec2, to: Vec2) {
 
 // The finger stays down until `tab.finger_up`.
 pub fn finger_down(tab: BrowserTab, point: Vec2, finger: Int = 1) {
-  (x, y) = pixel_of(tab, point)
+  (x, y) = pixel_in(tab.bounding_box(css("canvas")), point)
   tab.finger_down(css("canvas"), x, y, finger)
 }
 
 pub fn finger_move(tab: BrowserTab, point: Vec2, finger: Int = 1) {
-  (x, y) = pixel_of(tab, point)
+  (x, y) = pixel_in(tab.bounding_box(css("canvas")), point)
   tab.finger_move(css("canvas"), x, y, finger)
 }
 

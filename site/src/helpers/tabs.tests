@@ -1,6 +1,6 @@
 // Opens the page, runs its mine and reads its words.
 import shading { Vec2 }
-import test_tabs { BrowserTab, becomes_true, css, open_blank_tab, wait }
+import test_tabs { BoundingBox, BrowserTab, becomes_true, css, open_blank_tab, wait }
 import ../places
 import ../world { World }
 
@@ -42,8 +42,7 @@ pub fn make_window_taller(tab: BrowserTab) {
 }
 
 // Where a point is in the canvas, when the whole bed is as large as will fit in the middle of it.
-pub fn pixel_of(tab: BrowserTab, point: Vec2) -> (F64, F64) {
-  canvas = tab.bounding_box(css("canvas"))
+pub fn pixel_in(canvas: BoundingBox, point: Vec2) -> (F64, F64) {
   (width, height) = (canvas.width.round(), canvas.height.round())
   offset = (point.to_f64() - places.middle.to_f64()) * min(width / 480, height / 300)
   (width / 2 + offset.x, height / 2 + offset.y)

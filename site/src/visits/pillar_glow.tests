@@ -2,7 +2,7 @@
 // one cell, and bed 630 has one that's five cells thick.
 import test_tabs { BrowserTab, TestColor }
 import ../helpers/cells { center }
-import ../helpers/colors { color_at, draw, is_uncovered }
+import ../helpers/colors { color_at, colors_at, draw, is_uncovered }
 import ../helpers/tabs { open_mine, work_and_pause }
 import ../inspection { inspect }
 import ../places
@@ -56,17 +56,17 @@ test "in every look, each cell that's said to be a pillar glows, and the floor b
   for look in ["Halls", "Roof", "Plan"] {
     tab.click(look)
     draw(tab)
-    for cell in pillars {
-      center = places.center_of(cell)
-      match support_behind(twin, cell) {
-        none => expect glows(color_at(tab, center, zoom))
-        // A support's rim is dim at its corners, and the plan gilds only what's inside it.
-        some(middle) => expect look == "Plan"
-          or glows(color_at(tab, center.mix(places.center_of(middle), 0.3), zoom))
-      }
-    }
+    lit = pillars.filter_map(cell => match support_behind(twin, cell) {
+      none => some(places.center_of(cell))
+      // A support's rim is dim at its corners, and the plan gilds only what's inside it.
+      some(_) if look == "Plan" => none
+      some(middle) => some(places.center_of(cell).mix(places.center_of(middle), 0.3))
+    })
 
-    expect floors.filter(cell => glows(color_at(tab, places.center_of(cell), zoom))) == []
+    for k, color in colors_at(tab, lit, zoom) { expect (lit[k], glows(color)) == (lit[k], true) }
+    for k, color in colors_at(tab, floors.map(places.center_of), zoom) {
+      expect (floors[k], glows(color)) == (floors[k], false)
+    }
   }
 }
 

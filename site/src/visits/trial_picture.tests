@@ -2,7 +2,9 @@
 import shading { Vec2, vec2 }
 import test_tabs { BrowserTab, TestColor, css, wait }
 import ../helpers/cells { center }
-import ../helpers/colors { color_at, draw, is_amber, is_red, is_rubble, is_uncovered, is_white }
+import ../helpers/colors {
+  color_at, colors_at, draw, is_amber, is_red, is_rubble, is_uncovered, is_white,
+}
 import ../helpers/pointer { click, point_at }
 import ../helpers/tabs { finish_mine, open_mine, work_and_pause }
 import ../places
@@ -95,8 +97,8 @@ test "in each look, just the cells that would fall are rubble, and each taken pi
   for look in ["Halls", "Roof", "Plan"] {
     tab.click(look)
     watch(tab)
-    for cell in in_sight {
-      color = color_at(tab, places.center_of(cell), zoom)
+    for k, color in colors_at(tab, in_sight.map(places.center_of), zoom) {
+      cell = in_sight[k]
       expect (cell, is_rubble(color)) == (cell, trial.falling.has(cell)) and not is_amber(color)
     }
 
